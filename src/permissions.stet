@@ -1,0 +1,67 @@
+// What each family has said about sharing pictures of their child.
+import unicode
+import ./sheet
+
+pub const layout = sheet.Layout {
+  file: "permissions.csv",
+  required: ["child", "permission"],
+  optional: ["guest"],
+}
+
+// Two spellings are the same child if they have the same key.
+pub data Child { name: Text, key: Text }
+
+pub fn Child.new(name: Str) -> Child { Child { name, key: unicode.name_key(name) } }
+
+pub type Answer = yes | no | unclear | missing
+
+// A guest, such as a sibling or an opponent, needs permission but is owed no share of the album.
+pub data Reply { child: Child, answer: Answer, is_guest: Bool = false }
+
+// The family has answered, and has said nothing but yes.
+pub spec fn has_said_yes(replies: [Reply], child: Child) -> Bool {
+  (any reply in replies { reply.child.key == child.key }) and every reply in replies {
+    if reply.child.key == child.key { reply.answer == :yes }
+  }
+}
+
+pub fn answer_for(replies: [Reply], child: Child) -> Answer {
+  claim (result == :yes) == has_said_yes(replies, child)
+
+  var answer = Answer.missing
+  for reply in replies {
+    if reply.child.key != child.key { continue }
+    if reply.answer != :yes { return reply.answer }
+    answer = :yes
+  }
+
+  answer
+}
+
+// Returns the children who are owed a share of the album, each once, in the order of the list.
+pub fn players(replies: [Reply]) -> List<Child> {
+  var seen = Set<Text>(), found = List<Child>()
+  for reply in replies {
+    if reply.is_guest or answer_for(replies, reply.child) != :yes { continue }
+    if seen.add(reply.child.key) { found.push(reply.child) }
+  }
+
+  found
+}
+
+pub fn read_replies(rows: [sheet.Row]) -> List<Reply> {
+  rows.map(row => {
+    name = row.cell("child")
+    if name.is_empty() { fail row.problem("the child's name is blank") }
+    answer = read_answer(row.cell("permission").lower_ascii())
+    Reply { child: Child(name), answer, is_guest: row.flag("guest") }
+  })
+}
+
+// An odd answer isn't an error, since "please take her out" has to take effect as it's written.
+table read_answer(text: Str) -> Answer {
+  "yes" or "y" or "true" => :yes
+  "no" or "n" or "false" => :no
+  ""                     => :missing
+  else                   => :unclear
+}
