@@ -1,0 +1,80 @@
+// The season's list of pictures.
+import unicode
+import ./permissions { Child }
+import ./sheet
+
+pub const layout = sheet.Layout {
+  file: "pictures.csv",
+  required: ["file", "game", "children", "rating"],
+  optional: ["pinned"],
+}
+
+pub type Stars = Int where 0 <= it <= 5
+
+pub data Picture {
+  file: Text,  // the original's path in the season's folder
+  game: Text = "",
+  children: List<Child>?,  // none if nobody has listed who is in it
+  stars: Stars = 0,
+  is_pinned: Bool = false,
+}
+
+// The album is one flat folder, and cameras reuse names, so a copy's name includes its folders.
+pub fn Picture.copy_name(self) -> Text { @file.replace("/", "-") }
+
+pub fn Picture.shows(self, child: Child) -> Bool {
+  @children is some(children) and children.any(each => each.key == child.key)
+}
+
+// Whether this is the name of a file that a person doesn't see, or that a file manager leaves.
+pub fn is_housekeeping(name: Str) -> Bool {
+  name.starts_with(".") or name == "Thumbs.db" or name == "desktop.ini"
+}
+
+pub fn read_pictures(rows: [sheet.Row]) -> List<Picture> {
+  var pictures = List<Picture>(), line_of_name = Map<Text, Int>()
+  for row in rows {
+    picture = Picture {
+      file: read_file(row),
+      game: row.cell("game"),
+      children: read_children(row.cell("children")),
+      stars: read_stars(row),
+      is_pinned: row.flag("pinned"),
+    }
+
+    // Two rows for one file might disagree about who is in it. Case is ignored, as many disks do.
+    name = picture.copy_name()
+    key = unicode.name_key(name)
+    if line_of_name.get(key) is some(line) {
+      fail row.problem("the picture on line {line} would also be copied as \"{name}\"")
+    }
+
+    line_of_name[key] = row.line
+    pictures.push(picture)
+  }
+
+  pictures
+}
+
+fn read_file(row: sheet.Row) -> Text {
+  file = row.cell("file").trim_prefix("./")
+  if file.has(0) or file.split('/').any(name => name.is_empty() or is_housekeeping(name)) {
+    fail row.problem("\"{file}\" isn't the path of a picture inside the season's folder")
+  }
+
+  file
+}
+
+// A blank cell may just be unfinished, so a picture without children has to say "nobody".
+fn read_children(cell: Str) -> List<Child>? {
+  if cell.equals_no_case_ascii("nobody") { return List<Child>() }
+  names = cell.split(';').map(name => unicode.trim(name)).filter(name => not name.is_empty())
+  if names.is_empty() { none } else { names.map(name => Child(name)) }
+}
+
+fn read_stars(row: sheet.Row) -> Stars {
+  text = row.cell("rating")
+  if text.is_empty() { return 0 }
+  if text.to_int() is some(number) and Stars.of(number) is some(stars) { return stars }
+  fail row.problem("the rating must be a whole number from 0 to 5, and not \"{text}\"")
+}
