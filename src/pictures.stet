@@ -1,19 +1,21 @@
 // The season's list of pictures.
 import unicode
+import ./bursts
 import ./permissions { Child }
 import ./sheet
 
 pub const layout = sheet.Layout {
   file: "pictures.csv",
   required: ["file", "game", "children", "rating"],
-  optional: ["pinned"],
+  optional: ["pinned", "burst", "taken"],
 }
 
 pub type Stars = Int where 0 <= it <= 5
 
 pub data Picture {
-  file: Text,  // the original's path in the season's folder
-  game: Text = "",
+  file: Text,              // the original's path in the season's folder
+  game: Text = "",         // spelled as in the first row of that game
+  burst: Int = 0,          // shared by the shots of one burst
   children: List<Child>?,  // none if nobody has listed who is in it
   stars: Stars = 0,
   is_pinned: Bool = false,
@@ -32,11 +34,14 @@ pub fn is_housekeeping(name: Str) -> Bool {
 }
 
 pub fn read_pictures(rows: [sheet.Row]) -> List<Picture> {
+  shots = read_shots(rows)
+  burst_numbers = bursts.number(shots)
   var pictures = List<Picture>(), line_of_name = Map<Text, Int>()
-  for row in rows {
+  for at, row in rows {
     picture = Picture {
       file: read_file(row),
-      game: row.cell("game"),
+      game: shots[at].game,
+      burst: burst_numbers[at],
       children: read_children(row.cell("children")),
       stars: read_stars(row),
       is_pinned: row.flag("pinned"),
@@ -54,6 +59,22 @@ pub fn read_pictures(rows: [sheet.Row]) -> List<Picture> {
   }
 
   pictures
+}
+
+fn read_shots(rows: [sheet.Row]) -> List<bursts.Shot> {
+  var spellings = Map<Text, Text>()
+  rows.map(row => bursts.Shot {
+    game: spellings.get_or_insert(unicode.name_key(row.cell("game")), row.cell("game")),
+    label: unicode.name_key(row.cell("burst")),
+    taken: read_taken(row),
+  })
+}
+
+fn read_taken(row: sheet.Row) -> Moment? {
+  text = row.cell("taken")
+  if text.is_empty() { return none }
+  bursts.read_time(text)
+    else fail row.problem("taken must look like 2026-05-02 10:15:03, and not \"{text}\"")
 }
 
 fn read_file(row: sheet.Row) -> Text {

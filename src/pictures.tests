@@ -50,3 +50,19 @@ test "two rows can't share a name in the album" {
 
   expect read("a.jpg,,Ann,,\nA.JPG,,Bo,,") fails Problem { .. }
 }
+
+test "games and bursts are matched in any case, and bursts are found by label or by time" {
+  text = """
+    file,game,children,rating,burst,taken
+    1,Owls,Ann,,slide,
+    2,OWLS,Ann,,Slide,
+    3,owls,Ann,,,2026:05:02 10:15:03
+    4,Owls,Ann,,,2026:05:02 10:15:04
+    5,Cubs,Ann,,slide,
+    """
+  expect read_pictures(sheet.parse(layout, text).rows).map(each => "{each.game} {each.burst}")
+    == ["Owls 0", "Owls 0", "Owls 2", "Owls 2", "Cubs 4"]
+  expect read_pictures(sheet.parse(layout, "{text}\n6,,Ann,,,noon").rows) fails Problem {
+    message: `pictures.csv, line 7: taken must look like 2026-05-02 10:15:03, and not "noon"`,
+  }
+}
