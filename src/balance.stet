@@ -1,0 +1,97 @@
+// Says how much one more picture would help or hurt an album.
+
+// A picture that may go in the album. Its players, game and burst are numbered from 0, and it lists
+// no player twice.
+pub data Candidate {
+  players: List<Size>,
+  game: Size = 0,
+  burst: Size = 0,
+  stars: Int = 0,
+  is_pinned: Bool = false,
+}
+
+// What adding a picture would change. Lower is better, and each field outranks all those after it.
+//
+// Each is the exact change in a total over the whole album, such as a sum of squares. The search
+// relies on that to end, since a swap for a cheaper picture then always makes a better album.
+pub data Cost {
+  unseen_players: Int,
+  squared_shortfalls: Int,  // squared, so that whoever is furthest behind comes first
+  burst_pairs: Int,
+  without_players: Int,
+  blend: Int,  // uneven players and uneven games, weighed against stars
+}
+
+pub Cost is Ordered
+
+// The number of pictures that each player is owed. It's rounded down so that everyone's fits.
+pub fn fair_share(album_size: Size, player_count: Size) -> Size {
+  if player_count == 0 { 0 } else { max(album_size / player_count, 1) }
+}
+
+// What the album holds so far.
+pub type Tally {
+  share: Size,
+  by_player: List<Int>,
+  by_game: List<Int>,
+  by_burst: List<Int>,
+  extras: Int = 0,  // all players' appearances beyond their share
+}
+
+pub fn Tally.new(candidates: [Candidate], player_count: Size, album_size: Size) -> Tally {
+  Tally {
+    share: fair_share(album_size, player_count),
+    by_player: List.filled(player_count, 0),
+    by_game: List.filled(candidates.map(each => each.game + 1).max() else 0, 0),
+    by_burst: List.filled(candidates.map(each => each.burst + 1).max() else 0, 0),
+  }
+}
+
+pub fn Tally.add(edit self, candidate: Candidate) {
+  for player in candidate.players {
+    if @by_player[player] >= @share { @extras += 1 }
+    @by_player[player] += 1
+  }
+
+  @by_game[candidate.game] += 1
+  @by_burst[candidate.burst] += 1
+}
+
+pub fn Tally.remove(edit self, candidate: Candidate) {
+  for player in candidate.players {
+    @by_player[player] -= 1
+    if @by_player[player] >= @share { @extras -= 1 }
+  }
+
+  @by_game[candidate.game] -= 1
+  @by_burst[candidate.burst] -= 1
+}
+
+pub fn Tally.cost_of_adding(self, candidate: Candidate) -> Cost {
+  var unseen_players = 0, squared_shortfalls = 0, squared_extras = 0, extras = 0
+  for player in candidate.players {
+    count = @by_player[player]
+    if count == 0 { unseen_players -= 1 }
+    if count < @share {
+      squared_shortfalls += square_growth(@share - count, -1)
+    } else {
+      squared_extras += square_growth(count - @share, 1)
+      extras += 1
+    }
+  }
+
+  // Unevenness is the squared distance of each player's extras from their mean, so a team picture
+  // adds none. The blend is multiplied by the number of players, to keep that mean whole.
+  scale = max(@by_player.size, 1)
+  uneven_players = scale * squared_extras - square_growth(@extras, extras)
+  uneven_games = square_growth(@by_game[candidate.game], 1)
+  Cost {
+    unseen_players,
+    squared_shortfalls,
+    burst_pairs: @by_burst[candidate.burst],
+    without_players: Int(candidate.players.is_empty()),
+    blend: uneven_players + scale * (uneven_games - candidate.stars),
+  }
+}
+
+fn square_growth(n: Int, step: Int) -> Int { step * (2 * n + step) }
