@@ -1,0 +1,92 @@
+// Chooses an album's pictures. It takes the pins, adds the most helpful picture until the album is
+// full, and then swaps pictures until no single swap would make it better.
+import ./balance { Candidate, Cost, Tally }
+
+// Returns whether each candidate is picked. A tie goes to the earlier one.
+pub fn choose(candidates: [Candidate], player_count: Size, size: Size) -> List<Bool> {
+  claim has_pins(candidates, result)
+  claim count_picked(result)
+    == max(min(size, candidates.size), candidates.count(each => each.is_pinned))
+
+  var picks = candidates.map(each => each.is_pinned), tally = Tally(candidates, player_count, size)
+  for candidate in candidates {
+    if candidate.is_pinned { tally.add(candidate) }
+  }
+
+  fill_up(candidates, edit picks, edit tally, size)
+  spec filled = count_picked(picks)
+  while swap_each_pick(candidates, edit picks, edit tally) {
+    invariant has_pins(candidates, picks) and count_picked(picks) == filled
+  }
+
+  picks
+}
+
+pub spec fn count_picked(picks: [Bool]) -> Int { picks.count(is_picked => is_picked) }
+
+pub spec fn has_pins(candidates: [Candidate], picks: [Bool]) -> Bool {
+  picks.size == candidates.size and every at in 0..candidates.size {
+    if candidates[at].is_pinned { picks[at] }
+  }
+}
+
+fn fill_up(candidates: [Candidate], edit picks: List<Bool>, edit tally: Tally, size: Size) {
+  proved require has_pins(candidates, picks)
+  claim has_pins(candidates, picks)
+  claim count_picked(picks) == max(min(size, picks.size), count_picked(old picks))
+
+  var count = picks.count(is_picked => is_picked)
+  while count < size {
+    invariant count == count_picked(picks) and count_picked(old picks) <= count
+    invariant count <= max(size, count_picked(old picks))
+
+    (best, _) = cheapest(candidates, picks, tally) else return
+    picks[best] = true
+    tally.add(candidates[best])
+    count += 1
+  }
+}
+
+// Replaces each unpinned pick that another picture would improve on. Returns whether there was one.
+fn swap_each_pick(candidates: [Candidate], edit picks: List<Bool>, edit tally: Tally) -> Bool {
+  proved require has_pins(candidates, picks)
+  claim has_pins(candidates, picks)
+  claim count_picked(picks) == count_picked(old picks)
+
+  var has_swapped = false
+  for at, candidate in candidates {
+    if candidate.is_pinned or not picks[at] { continue }
+    tally.remove(candidate)
+    if cheapest(candidates, picks, tally) is some((best, cost))
+        and cost < tally.cost_of_adding(candidate) {
+      picks[at] = false
+      picks[best] = true
+      tally.add(candidates[best])
+      has_swapped = true
+    } else {
+      tally.add(candidate)
+    }
+  }
+
+  has_swapped
+}
+
+// Finds the best picture to add, of those that aren't picked.
+fn cheapest(candidates: [Candidate], picks: [Bool], tally: Tally) -> (Size, Cost)? {
+  require picks.size == candidates.size
+  claim if result is some((at, _)) {
+    at < picks.size and not picks[at]
+  } else {
+    not picks.has(false)
+  }
+
+  var best: (Size, Cost)? = none
+  for at, candidate in candidates {
+    if picks[at] { continue }
+    cost = tally.cost_of_adding(candidate)
+    if best is some((_, lowest)) and lowest <= cost { continue }
+    best = (at, cost)
+  }
+
+  best
+}

@@ -1,0 +1,106 @@
+fn picked(candidates: [Candidate], player_count: Size, size: Size) -> List<Int> {
+  picks = choose(candidates, player_count, size)
+  List.filled_by(picks.size, at => Int(at)).filter(at => picks[at])
+}
+
+// Puts each picture in a burst of its own.
+fn apart(candidates: [Candidate]) -> List<Candidate> {
+  List.filled_by(candidates.size, at => Candidate { ..candidates[at], burst: at })
+}
+
+fn solo(player: Size, stars: Int, game: Size = 0, burst: Size = 0) -> Candidate {
+  Candidate { players: [player], stars, game, burst }
+}
+
+test "a player with poor pictures gets as many as the star" {
+  season =
+    apart([solo(0, 5), solo(0, 5), solo(0, 5), solo(0, 5), solo(1, 1), solo(1, 0), solo(1, 2)])
+  expect picked(season, 2, 4) == [0, 1, 4, 6]
+}
+
+test "picks are spread across games" {
+  season = apart([solo(0, 5), solo(0, 5), solo(0, 5), solo(0, 4, game: 1), solo(0, 4, game: 2)])
+  expect picked(season, 1, 3) == [0, 3, 4]
+}
+
+test "a burst gives its best shot, and a second only when nothing else is left" {
+  season = [solo(0, 4), solo(0, 5), solo(0, 3), solo(0, 1, burst: 1)]
+  expect picked(season, 1, 2) == [1, 3]
+  expect picked(season, 1, 3) == [0, 1, 3]
+}
+
+test "pins count toward a player's share, and stay even if there's no room" {
+  pin = Candidate { players: [0], is_pinned: true }
+  season = apart([solo(0, 5), pin, pin, solo(1, 1), solo(1, 1)])
+  expect picked(season, 2, 4) == [1, 2, 3, 4]
+  expect picked(season, 2, 1) == [1, 2]
+}
+
+test "a first pick is swapped out if it keeps a player from appearing" {
+  groups: List<List<Size>> = [[0, 1, 3, 4], [0, 1, 2], [3, 4, 5]]
+  expect picked(apart(groups.map(players => Candidate { players })), 6, 2) == [1, 2]
+}
+
+test "an empty season, or one with no players, is no trouble" {
+  expect picked([], each(0, 3), 5) == []
+  expect picked(apart([Candidate { players: [] }, Candidate { players: [], stars: 1 }]), 0, 1)
+    == [1]
+}
+
+type Few = Int where 0 <= it <= 5
+type AlbumSize = Int where 1 <= it <= 14
+data Drawn { shows: [Bool; 4], game: Few, burst: Few, stars: Few, pin: Few }
+
+fn season_of(drawn: [Drawn]) -> List<Candidate> {
+  everyone: List<Size> = [0, 1, 2, 3]
+  drawn.map(each => Candidate {
+    players: everyone.filter(player => each.shows[player]),
+    game: each.game,
+    burst: each.burst,
+    stars: each.stars,
+    is_pinned: each.pin == 5,
+  })
+}
+
+fn count_of(player: Size, candidates: [Candidate]) -> Int {
+  candidates.count(each => each.players.has(player))
+}
+
+test "without pins, everyone gets a share or all their pictures" (
+  drawn: List<Drawn>,
+  size: AlbumSize,
+) {
+  season = season_of(drawn).map(each => Candidate { ..each, is_pinned: false })
+  album = picked(season, 4, size).map(at => season[at])
+  for player in 0..4 {
+    expect count_of(player, album) >= min(size / 4, count_of(player, season))
+  }
+}
+
+test "a player goes short only if every other pick is needed" (
+  drawn: List<Drawn>,
+  size: AlbumSize,
+) {
+  season = season_of(drawn)
+  album = picked(season, 4, size).map(at => season[at])
+  share = max(size / 4, 1)
+  for player in 0..4 {
+    if count_of(player, album) >= min(share, count_of(player, season)) { continue }
+    expect album.all(
+      pick => pick.is_pinned or pick.players.any(each => count_of(each, album) <= share)
+    )
+  }
+}
+
+test "a burst is repeated only for a share, or if no other is left" (
+  drawn: List<Drawn>,
+  size: AlbumSize,
+) {
+  season = season_of(drawn)
+  album = picked(season, 4, size).map(at => season[at])
+  if season.all(each => album.any(pick => pick.burst == each.burst)) { return }
+  for pick in album {
+    if pick.is_pinned or album.count(each => each.burst == pick.burst) == 1 { continue }
+    expect pick.players.any(each => count_of(each, album) <= max(size / 4, 1))
+  }
+}
