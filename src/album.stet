@@ -1,0 +1,106 @@
+// Plans which pictures the album will hold.
+import ./balance { Candidate }
+import ./permissions { Child }
+import ./pictures { Picture }
+import ./problem { Problem }
+import ./search
+import ./season { Season, is_permitted }
+
+pub type AlbumSize = Size where it >= 1
+
+pub type Album {
+  pub readonly season: Season,
+  pub readonly size: AlbumSize,  // as asked for. There may be too few pictures, or too many pins.
+  pub readonly usable: List<Picture>,
+  pub readonly pictures: List<Picture>,
+}
+  // A picture appears only if every child in it has permission.
+  claim every picture in @pictures { is_permitted(@season.replies, picture) }
+
+// `missing` has the files that are listed but can't be found.
+pub fn plan(season: Season, missing: Set<Text>, size: AlbumSize) -> Album {
+  claim fails == any picture in season.pictures {
+    picture.is_pinned and is_permitted(season.replies, picture) and missing.has(picture.file)
+  }
+
+  claim if succeeds { result.season == season and result.size == size }
+
+  // Pinned pictures stay unless permission forbids them.
+  claim if succeeds {
+    every picture in season.pictures {
+      if picture.is_pinned and is_permitted(season.replies, picture) {
+        result.pictures.has(picture)
+      }
+    }
+  }
+
+  // No picture is made up, or used twice.
+  claim if succeeds {
+    every picture in result.pictures {
+      result.pictures.count(each => each == picture)
+        <= season.pictures.count(each => each == picture)
+    }
+  }
+
+  // The album has the size that was asked for, unless there are too few pictures or too many pins.
+  claim if succeeds {
+    result.usable == season.pictures.filter(
+      each => is_permitted(season.replies, each) and not missing.has(each.file)
+    )
+  }
+
+  claim if succeeds {
+    result.pictures.size
+      == max(min(size, result.usable.size), result.usable.count(each => each.is_pinned))
+  }
+
+  for picture in season.pictures {
+    if picture.is_pinned and season.may_share(picture) and missing.has(picture.file) {
+      fail Problem { message: "{picture.file} is pinned, but its file is missing" }
+    }
+  }
+
+  usable = season.pictures.filter(each => season.may_share(each) and not missing.has(each.file))
+  players = permissions.players(season.replies)
+  picks = search.choose(describe(usable, players), players.size, size)
+  Album { season, size, pictures: keep_picked(usable, picks), usable }
+}
+
+fn describe(usable: [Picture], players: [Child]) -> List<Candidate> {
+  claim result.size == usable.size
+  claim every at in 0..usable.size { result[at].is_pinned == usable[at].is_pinned }
+  claim result.count(each => each.is_pinned) == usable.count(each => each.is_pinned)
+
+  everyone = List.filled_by(players.size, player => Size(player))
+  var games = Map<Text, Size>(), bursts = Map<Int, Size>(), candidates = List<Candidate>()
+  for picture in usable {
+    candidates.push(Candidate {
+      players: everyone.filter(player => picture.shows(players[player])),
+      game: games.get_or_insert(picture.game, games.size),
+      burst: bursts.get_or_insert(picture.burst, bursts.size),
+      stars: picture.stars,
+      is_pinned: picture.is_pinned,
+    })
+  }
+
+  candidates
+}
+
+fn keep_picked(usable: [Picture], picks: [Bool]) -> List<Picture> {
+  require picks.size == usable.size
+  claim result.size == search.count_picked(picks)
+  claim every at in 0..usable.size {
+    if picks[at] { result.has(usable[at]) }
+  }
+
+  claim every picture: Picture {
+    result.count(each => each == picture) <= usable.count(each => each == picture)
+  }
+
+  var kept = List<Picture>()
+  for at, picture in usable {
+    if picks[at] { kept.push(picture) }
+  }
+
+  kept
+}

@@ -1,0 +1,34 @@
+fn season_of(pictures: Str, answers: Str = "Ann,yes\nBo,yes\nCy,no\nDi,") -> Season {
+  Season.parse("file,game,children,rating,pinned\n{pictures}", "child,permission\n{answers}")
+}
+
+fn files(season: Season, size: AlbumSize, missing: [Text] = []) -> Text {
+  plan(season, Set.of(missing), size).pictures.map(picture => picture.file).join(" ")
+}
+
+test "one child without permission keeps a picture out, pinned or not" {
+  children = each("Ann;Cy", "Di;Ann", "Ann;Stranger", "\"Ann, Bo\"", "Ann;nobody", "")
+  expect files(season_of("a,,{children},5,{each("yes", "")}\nb,,Ann,1,"), 2) == "b"
+}
+
+test "a picture of nobody needs no permission, but is the last choice" {
+  season = season_of("field,,nobody,5,\na,,Ann,1,\nb,,Ann,1,")
+  expect files(season, 2) == "a b" and files(season, 3) == "field a b"
+}
+
+test "pins stay, however poor or many" {
+  season = season_of("a,,Ann,5,\nb,,Ann,0,yes\nc,,nobody,0,yes\nd,,Bo,1,")
+  expect files(season, 1) == "b c" and files(season, 3) == "b c d"
+}
+
+test "a child who is named twice in a picture counts once" {
+  expect files(season_of("a,,Ann;ann,5,\nb,,Ann,4,\nc,,Ann,3,\nd,,Bo,1,\ne,,Bo,1,"), 4) == "a b d e"
+}
+
+test "a missing file is passed over, unless it's a pin that may be shared" {
+  season = season_of("a,,Ann,5,\nb,,Ann,1,\nc,,Cy,1,yes\nd,,Bo,1,yes")
+  expect files(season, 2, missing: ["a", "c"]) == "b d"
+  expect files(season, 2, missing: ["d"]) fails Problem {
+    message: "d is pinned, but its file is missing",
+  }
+}

@@ -1,0 +1,33 @@
+// The two lists together, and the rule about which pictures may be shared.
+import ./permissions { Reply }
+import ./pictures { Picture }
+import ./sheet
+
+pub data Season {
+  pictures: List<Picture>,
+  replies: List<Reply>,
+  unused_columns: List<Text> = [],  // reported, in case one is a misspelled heading
+}
+
+pub fn Season.parse(pictures_csv: [u8], permissions_csv: [u8]) -> Season {
+  picture_sheet = sheet.parse(pictures.layout, pictures_csv)
+  reply_sheet = sheet.parse(permissions.layout, permissions_csv)
+  Season {
+    pictures: pictures.read_pictures(picture_sheet.rows),
+    replies: permissions.read_replies(reply_sheet.rows),
+    unused_columns: picture_sheet.unused_columns + reply_sheet.unused_columns,
+  }
+}
+
+// We know who is in the picture, and each of their families has said yes.
+pub spec fn is_permitted(replies: [Reply], picture: Picture) -> Bool {
+  picture.children is some(children)
+    and every child in children { permissions.has_said_yes(replies, child) }
+}
+
+pub fn Season.may_share(self, picture: Picture) -> Bool {
+  claim result == is_permitted(@replies, picture)
+
+  children = picture.children else return false
+  children.all(child => permissions.answer_for(@replies, child) == :yes)
+}
