@@ -1,0 +1,109 @@
+// Describes an album to the volunteer.
+import printf
+import unicode
+import ./album { Album }
+import ./standings { Standing }
+
+pub fn describe(album: Album) -> Text {
+  rows = standings.of_album(album)
+  sections = [summary(album, rows), children_table(rows), games_table(album), notes(album)]
+  sections.filter(section => not section.is_empty()).join("\n")
+}
+
+// Names come from the lists, so they mustn't be able to add a line or control the terminal.
+pub fn lines(texts: [Text]) -> Text {
+  texts.map(text => "{printf.replace_control_chars(text)}\n").join("")
+}
+
+pub fn count_pictures(count: Int) -> Text { count.with_noun("picture", "pictures") }
+
+fn summary(album: Album, rows: [Standing]) -> Text {
+  count = album.pictures.size
+  var texts: List<Text> = [
+    "Album: {count_pictures(count)}, from {album.usable.size} usable of {album.season.pictures.size} listed.",
+  ]
+  if count < album.size {
+    texts.push("That's {album.size - count} short of the {album.size} asked for.")
+  }
+
+  if count > album.size {
+    texts.push("That's more than the {album.size} asked for, since every pin stays.")
+  }
+
+  if rows.any(row => row.is_player) {
+    short = rows.count(row => row.shortfall > 0)
+    verdict = if short == 0 { "Nobody is" } else { short.with_noun("player is", "players are") }
+    texts.push("Fair share: {count_pictures(standings.fair_share(album))} each. {verdict} short.")
+  }
+
+  lines(texts)
+}
+
+fn children_table(rows: [Standing]) -> Text {
+  var cells: List<List<Text>> = [["Child", "In album", "Short by", "Usable", "Listed", "Note"]]
+  for row in rows {
+    shortfall = if row.is_player { "{row.shortfall}" } else { "-" }
+    cells.push([
+      row.child.name,
+      "{row.in_album}",
+      shortfall,
+      "{row.usable}",
+      "{row.listed}",
+      remark(row),
+    ])
+  }
+
+  unicode.format_table(cells, [:left, :right, :right, :right, :right, :left])
+}
+
+fn remark(row: Standing) -> Text {
+  match row.answer {
+    :no => "family said no"
+    :unclear => "unclear answer, taken as no"
+    :missing => "no answer, taken as no"
+    :yes if not row.is_player => "guest"
+    :yes if row.shortfall == 0 => ""
+    :yes if row.in_album < row.usable => "needs a larger album or fewer pins"
+    :yes if row.usable < row.listed => "their other pictures can't be used"
+    :yes => "needs more pictures"
+  }
+}
+
+fn games_table(album: Album) -> Text {
+  var counts = Map<Text, Int>()
+  for picture in album.season.pictures { counts[picture.game] = 0 }
+  for picture in album.pictures { counts.increment(picture.game) }
+
+  var cells: List<List<Text>> = [["Game", "In album"]]
+  for game, count in counts {
+    cells.push([if game.is_empty() { "(none)" } else { game }, "{count}"])
+  }
+
+  unicode.format_table(cells, [:left, :right])
+}
+
+fn notes(album: Album) -> Text {
+  var texts = List<Text>()
+  usable_files = Set.of(album.usable.map(picture => picture.file))
+  for picture in album.season.pictures {
+    if usable_files.has(picture.file) { continue }
+    if album.season.may_share(picture) {
+      texts.push("Left out {picture.file}, whose file is missing.")
+    } else if picture.is_pinned {
+      texts.push("Left out {picture.file}, which is pinned but lacks permission.")
+    }
+  }
+
+  unlisted = album.season.pictures.count(picture => picture.children is none)
+  if unlisted > 0 {
+    texts.push("Left out {count_pictures(unlisted)} with a blank list of children.")
+  }
+
+  repeats = album.pictures.size - Set.of(album.pictures.map(picture => picture.burst)).size
+  if repeats > 0 {
+    texts.push("Used {count_pictures(repeats)} from the same burst as another.")
+  }
+
+  for column in album.season.unused_columns { texts.push("Ignored the column \"{column}\".") }
+  lines(texts)
+}

@@ -1,0 +1,62 @@
+import ./album as albums
+import ./season { Season }
+
+fn report_on(pictures: Str, answers: Str, size: albums.AlbumSize) -> Text {
+  season = Season.parse("file,game,children,rating,pinned,burst\n{pictures}", answers)
+  describe(albums.plan(season, Set.of(["gone"]), size))
+}
+
+test "the report explains each shortfall, and what was left out" {
+  pictures = """
+    a,Owls,Ann;Sis,3,,x
+    b,Owls,Ann,3,,x
+    c,Cubs,Bo,3,,
+    d,Cubs,Bo;Cy,3,yes,
+    e,Bats,Gus,3,,
+    f,,,3,,
+    gone,,Ann,3,,
+    """
+  answers =
+    "child,permission,guest,phone\nAnn,yes,,\nBo,yes,,\nCy,no,,\nDi,yes,,\nEd,ask,,\nSis,yes,yes,"
+  expect report_on(pictures, answers, 6) == """
+    Album: 3 pictures, from 3 usable of 7 listed.
+    That's 3 short of the 6 asked for.
+    Fair share: 2 pictures each. 2 players are short.
+
+    Child  In album  Short by  Usable  Listed  Note
+    Ann           2         0       2       3
+    Bo            1         1       1       2  their other pictures can't be used
+    Cy            0         -       0       1  family said no
+    Di            0         2       0       0  needs more pictures
+    Ed            0         -       0       0  unclear answer, taken as no
+    Sis           1         -       1       1  guest
+    Gus           0         -       0       1  no answer, taken as no
+
+    Game    In album
+    Owls           2
+    Cubs           1
+    Bats           0
+    (none)         0
+
+    Left out d, which is pinned but lacks permission.
+    Left out gone, whose file is missing.
+    Left out 1 picture with a blank list of children.
+    Used 1 picture from the same burst as another.
+    Ignored the column "phone".
+
+    """
+}
+
+test "the report says when pins leave no room" {
+  text = report_on("a,,Ann,3,yes,\nb,,Ann,3,yes,\nc,,Bo,3,,", "child,permission\nAnn,y\nBo,y", 1)
+  expect text.contains("That's more than the 1 asked for, since every pin stays.\n")
+  expect text.contains("Fair share: 1 picture each. 1 player is short.\n")
+  expect text.contains(
+    "Bo            0         1       1       1  needs a larger album or fewer pins\n"
+  )
+}
+
+test "a list can't put control characters in the report" {
+  text = report_on("\u{1b}a,\u{1b}b,\u{1b}c,3,yes,", "child,permission,\u{1b}d", 1)
+  expect not text.has(0x1b)
+}
