@@ -6,7 +6,7 @@ import ./problem { Problem }
 import ./search
 import ./season { Season, is_permitted }
 
-pub type AlbumSize = Size where it >= 1
+pub type AlbumSize = Int where it >= 1
 
 pub type Album {
   pub readonly season: Season,
@@ -62,7 +62,7 @@ pub fn plan(season: Season, missing: Set<Text>, size: AlbumSize) -> Album {
 
   usable = season.pictures.filter(each => season.may_share(each) and not missing.has(each.file))
   players = permissions.players(season.replies)
-  picks = search.choose(describe(usable, players), players.size, size)
+  picks = search.choose(describe(usable, players), players.size, min(size, usable.size))
   Album { season, size, pictures: keep_picked(usable, picks), usable }
 }
 

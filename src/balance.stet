@@ -25,13 +25,13 @@ pub data Cost {
 pub Cost is Ordered
 
 // The number of pictures that each player is owed. It's rounded down so that everyone's fits.
-pub fn fair_share(album_size: Size, player_count: Size) -> Size {
+pub fn fair_share(album_size: Int, player_count: Size) -> Int {
   if player_count == 0 { 0 } else { max(album_size / player_count, 1) }
 }
 
 // What the album holds so far.
 pub type Tally {
-  share: Size,
+  share: Int,
   by_player: List<Int>,
   by_game: List<Int>,
   by_burst: List<Int>,

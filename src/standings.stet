@@ -12,10 +12,10 @@ pub data Standing {
   in_album: Size,
   usable: Size,
   listed: Size,
-  shortfall: Size,
+  shortfall: Int,
 }
 
-pub fn fair_share(album: Album) -> Size {
+pub fn fair_share(album: Album) -> Int {
   balance.fair_share(album.size, permissions.players(album.season.replies).size)
 }
 

@@ -1,0 +1,27 @@
+// Reads the folder that has the two lists and the original pictures. Nothing here writes to it.
+import io
+import ./permissions
+import ./pictures { Picture }
+import ./season { Season }
+
+pub fn load(folder: Path) -> Season {
+  Season.parse(
+    io.read("{folder}/{pictures.layout.file}"),
+    io.read("{folder}/{permissions.layout.file}"),
+  )
+}
+
+// Returns the files of the pictures that may be shared, but aren't there.
+pub fn find_missing(folder: Path, season: Season) -> Set<Text> {
+  var missing = Set<Text>()
+  for picture in season.pictures {
+    if not season.may_share(picture) { continue }
+    if io.stat(path_of(folder, picture))?.kind != :file { missing.add(picture.file) }
+  }
+
+  missing
+}
+
+fn path_of(folder: Path, picture: Picture) -> Path {
+  folder.inside(picture.file) else panic("a picture's path is checked as the list is read")
+}
