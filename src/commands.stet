@@ -1,14 +1,79 @@
 // The commands. Each returns its report.
-import ./album { AlbumSize }
+import io
+import ./album { Album, AlbumSize }
+import ./album_folder { Contents }
+import ./problem { Problem }
 import ./report
+import ./season { Season }
 import ./season_folder
 
-pub data Request { season: Path, size: AlbumSize }
+pub data Request { season: Path, album: Path, size: AlbumSize }
 
 pub fn preview(request: Request) -> Text {
-  claim never uses files except [files.read]
+  claim never uses files except [files.read, io.Folder.lock]
 
+  check_folders(request)
+  var contents = Contents.empty()
+  if io.exists(request.album) {
+    folder = io.Folder.open_to_read(request.album)
+    _lock = folder.lock(shared: true)
+    contents = album_folder.inspect(folder)
+  }
+
+  planned = plan(request, season_folder.load(request.season), contents)
+  "{report.describe(planned)}\nThis is a preview, so nothing has changed.\n"
+}
+
+pub fn fill(request: Request) -> Text {
+  check_folders(request)
+
+  // A mistake shouldn't leave an empty folder behind.
+  if not io.exists(request.album) { _ = preview(request) }
+  folder = io.Folder.open_or_create(request.album)
+
+  // The lists are read after any wait, so that an older answer can't undo a newer one.
+  _lock = folder.lock()
   season = season_folder.load(request.season)
+  contents = album_folder.inspect(folder)
+
+  // This comes first, so that a family's no takes effect even if the album can't be finished.
+  album_folder.withdraw(folder, contents, season)
+  planned = plan(request, season, contents)
+  album_folder.fill(folder, contents, planned, request.season)
+  "{report.describe(planned)}\nThe album is finished.\n"
+}
+
+fn check_folders(request: Request) {
+  if io.is_within(request.season, request.album) {
+    fail Problem { message: "the album needs a folder of its own, without the season in it" }
+  }
+}
+
+fn plan(request: Request, season: Season, contents: Contents) -> Album {
+  claim if succeeds { contents.strangers.is_empty() and result.season == season }
+
+  // Nobody has said who is in these, so the album could be neither vouched for nor counted.
+  if not contents.strangers.is_empty() {
+    fail Problem {
+      message: "move out of the album what fair-album didn't put there: {name_some(contents.strangers)}",
+    }
+  }
+
   missing = season_folder.find_missing(request.season, season)
-  report.describe(album.plan(season, missing, request.size))
+  for picture in season.pictures {
+    // The album may have the only copy that's left, which passing over the picture would remove.
+    if missing.has(picture.file) and contents.copies.has(picture.copy_name()) {
+      fail Problem {
+        message: "{picture.file} is in the album, but its original is missing. Put it back, or delete its row",
+      }
+    }
+  }
+
+  album.plan(season, missing, request.size)
+}
+
+fn name_some(names: [Text]) -> Text {
+  first = names.first_items(5)
+  first.join(", ")
+    + if first.size < names.size { " and {names.size - first.size} more" } else { "" }
 }

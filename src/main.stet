@@ -8,7 +8,10 @@ import ./problem { Problem }
 // Makes a season album that gives every player a fair showing, and honors each family's choice.
 // SEASON is a folder with the pictures, pictures.csv and permissions.csv.
 type Command =
-  | preview(season: cli.File, Options)  // show each player's count and any shortfall
+  // show what fill would do, and change nothing
+  | preview(season: cli.File, album: cli.File, Options)
+  // make or revise the album in the folder ALBUM
+  | fill(season: cli.File, album: cli.File, Options)
 
 data Options {
   size: AlbumSize,  // how many pictures the album should have
@@ -18,9 +21,13 @@ Command is cli.Cli
 
 fn run(command: Command) -> Text {
   match command {
-    :preview(season, options) =>
-      commands.preview(Request { season: season.path(), size: options.size })
+    :preview(season, album, options) => commands.preview(request(season, album, options))
+    :fill(season, album, options) => commands.fill(request(season, album, options))
   }
+}
+
+fn request(season: cli.File, album: cli.File, options: Options) -> Request {
+  Request { season: season.path(), album: album.path(), size: options.size }
 }
 
 fn complain(message: Str) -> u8 { io.report(1, "fair-album: {system.unquoted_line(message)}") }
@@ -28,10 +35,13 @@ fn complain(message: Str) -> u8 { io.report(1, "fair-album: {system.unquoted_lin
 fn main() -> u8 {
   command = cli.read<Command>("fair-album") catch e { return cli.report(e) }
   report = run(command) catch e {
-    return match e {
+    code = match e {
       Problem(problem) => complain(problem.message)
       io.Error(error) => complain(error.unquoted())
     }
+
+    if command is not :fill(..) { return code }
+    return complain("the album isn't finished, so don't share it until fill succeeds")
   }
 
   io.write_stdout(report) catch e { return complain("the report was lost: {e.unquoted()}") }

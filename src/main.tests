@@ -1,5 +1,7 @@
 // These tests run the real main on a simulated machine.
-import server/scenarios { CommandResult, remove_file, run_command, write_file }
+import server/scenarios {
+  CommandResult, main_host, read_file, remove_file, run_command, write_file,
+}
 
 const picture_list = """
   file,game,children,rating,pinned
@@ -29,9 +31,30 @@ fn with_season(scene: fn()) {
   })
 }
 
+fn files_on_disk() -> Map<Text, List<u8>> { main_host().edit_disk(disk => copy disk.files) }
+
+// Lists all that's in the album but its record.
+fn in_album() -> Text {
+  names =
+    files_on_disk().keys().filter_map(path => path.strip_prefix("album/").map(name => "{name}"))
+  names.filter(name => name != ".fair-album").sorted().join(" ")
+}
+
+fn fill(options: Str = "--size 3") -> Text {
+  outcome = run_command("fill season album {options}")
+  expect outcome.stderr == "" and outcome.exit_code == 0
+  outcome.stdout
+}
+
+fn expect_fill_to_stop(message: Str, arguments: Str = "season album --size 3") {
+  warning = "the album isn't finished, so don't share it until fill succeeds"
+  expect run_command("fill {arguments}")
+    == CommandResult { exit_code: 1, stderr: "fair-album: {message}\nfair-album: {warning}\n" }
+}
+
 test "a preview shows each player's count" with scenarios {
   with_season(() => {
-    expect run_command("preview season --size 3") == CommandResult {
+    expect run_command("preview season album --size 3") == CommandResult {
       stdout: """
         Album: 3 pictures, from 5 usable of 6 listed.
         Fair share: 1 picture each. Nobody is short.
@@ -45,6 +68,8 @@ test "a preview shows each player's count" with scenarios {
         Owls         2
         Cubs         1
 
+        This is a preview, so nothing has changed.
+
         """,
     }
   })
@@ -53,7 +78,7 @@ test "a preview shows each player's count" with scenarios {
 test "a picture whose file is missing isn't counted" with scenarios {
   with_season(() => {
     remove_file("season/cubs/1.jpg")
-    report = run_command("preview season --size 3").stdout
+    report = run_command("preview season album --size 3").stdout
     expect report.contains("Bo            1 ")
     expect report.contains("Left out cubs/1.jpg, whose file is missing.\n")
   })
@@ -61,26 +86,109 @@ test "a picture whose file is missing isn't counted" with scenarios {
 
 test "the largest size takes every usable picture" with scenarios {
   with_season(() => {
-    expect run_command("preview season --size {Int.max_value()}").stdout
+    expect run_command("preview season album --size {Int.max_value()}").stdout
       .starts_with("Album: 5 pictures")
   })
 }
 
 test "a wrong command line exits with 2, and a wrong list with 1" with scenarios {
   with_season(() => {
-    for arguments in ["", "preview", "preview season --size 0", "preview season --size many"] {
+    for arguments in [
+      "",
+      "preview",
+      "preview season album --size 0",
+      "preview season album --size many",
+    ] {
       expect run_command(arguments).exit_code == 2
     }
 
-    expect run_command("preview nowhere --size 3") == CommandResult {
+    expect run_command("preview nowhere album --size 3") == CommandResult {
       exit_code: 1,
       stderr: "fair-album: nowhere/pictures.csv: no such file or folder\n",
     }
 
     set_answers(",no")
-    expect run_command("preview season --size 3") == CommandResult {
+    expect run_command("preview season album --size 3") == CommandResult {
       exit_code: 1,
       stderr: "fair-album: permissions.csv, line 2: the child's name is blank\n",
     }
+  })
+}
+
+test "fill copies the pictures that the preview counted" with scenarios {
+  with_season(() => {
+    before = files_on_disk()
+    preview = run_command("preview season album --size 3").stdout
+    expect files_on_disk() == before and not main_host().edit_disk(disk => disk.is_folder("album"))
+    expect fill()
+      == preview.replace("This is a preview, so nothing has changed.", "The album is finished.")
+    expect in_album() == "cubs-1.jpg owls-1.jpg owls-2.jpg"
+    expect read_file("album/cubs-1.jpg") == "cubs/1.jpg"
+  })
+}
+
+test "a family that changes its mind is taken out, pins and all" with scenarios {
+  with_season(() => {
+    _ = fill()
+    set_answers("Ann,yes\n{each("Bo,no", "Bo,", "", "Bo,yes\nBo,please remove")}")
+    _ = fill()
+    expect in_album() == "cubs-2.jpg cubs-3.jpg owls-1.jpg"
+    set_answers("")
+    _ = fill()
+    expect in_album() == ""
+  })
+}
+
+test "a copy that was deleted, or whose original has changed, is made again" with scenarios {
+  with_season(() => {
+    _ = fill()
+    remove_file("album/owls-1.jpg")
+    write_file("season/cubs/1.jpg", "cropped!!!")
+    _ = fill()
+    expect read_file("album/owls-1.jpg") == "owls/1.jpg"
+      and read_file("album/cubs-1.jpg") == "cropped!!!"
+  })
+}
+
+test "someone else's file is left alone and stops the album, but not a withdrawal" with scenarios {
+  with_season(() => {
+    _ = fill()
+    write_file("album/.DS_Store", "")
+    write_file("album/cubs-2.jpg", "mine")
+    set_answers("Ann,yes\nBo,no")
+    expect_fill_to_stop("move out of the album what fair-album didn't put there: cubs-2.jpg")
+    expect in_album() == ".DS_Store cubs-2.jpg owls-1.jpg"
+      and read_file("album/cubs-2.jpg") == "mine"
+  })
+}
+
+test "the last copy of a picture isn't removed, unless it lacks permission" with scenarios {
+  with_season(() => {
+    _ = fill()
+    remove_file("season/owls/1.jpg")
+    remove_file("season/cubs/1.jpg")
+    set_answers("Ann,yes\nBo,no")
+    expect_fill_to_stop(
+      "owls/1.jpg is in the album, but its original is missing. Put it back, or delete its row"
+    )
+    expect in_album() == "owls-1.jpg"
+  })
+}
+
+test "a wrong folder or a damaged record changes nothing" with scenarios {
+  with_season(() => {
+    write_file("album/.fair-album", "?")
+    before = files_on_disk()
+    expect_fill_to_stop("album/.fair-album is damaged. Start again with an empty folder")
+    expect_fill_to_stop(
+      "the album needs a folder of its own, without the season in it",
+      "season season --size 3",
+    )
+    expect_fill_to_stop(
+      "move out of the album what fair-album didn't put there: 1.jpg, 2.jpg, 3.jpg",
+      "season season/owls --size 3",
+    )
+    expect_fill_to_stop("typo/pictures.csv: no such file or folder", "typo new --size 3")
+    expect files_on_disk() == before and not main_host().edit_disk(disk => disk.is_folder("new"))
   })
 }

@@ -22,6 +22,10 @@ pub fn find_missing(folder: Path, season: Season) -> Set<Text> {
   missing
 }
 
+pub fn read_original(folder: Path, picture: Picture) -> List<u8> {
+  io.read(path_of(folder, picture))
+}
+
 fn path_of(folder: Path, picture: Picture) -> Path {
   folder.inside(picture.file) else panic("a picture's path is checked as the list is read")
 }
