@@ -51,14 +51,20 @@ fn read_record(folder: io.Folder) -> Record? {
   }
 }
 
+spec fn is_of_permitted(season: Season, name: Str) -> Bool {
+  any picture in season.pictures {
+    picture.copy_name() == name and is_permitted(season.replies, picture)
+  }
+}
+
+spec fn Contents.is_ours(self, name: Str) -> Bool {
+  @unfinished.has(name) or (@record is some(record) and record.names.has(name))
+}
+
 // Returns the copies that aren't of a listed picture with permission.
 pub fn Contents.forbidden(self, season: Season) -> List<Text> {
   claim every name in result { @copies.has(name) }
-  claim every name in @copies {
-    result.has(name) or any picture in season.pictures {
-      picture.copy_name() == name and is_permitted(season.replies, picture)
-    }
-  }
+  claim every name in @copies { result.has(name) or is_of_permitted(season, name) }
 
   permitted = season.pictures.filter(picture => season.may_share(picture))
   names = permitted.map(picture => picture.copy_name())
@@ -67,28 +73,48 @@ pub fn Contents.forbidden(self, season: Season) -> List<Text> {
 
 // Takes out the forbidden copies. It needs no plan and no free space, so little can stop it.
 pub fn withdraw(folder: io.Folder, contents: Contents, season: Season) {
+  claim never uses files except [io.Folder.remove]
+  claim before io.Folder.remove(_, name, _) { contents.is_ours(name) }
+  claim if succeeds {
+    every name in contents.copies {
+      is_of_permitted(season, name)
+        or any io.Folder.remove(_, removed, _) returned _ { removed == name }
+    }
+  }
+
   for name in contents.unfinished { folder.remove(name) }
-  for name in contents.forbidden(season) { remove_copy(folder, contents, name) }
+  for name in contents.forbidden(season) { folder.remove(name) }
 }
 
 // Makes the folder hold just the album. The record covers every copy at every step, so that a run
 // which is cut off can be finished, or revised, by the next.
 pub fn fill(folder: io.Folder, contents: Contents, album: Album, originals: Path) {
   proved require contents.strangers.is_empty()
+  claim never uses files except [files.read, io.Folder.remove, io.Folder.save]
+  claim before io.Folder.remove(_, name, _) { contents.is_ours(name) }
+
+  // Just the album's pictures are copied in, and every other copy is taken out.
+  claim before copy_in(_, _, picture, _) { album.pictures.has(picture) }
+  claim if succeeds {
+    every picture in album.pictures {
+      any copy_in(_, _, copied, _) returned _ { copied == picture }
+    }
+  }
+
+  claim if succeeds {
+    every name in contents.copies {
+      album.pictures.any(picture => picture.copy_name() == name)
+        or any io.Folder.remove(_, removed, _) returned _ { removed == name }
+    }
+  }
 
   names = album.pictures.map(picture => picture.copy_name())
   for name in contents.copies {
-    if not names.has(name) { remove_copy(folder, contents, name) }
+    if not names.has(name) { folder.remove(name) }
   }
 
   folder.save(record_name, json.encode(Record { size: album.size, names }))
   for picture in album.pictures { copy_in(folder, album.season, picture, originals) }
-}
-
-fn remove_copy(folder: io.Folder, contents: Contents, name: Str) {
-  proved require contents.record is some(record) and record.names.has(name)
-
-  folder.remove(name)
 }
 
 // An existing copy is compared, since a child may have been cropped out of the original.

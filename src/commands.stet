@@ -25,6 +25,13 @@ pub fn preview(request: Request) -> Text {
 }
 
 pub fn fill(request: Request) -> Text {
+  // The report is of the very album that was written.
+  claim if succeeds {
+    last album_folder.fill(_, _, written, _) returned _
+      and last report.describe(described) returned _
+      and identical(described, written)
+  }
+
   check_folders(request)
 
   // A mistake shouldn't leave an empty folder behind.

@@ -2,8 +2,18 @@ import cli
 import io
 import system
 import ./album { AlbumSize }
+import ./album_folder
 import ./commands { Request }
 import ./problem { Problem }
+
+// These are the only ways in which the program changes the disk.
+claim never uses files except [
+  files.read,
+  io.Folder.lock,
+  io.Folder.open_or_create,
+  album_folder.withdraw,
+  album_folder.fill,
+]
 
 // Makes a season album that gives every player a fair showing, and honors each family's choice.
 // SEASON is a folder with the pictures, pictures.csv and permissions.csv.
