@@ -17,8 +17,9 @@ pub type Album {
   // A picture appears only if every child in it has permission.
   claim every picture in @pictures { is_permitted(@season.replies, picture) }
 
-// `missing` has the files that are listed but can't be found.
-pub fn plan(season: Season, missing: Set<Text>, size: AlbumSize) -> Album {
+// `missing` has the files that are listed but can't be found. `earlier` has the names of the copies
+// in the album that is being revised.
+pub fn plan(season: Season, missing: Set<Text>, size: AlbumSize, earlier: [Text] = []) -> Album {
   claim fails == any picture in season.pictures {
     picture.is_pinned and is_permitted(season.replies, picture) and missing.has(picture.file)
   }
@@ -62,11 +63,12 @@ pub fn plan(season: Season, missing: Set<Text>, size: AlbumSize) -> Album {
 
   usable = season.pictures.filter(each => season.may_share(each) and not missing.has(each.file))
   players = permissions.players(season.replies)
-  picks = search.choose(describe(usable, players), players.size, min(size, usable.size))
+  candidates = describe(usable, players, Set.of(earlier))
+  picks = search.choose(candidates, players.size, min(size, usable.size))
   Album { season, size, pictures: keep_picked(usable, picks), usable }
 }
 
-fn describe(usable: [Picture], players: [Child]) -> List<Candidate> {
+fn describe(usable: [Picture], players: [Child], earlier: Set<Text>) -> List<Candidate> {
   claim result.size == usable.size
   claim every at in 0..usable.size { result[at].is_pinned == usable[at].is_pinned }
   claim result.count(each => each.is_pinned) == usable.count(each => each.is_pinned)
@@ -80,6 +82,7 @@ fn describe(usable: [Picture], players: [Child]) -> List<Candidate> {
       burst: bursts.get_or_insert(picture.burst, bursts.size),
       stars: picture.stars,
       is_pinned: picture.is_pinned,
+      was_picked: earlier.has(picture.copy_name()),
     })
   }
 

@@ -8,7 +8,11 @@ pub data Candidate {
   burst: Size = 0,
   stars: Int = 0,
   is_pinned: Bool = false,
+  was_picked: Bool = false,  // it's in the album that is being revised
 }
+
+// More than any rating, so that a revision never replaces a picture just for a better one.
+const stars_for_staying = 6
 
 // What adding a picture would change. Lower is better, and each field outranks all those after it.
 //
@@ -85,12 +89,13 @@ pub fn Tally.cost_of_adding(self, candidate: Candidate) -> Cost {
   scale = max(@by_player.size, 1)
   uneven_players = scale * squared_extras - square_growth(@extras, extras)
   uneven_games = square_growth(@by_game[candidate.game], 1)
+  merit = candidate.stars + if candidate.was_picked { stars_for_staying } else { 0 }
   Cost {
     unseen_players,
     squared_shortfalls,
     burst_pairs: @by_burst[candidate.burst],
     without_players: Int(candidate.players.is_empty()),
-    blend: uneven_players + scale * (uneven_games - candidate.stars),
+    blend: uneven_players + scale * (uneven_games - merit),
   }
 }
 

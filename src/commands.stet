@@ -7,7 +7,7 @@ import ./report
 import ./season { Season }
 import ./season_folder
 
-pub data Request { season: Path, album: Path, size: AlbumSize }
+pub data Request { season: Path, album: Path, size: AlbumSize?, is_fresh: Bool }
 
 pub fn preview(request: Request) -> Text {
   claim never uses files except [files.read, io.Folder.lock]
@@ -76,7 +76,14 @@ fn plan(request: Request, season: Season, contents: Contents) -> Album {
     }
   }
 
-  album.plan(season, missing, request.size)
+  size = request.size
+    else contents.record?.size
+    else fail Problem { message: "a new album needs a --size" }
+  if contents.record is some(record) and not request.is_fresh {
+    album.plan(season, missing, size, earlier: record.names)
+  } else {
+    album.plan(season, missing, size)
+  }
 }
 
 fn name_some(names: [Text]) -> Text {

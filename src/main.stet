@@ -24,7 +24,8 @@ type Command =
   | fill(season: cli.File, album: cli.File, Options)
 
 data Options {
-  size: AlbumSize,  // how many pictures the album should have
+  size: AlbumSize?,  // how many pictures to choose. A revision keeps its size unless you say
+  fresh: Bool,       // choose again from scratch, with no preference for the earlier picks
 }
 
 Command is cli.Cli
@@ -37,7 +38,12 @@ fn run(command: Command) -> Text {
 }
 
 fn request(season: cli.File, album: cli.File, options: Options) -> Request {
-  Request { season: season.path(), album: album.path(), size: options.size }
+  Request {
+    season: season.path(),
+    album: album.path(),
+    size: options.size,
+    is_fresh: options.fresh,
+  }
 }
 
 fn complain(message: Str) -> u8 { io.report(1, "fair-album: {system.unquoted_line(message)}") }

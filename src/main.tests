@@ -192,3 +192,27 @@ test "a wrong folder or a damaged record changes nothing" with scenarios {
     expect files_on_disk() == before and not main_host().edit_disk(disk => disk.is_folder("new"))
   })
 }
+
+test "a revision keeps its size and its picks, unless it's told otherwise" with scenarios {
+  with_season(() => {
+    expect_fill_to_stop("a new album needs a --size", "season album")
+    _ = fill()
+    write_file("season/pictures.csv", picture_list.replace("Cubs,Ann,3", "Cubs,Ann;Bo,5"))
+    _ = fill("")
+    expect in_album() == "cubs-1.jpg owls-1.jpg owls-2.jpg"
+    _ = fill("--fresh")
+    expect in_album() == "cubs-2.jpg owls-1.jpg owls-2.jpg"
+    _ = fill("--size 2")
+    _ = fill("")
+    expect in_album() == "cubs-2.jpg owls-2.jpg"
+  })
+}
+
+test "a late yes gets its share of a finished album" with scenarios {
+  with_season(() => {
+    _ = fill()
+    set_answers("Ann,yes\nBo,yes\nCy,yes")
+    _ = fill("")
+    expect in_album() == "cubs-1.jpg owls-2.jpg owls-3.jpg"
+  })
+}

@@ -2,6 +2,8 @@
 // full, and then swaps pictures until no single swap would make it better.
 import ./balance { Candidate, Cost, Tally }
 
+type Pool = earlier_picks | all
+
 // Returns whether each candidate is picked. A tie goes to the earlier one.
 pub fn choose(candidates: [Candidate], player_count: Size, size: Size) -> List<Bool> {
   claim has_pins(candidates, result)
@@ -13,7 +15,9 @@ pub fn choose(candidates: [Candidate], player_count: Size, size: Size) -> List<B
     if candidate.is_pinned { tally.add(candidate) }
   }
 
-  fill_up(candidates, edit picks, edit tally, size)
+  // A revision starts from the old album, so that it changes only what it has a reason to.
+  fill_up(candidates, edit picks, edit tally, size, :earlier_picks)
+  fill_up(candidates, edit picks, edit tally, size, :all)
   spec filled = count_picked(picks)
   while swap_each_pick(candidates, edit picks, edit tally) {
     invariant has_pins(candidates, picks) and count_picked(picks) == filled
@@ -30,17 +34,25 @@ pub spec fn has_pins(candidates: [Candidate], picks: [Bool]) -> Bool {
   }
 }
 
-fn fill_up(candidates: [Candidate], edit picks: List<Bool>, edit tally: Tally, size: Size) {
+// Adds the best pictures from the pool, until the album has this size or the pool runs out.
+fn fill_up(
+  candidates: [Candidate],
+  edit picks: List<Bool>,
+  edit tally: Tally,
+  size: Size,
+  pool: Pool,
+) {
   proved require has_pins(candidates, picks)
   claim has_pins(candidates, picks)
-  claim count_picked(picks) == max(min(size, picks.size), count_picked(old picks))
+  claim count_picked(old picks) <= count_picked(picks) <= max(size, count_picked(old picks))
+  claim if pool == :all { count_picked(picks) >= min(size, picks.size) }
 
   var count = picks.count(is_picked => is_picked)
   while count < size {
     invariant count == count_picked(picks) and count_picked(old picks) <= count
     invariant count <= max(size, count_picked(old picks))
 
-    (best, _) = cheapest(candidates, picks, tally) else return
+    (best, _) = cheapest(candidates, picks, tally, pool) else return
     picks[best] = true
     tally.add(candidates[best])
     count += 1
@@ -57,7 +69,7 @@ fn swap_each_pick(candidates: [Candidate], edit picks: List<Bool>, edit tally: T
   for at, candidate in candidates {
     if candidate.is_pinned or not picks[at] { continue }
     tally.remove(candidate)
-    if cheapest(candidates, picks, tally) is some((best, cost))
+    if cheapest(candidates, picks, tally, :all) is some((best, cost))
         and cost < tally.cost_of_adding(candidate) {
       picks[at] = false
       picks[best] = true
@@ -71,18 +83,15 @@ fn swap_each_pick(candidates: [Candidate], edit picks: List<Bool>, edit tally: T
   has_swapped
 }
 
-// Finds the best picture to add, of those that aren't picked.
-fn cheapest(candidates: [Candidate], picks: [Bool], tally: Tally) -> (Size, Cost)? {
+// Finds the best picture to add, of those in the pool that aren't picked.
+fn cheapest(candidates: [Candidate], picks: [Bool], tally: Tally, pool: Pool) -> (Size, Cost)? {
   require picks.size == candidates.size
-  claim if result is some((at, _)) {
-    at < picks.size and not picks[at]
-  } else {
-    not picks.has(false)
-  }
+  claim if result is some((at, _)) { at < picks.size and not picks[at] }
+  claim if result is none and pool == :all { not picks.has(false) }
 
   var best: (Size, Cost)? = none
   for at, candidate in candidates {
-    if picks[at] { continue }
+    if picks[at] or (pool == :earlier_picks and not candidate.was_picked) { continue }
     cost = tally.cost_of_adding(candidate)
     if best is some((_, lowest)) and lowest <= cost { continue }
     best = (at, cost)

@@ -49,7 +49,7 @@ test "an empty season, or one with no players, is no trouble" {
 
 type Few = Int where 0 <= it <= 5
 type AlbumSize = Int where 1 <= it <= 14
-data Drawn { shows: [Bool; 4], game: Few, burst: Few, stars: Few, pin: Few }
+data Drawn { shows: [Bool; 4], game: Few, burst: Few, stars: Few, pin: Few, was_picked: Bool }
 
 fn season_of(drawn: [Drawn]) -> List<Candidate> {
   everyone: List<Size> = [0, 1, 2, 3]
@@ -59,6 +59,7 @@ fn season_of(drawn: [Drawn]) -> List<Candidate> {
     burst: each.burst,
     stars: each.stars,
     is_pinned: each.pin == 5,
+    was_picked: each.was_picked,
   })
 }
 
@@ -103,4 +104,20 @@ test "a burst is repeated only for a share, or if no other is left" (
     if pick.is_pinned or album.count(each => each.burst == pick.burst) == 1 { continue }
     expect pick.players.any(each => count_of(each, album) <= max(size / 4, 1))
   }
+}
+
+test "a revision keeps a poor picture, but gives one up for a player who is short" {
+  kept = Candidate { players: [0], was_picked: true }
+  expect picked(apart([solo(0, 5), kept, kept]), 1, 2) == [1, 2]
+  expect picked(apart([solo(0, 5), kept, kept, solo(1, 0)]), 2, 2) == [2, 3]
+}
+
+fn after_picking(season: [Candidate], picks: [Bool]) -> List<Candidate> {
+  List.filled_by(season.size, at => Candidate { ..season[at], was_picked: picks[at] })
+}
+
+test "a revision with nothing new changes nothing" (drawn: List<Drawn>, size: AlbumSize) {
+  season = season_of(drawn)
+  picks = choose(season, 4, size)
+  expect choose(after_picking(season, picks), 4, size) == picks
 }
