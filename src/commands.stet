@@ -21,7 +21,7 @@ pub fn preview(request: Request) -> Text {
   }
 
   planned = plan(request, season_folder.load(request.season), contents)
-  "{report.describe(planned)}\nThis is a preview, so nothing has changed.\n"
+  write_up(planned, contents, "This is a preview, so nothing has changed.")
 }
 
 pub fn fill(request: Request) -> Text {
@@ -47,7 +47,12 @@ pub fn fill(request: Request) -> Text {
   album_folder.withdraw(folder, contents, season)
   planned = plan(request, season, contents)
   album_folder.fill(folder, contents, planned, request.season)
-  "{report.describe(planned)}\nThe album is finished.\n"
+  write_up(planned, contents, "The album is finished.")
+}
+
+fn write_up(planned: Album, contents: Contents, last_line: Str) -> Text {
+  changes = report.changes(planned, contents.copies, contents.forbidden(planned.season))
+  "{changes}{report.describe(planned)}\n{last_line}\n"
 }
 
 fn check_folders(request: Request) {

@@ -56,6 +56,10 @@ test "a preview shows each player's count" with scenarios {
   with_season(() => {
     expect run_command("preview season album --size 3") == CommandResult {
       stdout: """
+        add  owls-1.jpg  5/5  Ann
+        add  owls-2.jpg  2/5 pinned  Ann; Bo
+        add  cubs-1.jpg  4/5  Bo
+
         Album: 3 pictures, from 5 usable of 6 listed.
         Fair share: 1 picture each. Nobody is short.
 
@@ -87,7 +91,7 @@ test "a picture whose file is missing isn't counted" with scenarios {
 test "the largest size takes every usable picture" with scenarios {
   with_season(() => {
     expect run_command("preview season album --size {Int.max_value()}").stdout
-      .starts_with("Album: 5 pictures")
+      .contains("\nAlbum: 5 pictures")
   })
 }
 
@@ -214,5 +218,23 @@ test "a late yes gets its share of a finished album" with scenarios {
     set_answers("Ann,yes\nBo,yes\nCy,yes")
     _ = fill("")
     expect in_album() == "cubs-1.jpg owls-2.jpg owls-3.jpg"
+  })
+}
+
+test "a revision is previewed with what it would add and remove, and why" with scenarios {
+  with_season(() => {
+    _ = fill()
+    expect fill().starts_with("No pictures to add or remove.\n\nAlbum: 3 pictures")
+    set_answers("Ann,yes\nBo,no\nCy,yes")
+    before = files_on_disk()
+    expect run_command("preview season album --size 2").stdout.lines()[..4] == [
+      "remove  cubs-1.jpg  no longer permitted or listed",
+      "remove  owls-2.jpg  no longer permitted or listed",
+      "add     owls-3.jpg  5/5  Cy",
+      "",
+    ]
+    expect files_on_disk() == before
+    set_answers("Ann,yes\nBo,yes\nCy,yes")
+    expect fill().starts_with("remove  owls-1.jpg  to make room\nadd     owls-3.jpg  5/5  Cy\n\n")
   })
 }

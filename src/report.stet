@@ -10,12 +10,36 @@ pub fn describe(album: Album) -> Text {
   sections.filter(section => not section.is_empty()).join("\n")
 }
 
+// Lists what goes into and out of a folder that has these `copies`, and then a blank line.
+pub fn changes(album: Album, copies: [Text], forbidden: [Text]) -> Text {
+  names = album.pictures.map(picture => picture.copy_name())
+  var cells = List<List<Text>>()
+  for name in copies {
+    if names.has(name) { continue }
+    reason = if forbidden.has(name) { "no longer permitted or listed" } else { "to make room" }
+    cells.push(["remove", name, reason])
+  }
+
+  for at, picture in album.pictures {
+    if copies.has(names[at]) { continue }
+    children = (picture.children else []).map(child => child.name).join("; ")
+    cells.push([
+      "add",
+      names[at],
+      "{picture.stars}/5{if picture.is_pinned { " pinned" } else { "" }}  {children}",
+    ])
+  }
+
+  if cells.is_empty() { return "No pictures to add or remove.\n\n" }
+  unicode.format_table(cells, []) + "\n"
+}
+
 // Names come from the lists, so they mustn't be able to add a line or control the terminal.
-pub fn lines(texts: [Text]) -> Text {
+fn lines(texts: [Text]) -> Text {
   texts.map(text => "{printf.replace_control_chars(text)}\n").join("")
 }
 
-pub fn count_pictures(count: Int) -> Text { count.with_noun("picture", "pictures") }
+fn count_pictures(count: Int) -> Text { count.with_noun("picture", "pictures") }
 
 fn summary(album: Album, rows: [Standing]) -> Text {
   count = album.pictures.size
