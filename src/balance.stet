@@ -14,6 +14,10 @@ pub data Candidate {
 // More than any rating, so that a revision never replaces a picture just for a better one.
 const stars_for_staying = 6
 
+// Closing a gap of two pictures between players is worth twice this many stars. That has to beat
+// staying and the best rating together, or a late yes would get a bare share and no more.
+const evenness_weight = 6
+
 // What adding a picture would change. Lower is better, and each field outranks all those after it.
 //
 // Each is the exact change in a total over the whole album, such as a sum of squares. The search
@@ -95,7 +99,7 @@ pub fn Tally.cost_of_adding(self, candidate: Candidate) -> Cost {
     squared_shortfalls,
     burst_pairs: @by_burst[candidate.burst],
     without_players: Int(candidate.players.is_empty()),
-    blend: uneven_players + scale * (uneven_games - merit),
+    blend: evenness_weight * uneven_players + scale * (uneven_games - merit),
   }
 }
 

@@ -46,7 +46,7 @@ fn totals(album: [Candidate]) -> List<Int> {
     counts.sum(count => max(2 - count, 0).pow(2)),
     bursts.sum(n => n * (n - 1) / 2),
     album.count(each => each.players.is_empty()),
-    extras.sum(n => (3 * n - extras.sum()).pow(2)) / 3
+    evenness_weight * extras.sum(n => (3 * n - extras.sum()).pow(2)) / 3
       + 3 * (games.sum(n => n * n) - album.sum(each => each.stars)),
   ]
 }

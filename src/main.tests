@@ -1,6 +1,7 @@
 // These tests run the real main on a simulated machine.
 import server/scenarios {
-  CommandResult, main_host, read_file, remove_file, run_command, write_file,
+  CommandResult, check_concurrent, power_loss, main_host, read_file, remove_file, run_command,
+  write_file,
 }
 
 const picture_list = """
@@ -201,14 +202,14 @@ test "a revision keeps its size and its picks, unless it's told otherwise" with 
   with_season(() => {
     expect_fill_to_stop("a new album needs a --size", "season album")
     _ = fill()
-    write_file("season/pictures.csv", picture_list.replace("Cubs,Ann,3", "Cubs,Ann;Bo,5"))
+    write_file("season/pictures.csv", picture_list.replace("Owls,Ann,5", "Owls,Ann,0"))
     _ = fill("")
     expect in_album() == "cubs-1.jpg owls-1.jpg owls-2.jpg"
     _ = fill("--fresh")
-    expect in_album() == "cubs-2.jpg owls-1.jpg owls-2.jpg"
+    expect in_album() == "cubs-1.jpg cubs-2.jpg owls-2.jpg"
     _ = fill("--size 2")
     _ = fill("")
-    expect in_album() == "cubs-2.jpg owls-2.jpg"
+    expect in_album() == "cubs-1.jpg owls-2.jpg"
   })
 }
 
@@ -237,4 +238,61 @@ test "a revision is previewed with what it would add and remove, and why" with s
     set_answers("Ann,yes\nBo,yes\nCy,yes")
     expect fill().starts_with("remove  owls-1.jpg  to make room\nadd     owls-3.jpg  5/5  Cy\n\n")
   })
+}
+
+// Bo's two pictures have to come out, and two others go in.
+fn with_revision_due(scene: fn()) {
+  with_season(() => {
+    _ = fill()
+    set_answers("Ann,yes\nBo,no\nCy,yes")
+    scene()
+  })
+}
+
+fn expect_revised_album() {
+  expect in_album() == "cubs-2.jpg owls-1.jpg owls-3.jpg"
+  for name in in_album().words() { expect read_file("album/{name}") == name.replace("-", "/") }
+}
+
+test "whatever fails in a revision, success is true and the next run finishes it" with scenarios {
+  with_revision_due(() => {
+    if simulate(() => run_command("fill season album")).exit_code != 0 { _ = fill("") }
+    power_loss()
+    expect_revised_album()
+  })
+}
+
+test "a no takes out all that an interrupted first run left of that child" with scenarios {
+  with_season(() => {
+    _ = simulate(() => run_command("fill season album --size 3"))
+    set_answers("Ann,yes\nBo,no\nCy,yes")
+    _ = fill("--size 3 --fresh")
+    power_loss()
+    expect_revised_album()
+  })
+}
+
+test "a full disk doesn't stop a withdrawal" with scenarios {
+  with_revision_due(() => {
+    main_host().edit_disk(disk => disk.free_bytes = 0)
+    expect run_command("fill season album").exit_code == 1
+    expect not in_album().contains("cubs-1.jpg") and not in_album().contains("owls-2.jpg")
+  })
+}
+
+table Concurrent | arguments: Str {
+  smaller        | "fill season album --size 2"
+  larger         | "fill season album --size 4"
+  preview        | "preview season album"
+}
+
+test "two commands at once act as if one ran after the other" (
+  first: Concurrent,
+  second: Concurrent,
+) with scenarios {
+  with_revision_due(() => check_concurrent(first.arguments, second.arguments))
+}
+
+test "two first runs at once act as if one ran after the other" with scenarios {
+  with_season(() => check_concurrent(Concurrent.smaller.arguments, Concurrent.larger.arguments))
 }

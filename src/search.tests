@@ -112,6 +112,13 @@ test "a revision keeps a poor picture, but gives one up for a player who is shor
   expect picked(apart([solo(0, 5), kept, kept, solo(1, 0)]), 2, 2) == [2, 3]
 }
 
+test "a late yes is brought level with the others, beyond a bare share" {
+  kept = List.filled(4, Candidate { players: [0], stars: 5, was_picked: true })
+  pin = Candidate { players: [0, 1], is_pinned: true }
+  season = apart([pin, pin, pin] + kept + List.filled(4, solo(1, 0)))
+  expect picked(season, 2, 7).count(at => season[at].players.has(1)) == 5
+}
+
 fn after_picking(season: [Candidate], picks: [Bool]) -> List<Candidate> {
   List.filled_by(season.size, at => Candidate { ..season[at], was_picked: picks[at] })
 }
