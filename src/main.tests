@@ -296,3 +296,80 @@ test "two commands at once act as if one ran after the other" (
 test "two first runs at once act as if one ran after the other" with scenarios {
   with_season(() => check_concurrent(Concurrent.smaller.arguments, Concurrent.larger.arguments))
 }
+
+table Kid | text: Str {
+  ann     | "Ann"
+  bo      | "bo"
+  cy      | "CY"
+}
+
+table Said | text: Str {
+  yes      | "yes"
+  also_yes | "Y"
+  no       | "no"
+  blank    | ""
+}
+
+data DrawnPicture { kids: List<Kid>, is_pinned: Bool, is_home_game: Bool }
+data DrawnRun { said: [Said; 3], also_said: (Kid, Said)?, unlisted: Kid?, size: SmallSize }
+type SmallSize = Int where 1 <= it <= 6
+
+// Most children get one row, since random rows would leave few pictures that may be shared.
+fn DrawnRun.answers(self) -> List<(Kid, Said)> {
+  var rows = Kid.all.filter(kid => kid != @unlisted).map(kid => (kid, @said[Int(kid)]))
+  if @also_said is some(row) { rows.push(row) }
+  rows
+}
+
+// The spec's rules, checked on what is printed and what is on the disk, with none of the code's
+// help.
+fn expect_rules_to_hold(drawn: [DrawnPicture], run: DrawnRun, report: Str) {
+  agreed = Kid.all.filter(kid => {
+    said = run.answers().filter(answer => answer.0 == kid).map(answer => answer.1)
+    not said.is_empty() and not said.has(:no) and not said.has(:blank)
+  })
+
+  var album = List<DrawnPicture>(), allowed = 0, pins = 0
+  for at, picture in drawn {
+    is_allowed = not picture.kids.is_empty() and picture.kids.all(kid => agreed.has(kid))
+    contents = read_file("album/{at}.jpg")
+    if contents is some(text) {
+      expect is_allowed and text == "picture {at}"
+      album.push(picture)
+    }
+
+    if is_allowed { allowed += 1 }
+    if is_allowed and picture.is_pinned {
+      expect contents is not none
+      pins += 1
+    }
+  }
+
+  expect in_album().words().count() == album.size == max(min(run.size, allowed), pins)
+  for kid in Kid.all {
+    row = report.lines().first_where(line => line.starts_with("{kid.text} "))
+    reported = if row is some(line) { line.words().get(1) } else { "0" }
+    expect reported == "{album.count(picture => picture.kids.has(kid))}"
+  }
+}
+
+test "the rules hold through any revision" (
+  drawn: List<DrawnPicture>,
+  first: DrawnRun,
+  second: DrawnRun,
+) with scenarios {
+  scenarios.run(main, autostart: false, () => {
+    var list = "file,game,children,rating,pinned\n"
+    for at, picture in drawn {
+      kids = picture.kids.map(kid => kid.text).join(";")
+      list.add("{at}.jpg,{picture.is_home_game},{kids},{at % 6},{picture.is_pinned}\n")
+      write_file("season/{at}.jpg", "picture {at}")
+    }
+
+    write_file("season/pictures.csv", list)
+    for run in [first, second] {
+      set_answers(run.answers().map(((kid, said)) => "{kid.text},{said.text}").join("\n"))
+      expect_rules_to_hold(drawn, run, fill("--size {run.size}"))
+    }
+  })
+}

@@ -1,0 +1,89 @@
+#!/usr/bin/env python3
+# Runs the built program on a season of the spec's size, and checks the real folder that it fills.
+import collections
+import os
+import pathlib
+import random
+import subprocess
+
+PLAYERS = "Ava Ben Cam Dev Eli Fay Gus Hal Ivy Jo Kit Lou Max".split()
+POPULARITY = [30, 20, 15, 10, 8, 8, 6, 5, 4, 3, 3, 3, 5]
+Picture = collections.namedtuple("Picture", "file game children stars pinned burst")
+season, album = pathlib.Path("season"), pathlib.Path("album")
+
+
+def make_season():
+    rng = random.Random(1)
+    pictures = {}
+    while len(pictures) < 2000:
+        game, burst = rng.randrange(12), len(pictures)
+        children = sorted(set(rng.choices(PLAYERS, POPULARITY, k=rng.choice([1, 1, 2, 3]))))
+        (season / f"game{game}").mkdir(parents=True, exist_ok=True)
+        for _ in range(rng.choice([1, 1, 2, 6])):
+            file = f"game{game}/{len(pictures)}.jpg"
+            (season / file).write_bytes(rng.randbytes(2000))
+            pinned = len(pictures) % 500 == 0
+            picture = Picture(file, game, children, rng.randint(1, 5), pinned, burst)
+            pictures[file.replace("/", "-")] = picture
+
+    rows = [
+        f"{p.file},{p.game},{';'.join(p.children)},{p.stars},{p.pinned},{p.burst}\n"
+        for p in pictures.values()
+    ]
+    (season / "pictures.csv").write_text("file,game,children,rating,pinned,burst\n" + "".join(rows))
+    return pictures
+
+
+def run(*arguments):
+    return subprocess.run([os.environ["PROGRAM"], *arguments], capture_output=True, text=True)
+
+
+# Fills the album, checks the spec's rules, and returns the names in the folder.
+def fill(pictures, refusing, size):
+    rows = [f"{name},{'no' if name in refusing else 'yes'}\n" for name in PLAYERS]
+    (season / "permissions.csv").write_text("child,permission\n" + "".join(rows))
+    preview = run("preview", season, album, f"--size={size}")
+    filled = run("fill", season, album, f"--size={size}")
+    assert (preview.returncode, filled.returncode) == (0, 0), preview.stderr + filled.stderr
+    assert preview.stdout.splitlines()[:-1] == filled.stdout.splitlines()[:-1]
+
+    names = set(os.listdir(album)) - {".fair-album"}
+    allowed = {name for name, p in pictures.items() if not refusing & set(p.children)}
+    assert {name for name in allowed if pictures[name].pinned} <= names <= allowed
+    assert len(names) == min(size, len(allowed))
+    for name in names:
+        assert (album / name).read_bytes() == (season / pictures[name].file).read_bytes()
+
+    rows = [line.split() for line in filled.stdout.splitlines() if line]
+    reported = {row[0]: int(row[1]) for row in rows if row[0] in PLAYERS}
+    assert reported == {who: sum(who in pictures[n].children for n in names) for who in PLAYERS}
+    return names
+
+
+def check_balance(picks, refusing):
+    counts = [sum(who in p.children for p in picks) for who in PLAYERS if who not in refusing]
+    assert max(counts) - min(counts) <= 1, counts
+    games = [sum(p.game == game for p in picks) for game in range(12)]
+    assert max(games) - min(games) <= 2, games
+    assert len({p.burst for p in picks}) == len(picks)
+    assert sum(p.stars for p in picks) >= 4 * len(picks)
+
+
+pictures = make_season()
+earlier = None
+for refusing in [{"Max"}, {"Max", "Gus"}, {"Gus"}]:
+    names = fill(pictures, refusing, 60)
+    check_balance([pictures[name] for name in names], refusing)
+    assert earlier is None or len(names & earlier) >= 48, "a revision should keep most picks"
+    assert fill(pictures, refusing, 60) == names
+    earlier = names
+
+for size in [1000, 5000, 10]:
+    fill(pictures, set(), size)
+
+# A link in the season can't bring a file from elsewhere into the album.
+pathlib.Path("private.txt").write_text("private")
+(season / "link.jpg").symlink_to("../private.txt")
+with open(season / "pictures.csv", "a") as listing:
+    listing.write("link.jpg,0,nobody,5,yes,\n")
+assert run("fill", season, album).returncode == 1 and not (album / "link.jpg").exists()
