@@ -43,15 +43,18 @@ fn count_pictures(count: Int) -> Text { count.with_noun("picture", "pictures") }
 
 fn summary(album: Album, rows: [Standing]) -> Text {
   count = album.pictures.size
+  asked = album.size.with_commas()
+  usable = album.usable.size.with_commas()
+  listed = album.season.pictures.size.with_commas()
   var texts: List<Text> = [
-    "Album: {count_pictures(count)}, from {album.usable.size} usable of {album.season.pictures.size} listed.",
+    "Album: {count_pictures(count)}, from {usable} usable of {listed} listed.",
   ]
   if count < album.size {
-    texts.push("That's {album.size - count} short of the {album.size} asked for.")
+    texts.push("That's {(album.size - count).with_commas()} short of the {asked} asked for.")
   }
 
   if count > album.size {
-    texts.push("That's more than the {album.size} asked for, since every pin stays.")
+    texts.push("That's more than the {asked} asked for, since every pin stays.")
   }
 
   if rows.any(row => row.is_player) {

@@ -56,6 +56,13 @@ test "the report says when pins leave no room" {
   )
 }
 
+test "the summary writes large numbers alike" {
+  expect report_on("a,,Ann,3,,", "child,permission\nAnn,y", 2000).lines()[1..3] == [
+    "That's 1,999 short of the 2,000 asked for.",
+    "Fair share: 2,000 pictures each. 1 player is short.",
+  ]
+}
+
 test "a list can't put control characters in the report" {
   text = report_on("\u{1b}a,\u{1b}b,\u{1b}c,3,yes,", "child,permission,\u{1b}d", 1)
   expect not text.has(0x1b)
