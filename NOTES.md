@@ -8,6 +8,7 @@ The spec is short, so these were decided without the owner.
 - **What if nobody has listed who is in a picture?** It's left out, since it may show anyone.
 - **What is a shortfall?** The pictures that a player lacks of a fair share, which is the album's size divided among the players who have permission.
 - **Which matters more, a fair share or avoiding a burst?** The share. A player whose only pictures are from one burst gets several of them.
+- **What if someone adds a file to the album by hand?** It's never removed, but nobody has said who is in it, so the album isn't finished until it's moved out.
 
 ## Rules that must always hold
 1. My child is in no picture of the album unless I said yes. If I didn't answer, that's a no, and if I change my mind, the pictures come out.
@@ -16,3 +17,16 @@ The spec is short, so these were decided without the owner.
 4. No player goes short of a fair share while there's a picture of them to use and room for it.
 5. The album has as many pictures as I asked for, if there are enough, and none of them twice.
 6. My originals, and any file that the command didn't put in the album, are never changed or removed. A preview changes nothing at all.
+
+## Other rules
+- A mistake in either list stops the command before it changes anything, and so before any withdrawal. An odd answer, such as "maybe", isn't a mistake but a no.
+- A list is refused if a cell has no column heading, if an answer has no child's name, or if two rows' pictures would have the same name in the album, ignoring case.
+- A picture's path is relative to the season's folder, with `/` between its parts. It can't leave that folder, even by a link, or name a hidden file.
+- A column that isn't known is ignored, and the report says so.
+- A listed picture whose file is missing is passed over with a note, unless it's pinned or already in the album.
+- A child who is in a picture but not in permissions.csv is reported as having no answer, which is also how a misspelled name shows up.
+- Hidden files, Thumbs.db and desktop.ini in the album's folder are left alone, and don't stop a fill.
+- The album's folder may be inside the season's, but not the other way around.
+- A preview stops for the same problems that a fill would find in the lists and the folder.
+- Two runs on one album take turns.
+- The same lists and the same earlier album always give the same picks.

@@ -1,3 +1,76 @@
 # fair-album
 
 Selects and copies a season album that gives every young player a fair showing, while honoring each family's sharing choices.
+
+Build it with `stet build`, which writes the program to tmp/main. The examples call it `fair-album`.
+
+    fair-album preview season album --size 60   # show the picks, counts and shortfalls
+    fair-album fill season album --size 60      # copy the pictures into the folder album
+    fair-album fill season album                # revise it, after a permission has changed
+    fair-album fill season album --fresh        # choose again, ignoring the earlier picks
+
+It exits with 0 if it finished, even with a shortfall, with 1 if it couldn't, and with 2 for a wrong command line. **Share the album only after `fill` says that it's finished.**
+
+## The season's folder
+It holds the pictures, in subfolders if you like, and two lists, saved from a spreadsheet as "CSV UTF-8".
+
+**pictures.csv** has a row for each picture. The last three columns are optional.
+
+```csv
+file,game,children,rating,pinned,burst,taken
+owls/001.jpg,Owls,Ann,5,,,2026-05-02 10:15:03
+owls/002.jpg,Owls,Ann,4,,,2026-05-02 10:15:04
+owls/003.jpg,Owls,Ann; Bo,3,yes,,
+cubs/001.jpg,Cubs,Bo; Cy,5,,,
+cubs/002.jpg,Cubs,Bo; Little Sis,4,,slide,
+cubs/003.jpg,Cubs,nobody,2,,,
+```
+
+- `children` names every child in the picture, with semicolons between them. Write `nobody` if there's none, since a blank leaves the picture out.
+- `rating` is from 0 to 5 stars, and a blank is 0.
+- Within a game, a burst is the pictures with the same `burst` label, or else those `taken` at most 2 seconds apart. A camera's `2026:05:02 10:15:03` works too.
+
+**permissions.csv** has each family's answer. `guest` is optional, and marks a sibling or an opponent, who needs permission but is owed no share.
+
+```csv
+child,permission,guest
+Ann,yes,
+Bo,yes,
+Cy,no,
+Little Sis,yes,yes
+```
+
+Only `yes`, `y` or `true` gives permission. Anything else, a blank or a missing row means no. Names are matched in any case, so give two children with the same name different spellings, such as Sam B and Sam T.
+
+## How it chooses
+Pins go in first. Each player's *fair share* is the album's size divided by the number of players with permission, rounded down, and at least 1. The other picks aim, in this order, to:
+
+1. show every player, and then give each their share, starting with whoever is furthest behind;
+2. use no burst twice;
+3. show players, and not just guests or scenery;
+4. keep the players' counts close and the games even, weighed against the ratings.
+
+It swaps pictures until no single swap helps, so the album is a good one, and not always the best possible. A revision starts from the earlier picks, and replaces one only for permission, size, fairness, bursts or games, and never just for a better rating.
+
+The report lists what's added and removed, each child's count and shortfall, the picks from each game, and what was left out. A child's *usable* pictures are those that have everyone's permission and whose files were found.
+
+## The album's folder
+It holds the copies, named like owls-001.jpg, and a hidden record of them, .fair-album. Don't edit or delete the copies, since `fill` makes them again from the originals. To drop a picture, delete its row.
+
+`fill` takes out pictures that have lost permission before it does anything else to the album, so they go even if it then has to stop. It stops if the folder has a file that it didn't put there, or if the original of a pin or of a picture in the album is missing. If it's interrupted, run it again.
+
+## What's proved, and what's only tested
+These are proved, given the two lists as they were read:
+- A picture is chosen, or passed to the code that copies it, only if its children are listed, and each of them has an answer and no answer but yes.
+- Every pinned picture with permission is chosen. Choosing fails only if the file of one is missing.
+- The chosen album has the size that was asked for, unless there are too few usable pictures or too many pins, and no row is used twice.
+- Each child's count is the number of chosen pictures that they're in, and a successful `fill` reports on the same album that it wrote.
+- In a successful `fill`, each chosen picture has been through the code that copies it, and every other copy that was found in the folder has been removed.
+- It removes only files that are named in its record, or that it found to be left from an unfinished save. A preview only reads and takes a lock.
+
+These are only tested:
+- Reading the lists, matching names, finding bursts and printing the report.
+- Fairness: without pins, and in an album with a place for each player, everyone gets their share or all their usable pictures. Also the spread across games and bursts, and that a revision with nothing new changes nothing.
+- Listing the folder and copying the bytes, and so that the files on the disk match the report. That's tested through generated revisions, kills, power cuts, a failing disk and two runs at once, and on a real folder of 2,000 pictures.
+
+It's checked at run time that the program reads only the season's and the album's folders, and writes only in the album's. Nothing checks that pictures.csv is right about who is in a picture.
