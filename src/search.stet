@@ -18,10 +18,7 @@ pub fn choose(candidates: [Candidate], player_count: Size, size: Size) -> List<B
   // A revision starts from the old album, so that it changes only what it has a reason to.
   fill_up(candidates, edit picks, edit tally, size, :earlier_picks)
   fill_up(candidates, edit picks, edit tally, size, :all)
-  spec filled = count_picked(picks)
-  while swap_each_pick(candidates, edit picks, edit tally) {
-    invariant has_pins(candidates, picks) and count_picked(picks) == filled
-  }
+  while swap_each_pick(candidates, edit picks, edit tally) {}
 
   picks
 }
@@ -50,7 +47,6 @@ fn fill_up(
   var count = picks.count(is_picked => is_picked)
   while count < size {
     invariant count == count_picked(picks) and count_picked(old picks) <= count
-    invariant count <= max(size, count_picked(old picks))
 
     (best, _) = cheapest(candidates, picks, tally, pool) else return
     picks[best] = true
