@@ -22,7 +22,8 @@ pub fn changes(album: Album, copies: [Text], forbidden: [Text]) -> Text {
 
   for at, picture in album.pictures {
     if copies.has(names[at]) { continue }
-    children = (picture.children else []).map(child => child.name).join("; ")
+    shown = (picture.children else []).map(child => child.name)
+    children = if shown.is_empty() { "nobody" } else { shown.join("; ") }
     cells.push([
       "add",
       names[at],

@@ -63,6 +63,11 @@ test "the summary writes large numbers alike" {
   ]
 }
 
+test "a picture without children is listed as showing nobody" {
+  season = Season.parse("file,game,children,rating\nfield,,nobody,2", "child,permission")
+  expect changes(albums.plan(season, Set(), 1), [], []) == "add  field  2/5  nobody\n\n"
+}
+
 test "a list can't put control characters in the report" {
   text = report_on("\u{1b}a,\u{1b}b,\u{1b}c,3,yes,", "child,permission,\u{1b}d", 1)
   expect not text.has(0x1b)
