@@ -9,6 +9,7 @@ The spec is short, so these were decided without the owner.
 - **What is a shortfall?** The pictures that a player lacks of a fair share, which is the album's size divided among the players who have permission.
 - **Which matters more, a fair share or avoiding a burst?** The share. A player whose only pictures are from one burst gets several of them.
 - **What if someone adds a file to the album by hand?** It's never removed, but nobody has said who is in it, so the album isn't finished until it's moved out.
+- **What if someone edits a copy in the album, or saves a file over it?** Nothing tells the two apart, so both count as added by hand. Rules 1 and 6 pull against each other here: the file isn't removed even if the picture has lost permission, but the fill stops, names it and says not to share the album.
 
 ## Rules that must always hold
 1. My child is in no picture of the album unless I said yes. If I didn't answer, that's a no, and if I change my mind, the pictures come out.
@@ -26,6 +27,8 @@ The spec is short, so these were decided without the owner.
 - A listed picture whose file is missing is passed over with a note, unless it's pinned or already in the album.
 - A child who is in a picture but not in permissions.csv is reported as having no answer, which is also how a misspelled name shows up.
 - Hidden files, Thumbs.db and desktop.ini in the album's folder are left alone, and don't stop a fill.
+- A copy that can't be read stops a fill, after the others have been withdrawn.
+- In an album that was filled before the record had fingerprints, a file is the command's only if it matches the original of a listed picture.
 - The album's folder may be inside the season's, but not the other way around.
 - A preview stops for the same problems that a fill would find in the lists and the folder.
 - Two runs on one album take turns.

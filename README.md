@@ -55,7 +55,7 @@ It swaps pictures until no single swap helps, so the album is a good one, and no
 The report lists what's added and removed, each child's count and shortfall, the picks from each game, and what was left out. A child's *usable* pictures are those that have everyone's permission and whose files were found.
 
 ## The album's folder
-It holds the copies, named like owls-001.jpg, and a hidden record of them, .fair-album. Don't edit or delete the copies, since `fill` makes them again from the originals. To drop a picture, delete its row.
+It holds the copies, named like owls-001.jpg, and a hidden record of them, .fair-album. A file is `fill`'s own only if the record has its name and a fingerprint of its bytes. So a copy that you edit becomes your file, which you'll have to move out, and one that you delete is made again. To change a picture, edit its original, and to drop it, delete its row.
 
 `fill` takes out pictures that have lost permission before it does anything else to the album, so they go even if it then has to stop. It stops if the folder has a file that it didn't put there, or if the original of a pin or of a picture in the album is missing. If it's interrupted, run it again.
 

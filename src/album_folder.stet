@@ -2,6 +2,7 @@
 import file_trees
 import io
 import json { Json }
+import xxh
 import ./album { Album, AlbumSize }
 import ./pictures { Picture }
 import ./problem { Problem }
@@ -10,27 +11,43 @@ import ./season_folder
 
 const record_name = ".fair-album"
 
-// The names of the copies that this program may replace or remove. It goes wherever the album is
-// shared, so it says nothing about children or their answers.
-pub data Record { size: AlbumSize, names: List<Text> }
+// The album's picks, and what their copies hold. A name alone doesn't show whose a file is, since
+// its copy may have been removed or never made. The record goes wherever the album is shared, so it
+// says nothing about children or their answers.
+pub data Record { size: AlbumSize, names: List<Text>, fingerprints: Map<Text, u64> = Map() }
 pub Record is Json { is_saved = true }
+
+fn fingerprint(bytes: [u8]) -> u64 { xxh.xxh64(bytes) }
 
 // What the folder held when it was inspected.
 pub type Contents {
   pub readonly record: Record? = none,
   pub readonly copies: List<Text> = [],
-  pub readonly strangers: List<Text> = [],  // whatever someone else put there
-  unfinished: List<Text> = [],              // parts of pictures, from a run that was killed
+  pub readonly strangers: List<Text> = [],    // whatever isn't known to be this program's
+  pub readonly read_error: io.Error? = none,  // why one of those couldn't be checked
+  unfinished: List<Text> = [],                // parts of pictures, from a run that was killed
 }
   claim every name in @copies { @record is some(record) and record.names.has(name) }
+  claim every name in @copies { @record is some(record) and record.fingerprints.has(name) }
 
 pub fn Contents.empty() -> Contents { Contents {} }
 
-pub fn inspect(folder: io.Folder) -> Contents {
-  record = read_record(folder)
+fn Contents.fingerprint_of(self, name: Str) -> u64? { (try @record).fingerprints.get(name) }
+
+pub fn inspect(folder: io.Folder, season: Season, originals: Path) -> Contents {
+  var record = read_record(folder)
+  if edit record is some(saved) { add_lacking_fingerprints(edit saved, season, originals) }
+
   var contents = Contents { record }
   for entry in folder.list() {
-    if entry.stat.kind == :file and record is some(saved) and saved.names.has(entry.name) {
+    // One file that can't be read mustn't hold up the withdrawal of the rest.
+    is_ours = entry.stat.kind == :file
+      and (is_copy(folder, record, entry.name) catch e {
+        contents.read_error = e
+        false
+      })
+
+    if is_ours {
       contents.copies.push(entry.name)
     } else if file_trees.is_unfinished(entry.name) {
       contents.unfinished.push(entry.name)
@@ -42,12 +59,29 @@ pub fn inspect(folder: io.Folder) -> Contents {
   contents
 }
 
+fn is_copy(folder: io.Folder, record: Record?, name: Str) -> Bool {
+  saved = record else return false
+  saved.names.has(name) and saved.fingerprints.get(name) == fingerprint(folder.read(name))
+}
+
 fn read_record(folder: io.Folder) -> Record? {
   saved = folder.read(record_name) catch io.Error { reason: :missing, .. } { return none }
   json.decode_saved<Record>(saved) catch _ {
     fail Problem {
       message: "{folder.name_of(record_name)} is damaged. Start again with an empty folder",
     }
+  }
+}
+
+// The first version's records have only names, so their copies are known by matching the originals.
+fn add_lacking_fingerprints(edit record: Record, season: Season, originals: Path) {
+  lacking = Set.of(record.names.filter(name => not record.fingerprints.has(name)))
+  for picture in season.pictures {
+    if not lacking.has(picture.copy_name()) { continue }
+
+    // Without its original, a copy counts as a stranger, which stops a fill but not a withdrawal.
+    original = season_folder.read_original(originals, picture) catch _ { continue }
+    record.fingerprints[picture.copy_name()] = fingerprint(original)
   }
 }
 
@@ -90,14 +124,15 @@ pub fn withdraw(folder: io.Folder, contents: Contents, season: Season) {
 // which is cut off can be finished, or revised, by the next.
 pub fn fill(folder: io.Folder, contents: Contents, album: Album, originals: Path) {
   proved require contents.strangers.is_empty()
-  claim never uses files except [files.read, io.Folder.remove, io.Folder.save]
+  claim never uses files except [files.read, io.Folder.remove, io.Folder.save, io.Folder.save_new]
   claim before io.Folder.remove(_, name, _) { contents.is_ours(name) }
 
   // Just the album's pictures are copied in, and every other copy is taken out.
-  claim before copy_in(_, _, picture, _) { album.pictures.has(picture) }
+  claim before copy_in(_, _, picture, _, _) { album.pictures.has(picture) }
   claim if succeeds {
     every picture in album.pictures {
-      any copy_in(_, _, copied, _) returned _ { copied == picture }
+      contents.copies.has(picture.copy_name())
+        or any copy_in(_, _, copied, _, _) returned _ { copied == picture }
     }
   }
 
@@ -108,21 +143,54 @@ pub fn fill(folder: io.Folder, contents: Contents, album: Album, originals: Path
     }
   }
 
-  names = album.pictures.map(picture => picture.copy_name())
+  record = record_of(album, originals)
+
+  // A copy that's out of date goes too, since a child may have been cropped out of the original.
+  var kept = Set<Text>()
   for name in contents.copies {
-    if not names.has(name) { folder.remove(name) }
+    invariant every each in kept { contents.copies.has(each) }
+
+    if record.fingerprints.get(name) == contents.fingerprint_of(name) {
+      kept.add(name)
+    } else {
+      folder.remove(name)
+    }
   }
 
-  folder.save(record_name, json.encode(Record { size: album.size, names }))
-  for picture in album.pictures { copy_in(folder, album.season, picture, originals) }
+  folder.save(record_name, json.encode(record))
+  for picture in album.pictures {
+    if kept.has(picture.copy_name()) { continue }
+    copy_in(folder, album.season, picture, originals, record)
+  }
 }
 
-// An existing copy is compared, since a child may have been cropped out of the original.
-fn copy_in(folder: io.Folder, season: Season, picture: Picture, originals: Path) {
+fn record_of(album: Album, originals: Path) -> Record {
+  claim if succeeds {
+    every name: Text {
+      result.fingerprints.has(name) == album.pictures.any(picture => picture.copy_name() == name)
+    }
+  }
+
+  var record = Record { size: album.size, names: [] }
+  for picture in album.pictures {
+    name = picture.copy_name()
+    record.names.push(name)
+    record.fingerprints[name] = fingerprint(season_folder.read_original(originals, picture))
+  }
+
+  record
+}
+
+fn copy_in(folder: io.Folder, season: Season, picture: Picture, originals: Path, record: Record) {
   proved require is_permitted(season.replies, picture)
 
   name = picture.copy_name()
   original = season_folder.read_original(originals, picture)
-  if folder.exists(name) and folder.read(name) == original { return }
-  folder.save(name, original)
+
+  // A copy that didn't match the record could never be withdrawn.
+  if record.fingerprints.get(name) != fingerprint(original) {
+    fail Problem { message: "{picture.file} changed while it was being copied. Run fill again" }
+  }
+
+  folder.save_new(name, original)
 }

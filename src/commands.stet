@@ -13,14 +13,15 @@ pub fn preview(request: Request) -> Text {
   claim never uses files except [files.read, io.Folder.lock]
 
   check_folders(request)
+  season = season_folder.load(request.season)
   var contents = Contents.empty()
   if io.exists(request.album) {
     folder = io.Folder.open_to_read(request.album)
     _lock = folder.lock(shared: true)
-    contents = album_folder.inspect(folder)
+    contents = album_folder.inspect(folder, season, request.season)
   }
 
-  planned = plan(request, season_folder.load(request.season), contents)
+  planned = plan(request, season, contents)
   write_up(planned, contents, "This is a preview, so nothing has changed.")
 }
 
@@ -41,7 +42,7 @@ pub fn fill(request: Request) -> Text {
   // The lists are read after any wait, so that an older answer can't undo a newer one.
   _lock = folder.lock()
   season = season_folder.load(request.season)
-  contents = album_folder.inspect(folder)
+  contents = album_folder.inspect(folder, season, request.season)
 
   // This comes first, so that a family's no takes effect even if the album can't be finished.
   album_folder.withdraw(folder, contents, season)
@@ -63,6 +64,8 @@ fn check_folders(request: Request) {
 
 fn plan(request: Request, season: Season, contents: Contents) -> Album {
   claim if succeeds { contents.strangers.is_empty() and result.season == season }
+
+  if contents.read_error is some(error) { fail error }
 
   // Nobody has said who is in these, so the album could be neither vouched for nor counted.
   if not contents.strangers.is_empty() {

@@ -1,4 +1,5 @@
 // These tests run the real main on a simulated machine.
+import file_details
 import server/scenarios {
   CommandResult, check_concurrent, power_loss, main_host, read_file, remove_file, run_command,
   write_file,
@@ -167,6 +168,61 @@ test "someone else's file is left alone and stops the album, but not a withdrawa
   })
 }
 
+const stranger_message = "move out of the album what fair-album didn't put there"
+
+test "a file that takes the name of a withdrawn copy isn't ours" with scenarios {
+  with_season(() => {
+    _ = fill()
+    set_answers("Ann,yes\nBo,no")
+    write_file("album/zz.jpg", "mine")
+    expect_fill_to_stop("{stranger_message}: zz.jpg")
+    expect in_album() == "owls-1.jpg zz.jpg"
+
+    remove_file("album/zz.jpg")
+    write_file("album/cubs-1.jpg", "mine")
+    set_answers("Ann,yes\nBo,{each("no", "yes")}")
+    expect_fill_to_stop("{stranger_message}: cubs-1.jpg")
+    expect read_file("album/cubs-1.jpg") == "mine"
+  })
+}
+
+test "a file that is saved over a copy isn't ours" with scenarios {
+  with_season(() => {
+    _ = fill()
+    write_file("album/cubs-1.jpg", "cubs/1.png")
+    set_answers("Ann,yes\nBo,{each("no", "yes")}")
+    expect_fill_to_stop("{stranger_message}: cubs-1.jpg", "season album --size {each(1, 3)}")
+    expect read_file("album/cubs-1.jpg") == "cubs/1.png"
+  })
+}
+
+test "a copy that can't be read stops the album, but not the others' withdrawal" with scenarios {
+  with_season(() => {
+    _ = fill()
+    main_host().edit_disk(disk => {
+      with Fs, Disk, FileInfo, FileControl = edit disk { file_details.chmod("album/cubs-1.jpg", 0) }
+    })
+
+    set_answers("Ann,yes\nBo,no")
+    expect_fill_to_stop("album/cubs-1.jpg: access is denied")
+    expect in_album() == "cubs-1.jpg owls-1.jpg"
+  })
+}
+
+test "with a record that has only names, a copy is ours if it matches its original" with scenarios {
+  with_season(() => {
+    _ = fill()
+    write_file("album/.fair-album", `{"size":3,"names":["owls-1.jpg","owls-2.jpg","cubs-1.jpg"]}`)
+    expect fill("").starts_with("No pictures to add or remove.")
+
+    write_file("album/.fair-album", `{"size":3,"names":["owls-1.jpg","owls-2.jpg","cubs-1.jpg"]}`)
+    write_file("album/cubs-1.jpg", "mine")
+    set_answers("Ann,yes\nBo,no")
+    expect_fill_to_stop("{stranger_message}: cubs-1.jpg")
+    expect in_album() == "cubs-1.jpg owls-1.jpg" and read_file("album/cubs-1.jpg") == "mine"
+  })
+}
+
 test "the last copy of a picture isn't removed, unless it lacks permission" with scenarios {
   with_season(() => {
     _ = fill()
@@ -269,6 +325,18 @@ test "a no takes out all that an interrupted first run left of that child" with 
     _ = fill("--size 3 --fresh")
     power_loss()
     expect_revised_album()
+  })
+}
+
+test "wherever a revision is cut off, a name that it left free isn't ours" with scenarios {
+  with_revision_due(() => {
+    _ = simulate(() => run_command("fill season album"))
+    power_loss()  // Now, or a later one could undo the test's own writes.
+    names = ["cubs-1.jpg", "cubs-2.jpg", "owls-2.jpg", "owls-3.jpg"]
+    free = names.filter(name => read_file("album/{name}") is none)
+    for name in free { write_file("album/{name}", "mine") }
+    expect_fill_to_stop("{stranger_message}: {free.join(", ")}")
+    for name in free { expect read_file("album/{name}") == "mine" }
   })
 }
 
