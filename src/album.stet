@@ -1,7 +1,7 @@
 // Plans which pictures the album will hold.
 import ./balance { Candidate }
 import ./permissions { Child }
-import ./pictures { Picture }
+import ./pictures { Picture, have_own_names }
 import ./problem { Problem }
 import ./search
 import ./season { Season, is_permitted }
@@ -16,6 +16,10 @@ pub type Album {
 }
   // A picture appears only if every child in it has permission.
   claim every picture in @pictures { is_permitted(@season.replies, picture) }
+
+  // Each is a listed picture, and will be a file of its own.
+  claim every picture in @pictures { @season.pictures.has(picture) }
+  claim have_own_names(@pictures)
 
 // `missing` has the files that are listed but can't be found. `earlier` has the names of the copies
 // in the album that is being revised.
@@ -91,6 +95,7 @@ fn describe(usable: [Picture], players: [Child], earlier: Set<Text>) -> List<Can
 
 fn keep_picked(usable: [Picture], picks: [Bool]) -> List<Picture> {
   require picks.size == usable.size
+  claim if have_own_names(usable) { have_own_names(result) }
   claim result.size == search.count_picked(picks)
   claim every at in 0..usable.size {
     if picks[at] { result.has(usable[at]) }

@@ -33,11 +33,26 @@ pub fn is_housekeeping(name: Str) -> Bool {
   name.starts_with(".") or name == "Thumbs.db" or name == "desktop.ini"
 }
 
+// No two of these would be one file in the album, even on a disk that ignores case.
+pub spec fn have_own_names(pictures: [Picture]) -> Bool {
+  every second in 0..pictures.size {
+    every first in 0..second {
+      unicode.name_key(pictures[first].copy_name())
+        != unicode.name_key(pictures[second].copy_name())
+    }
+  }
+}
+
 pub fn read_pictures(rows: [sheet.Row]) -> List<Picture> {
+  claim if succeeds { result.size == rows.size and have_own_names(result) }
+
   shots = read_shots(rows)
   burst_numbers = bursts.number(shots)
   var pictures = List<Picture>(), line_of_name = Map<Text, Int>()
   for at, row in rows {
+    invariant pictures.size == at and have_own_names(pictures)
+    invariant every each in pictures { line_of_name.has(unicode.name_key(each.copy_name())) }
+
     picture = Picture {
       file: read_file(row),
       game: shots[at].game,

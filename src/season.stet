@@ -3,11 +3,12 @@ import ./permissions { Reply }
 import ./pictures { Picture }
 import ./sheet
 
-pub data Season {
-  pictures: List<Picture>,
-  replies: List<Reply>,
-  unused_columns: List<Text> = [],  // reported, in case one is a misspelled heading
+pub type Season {
+  pub readonly pictures: List<Picture>,
+  pub readonly replies: List<Reply>,
+  pub readonly unused_columns: List<Text>,  // reported, in case one is a misspelled heading
 }
+  claim pictures.have_own_names(@pictures)
 
 pub fn Season.parse(pictures_csv: [u8], permissions_csv: [u8]) -> Season {
   picture_sheet = sheet.parse(pictures.layout, pictures_csv)
