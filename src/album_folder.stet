@@ -120,6 +120,19 @@ pub fn withdraw(folder: io.Folder, contents: Contents, season: Season) {
   for name in contents.forbidden(season) { folder.remove(name) }
 }
 
+// The picture's copy was found to match its original, as that was read in this call.
+spec fn Contents.is_up_to_date(self, picture: Picture) -> Bool {
+  @copies.has(picture.copy_name()) and any season_folder.read_original(_, of) returned original {
+    of == picture and @fingerprint_of(picture.copy_name()) == fingerprint(original)
+  }
+}
+
+spec fn Contents.is_out_of_date(self, picture: Picture) -> Bool {
+  any season_folder.read_original(_, of) returned original {
+    of == picture and @fingerprint_of(picture.copy_name()) != fingerprint(original)
+  }
+}
+
 // Makes the folder hold just the album. The record covers every copy at every step, so that a run
 // which is cut off can be finished, or revised, by the next.
 pub fn fill(folder: io.Folder, contents: Contents, album: Album, originals: Path) {
@@ -127,15 +140,41 @@ pub fn fill(folder: io.Folder, contents: Contents, album: Album, originals: Path
   claim never uses files except [files.read, io.Folder.remove, io.Folder.save, io.Folder.save_new]
   claim before io.Folder.remove(_, name, _) { contents.is_ours(name) }
 
-  // Just the album's pictures are copied in, and every other copy is taken out.
-  claim before copy_in(_, _, picture, _, _) { album.pictures.has(picture) }
+  // A file is saved only under a free name, with the original of the picture that has that name.
+  claim before io.Folder.save_new(_, name, bytes, _, _) {
+    last season_folder.read_original(from, picture) returned original
+      and from == originals
+      and album.pictures.has(picture)
+      and name == picture.copy_name()
+      and bytes == original
+  }
+
+  // All else that's saved is the record, and no copy is made before the record covers it.
+  claim before io.Folder.save(_, name, bytes, _, _) {
+    name == record_name and last record_of returned saved and bytes == json.encode(saved).bytes
+  }
+
+  claim before io.Folder.save_new(_, name, bytes, _, _) {
+    io.Folder.save returned _
+      and last record_of returned saved
+      and saved.fingerprints.get(name) == fingerprint(bytes)
+  }
+
+  // Each of the album's pictures is saved, unless its copy is up to date, and then that stays.
   claim if succeeds {
     every picture in album.pictures {
-      contents.copies.has(picture.copy_name())
-        or any copy_in(_, _, copied, _, _) returned _ { copied == picture }
+      contents.is_up_to_date(picture)
+        or any io.Folder.save_new(_, name, _, _, _) returned _ { name == picture.copy_name() }
     }
   }
 
+  claim before io.Folder.remove(_, name, _) {
+    every picture in album.pictures {
+      if picture.copy_name() == name { contents.is_out_of_date(picture) }
+    }
+  }
+
+  // Every other copy is taken out.
   claim if succeeds {
     every name in contents.copies {
       album.pictures.any(picture => picture.copy_name() == name)
@@ -148,7 +187,9 @@ pub fn fill(folder: io.Folder, contents: Contents, album: Album, originals: Path
   // A copy that's out of date goes too, since a child may have been cropped out of the original.
   var kept = Set<Text>()
   for name in contents.copies {
-    invariant every each in kept { contents.copies.has(each) }
+    invariant every each in kept {
+      contents.copies.has(each) and record.fingerprints.get(each) == contents.fingerprint_of(each)
+    }
 
     if record.fingerprints.get(name) == contents.fingerprint_of(name) {
       kept.add(name)
@@ -166,8 +207,20 @@ pub fn fill(folder: io.Folder, contents: Contents, album: Album, originals: Path
 
 fn record_of(album: Album, originals: Path) -> Record {
   claim if succeeds {
+    result.size == album.size and result.names == album.pictures.map(picture => picture.copy_name())
+  }
+
+  claim if succeeds {
     every name: Text {
       result.fingerprints.has(name) == album.pictures.any(picture => picture.copy_name() == name)
+    }
+  }
+
+  claim if succeeds {
+    every picture in album.pictures {
+      any season_folder.read_original(_, of) returned original {
+        of == picture and result.fingerprints.get(picture.copy_name()) == fingerprint(original)
+      }
     }
   }
 

@@ -23,6 +23,10 @@ pub fn find_missing(folder: Path, season: Season) -> Set<Text> {
 }
 
 pub fn read_original(folder: Path, picture: Picture) -> List<u8> {
+  claim if succeeds {
+    last io.read(path, _) returned bytes and folder.inside(picture.file) == path and bytes == result
+  }
+
   io.read(path_of(folder, picture))
 }
 
