@@ -29,28 +29,51 @@ pub type Contents {
 }
   claim every name in @copies { @record is some(record) and record.names.has(name) }
   claim every name in @copies { @record is some(record) and record.fingerprints.has(name) }
+  claim every name in @copies { not file_trees.is_unfinished(name) }
+  claim every name in @unfinished { file_trees.is_unfinished(name) }
 
 pub fn Contents.empty() -> Contents { Contents {} }
 
 fn Contents.fingerprint_of(self, name: Str) -> u64? { (try @record).fingerprints.get(name) }
 
 pub fn inspect(folder: io.Folder, season: Season, originals: Path) -> Contents {
+  // A file is taken for a copy only if it was read, and its bytes were as the record says.
+  claim if succeeds {
+    every name in result.copies {
+      any io.Folder.read(_, file, _) returned bytes {
+        file == name and result.fingerprint_of(name) == fingerprint(bytes)
+      }
+    }
+  }
+
+  // Nothing that a person would see in the folder is overlooked.
+  claim if succeeds {
+    last io.Folder.list(_, _) returned entries and every entry in entries {
+      result.copies.has(entry.name)
+        or result.strangers.has(entry.name)
+        or result.unfinished.has(entry.name)
+        or pictures.is_housekeeping(entry.name)
+    }
+  }
+
   var record = read_record(folder)
   if edit record is some(saved) { add_lacking_fingerprints(edit saved, season, originals) }
 
   var contents = Contents { record }
   for entry in folder.list() {
+    if file_trees.is_unfinished(entry.name) {
+      contents.unfinished.push(entry.name)
+      continue
+    }
+
     // One file that can't be read mustn't hold up the withdrawal of the rest.
-    is_ours = entry.stat.kind == :file
-      and (is_copy(folder, record, entry.name) catch e {
-        contents.read_error = e
-        false
-      })
+    is_ours = is_copy(folder, record, entry) catch e {
+      contents.read_error = e
+      false
+    }
 
     if is_ours {
       contents.copies.push(entry.name)
-    } else if file_trees.is_unfinished(entry.name) {
-      contents.unfinished.push(entry.name)
     } else if not pictures.is_housekeeping(entry.name) {
       contents.strangers.push(entry.name)
     }
@@ -59,9 +82,11 @@ pub fn inspect(folder: io.Folder, season: Season, originals: Path) -> Contents {
   contents
 }
 
-fn is_copy(folder: io.Folder, record: Record?, name: Str) -> Bool {
+fn is_copy(folder: io.Folder, record: Record?, entry: io.Entry) -> Bool {
   saved = record else return false
-  saved.names.has(name) and saved.fingerprints.get(name) == fingerprint(folder.read(name))
+  entry.stat.kind == :file
+    and saved.names.has(entry.name)
+    and saved.fingerprints.get(entry.name) == fingerprint(folder.read(entry.name))
 }
 
 fn read_record(folder: io.Folder) -> Record? {
@@ -91,14 +116,13 @@ spec fn is_of_permitted(season: Season, name: Str) -> Bool {
   }
 }
 
-spec fn Contents.is_ours(self, name: Str) -> Bool {
-  @unfinished.has(name) or (@record is some(record) and record.names.has(name))
-}
+spec fn Contents.is_ours(self, name: Str) -> Bool { @unfinished.has(name) or @copies.has(name) }
 
 // Returns the copies that aren't of a listed picture with permission.
 pub fn Contents.forbidden(self, season: Season) -> List<Text> {
-  claim every name in result { @copies.has(name) }
-  claim every name in @copies { result.has(name) or is_of_permitted(season, name) }
+  claim every name: Text {
+    result.has(name) == (@copies.has(name) and not is_of_permitted(season, name))
+  }
 
   permitted = season.pictures.filter(picture => season.may_share(picture))
   names = permitted.map(picture => picture.copy_name())
@@ -115,6 +139,22 @@ pub fn withdraw(folder: io.Folder, contents: Contents, season: Season) {
         or any io.Folder.remove(_, removed, _) returned _ { removed == name }
     }
   }
+
+  // No copy is left of a picture in which any child lacks permission.
+  claim if succeeds {
+    every picture in season.pictures {
+      if contents.copies.has(picture.copy_name()) and not is_permitted(season.replies, picture) {
+        any io.Folder.remove(_, removed, _) returned _ { removed == picture.copy_name() }
+      }
+    }
+  }
+
+  // A copy that still has permission is spared, and only the disk can stop a withdrawal.
+  claim before io.Folder.remove(_, name, _) {
+    not (contents.copies.has(name) and is_of_permitted(season, name))
+  }
+
+  claim if fails { io.Folder.remove failed _ }
 
   for name in contents.unfinished { folder.remove(name) }
   for name in contents.forbidden(season) { folder.remove(name) }

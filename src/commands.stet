@@ -33,6 +33,15 @@ pub fn fill(request: Request) -> Text {
       and identical(described, written)
   }
 
+  // If the album exists, only a wrong folder, or one that can't be opened, keeps it from revision.
+  claim before preview(_) { last io.exists returned false }
+  claim revise called
+    or preview failed _
+    or check_folders failed _
+    or io.exists failed _
+    or io.Folder.open_or_create failed _
+    or io.Folder.lock failed _
+
   check_folders(request)
 
   // A mistake shouldn't leave an empty folder behind.
@@ -41,14 +50,34 @@ pub fn fill(request: Request) -> Text {
 
   // The lists are read after any wait, so that an older answer can't undo a newer one.
   _lock = folder.lock()
+  revise(request, folder)
+}
+
+fn revise(request: Request, folder: io.Folder) -> Text {
+  // A family's no takes effect even if the album can't be finished. Only a failure to read the
+  // lists or the folder comes before it.
+  claim album_folder.withdraw called or season_folder.load failed _ or album_folder.inspect failed _
+  claim before plan(_, _, _) { album_folder.withdraw returned _ }
+
+  // Each step works from the lists and the folder as this run read them.
+  claim before album_folder.withdraw(_, found, lists) { is_as_read(found, lists) }
+  claim before album_folder.fill(_, found, chosen, originals) {
+    is_as_read(found, chosen.season) and originals == request.season
+  }
+
   season = season_folder.load(request.season)
   contents = album_folder.inspect(folder, season, request.season)
-
-  // This comes first, so that a family's no takes effect even if the album can't be finished.
   album_folder.withdraw(folder, contents, season)
   planned = plan(request, season, contents)
   album_folder.fill(folder, contents, planned, request.season)
   write_up(planned, contents, "The album is finished.")
+}
+
+spec fn is_as_read(contents: Contents, season: Season) -> Bool {
+  last season_folder.load returned loaded
+    and loaded == season
+    and last album_folder.inspect returned found
+    and identical(found, contents)
 }
 
 fn write_up(planned: Album, contents: Contents, last_line: Str) -> Text {

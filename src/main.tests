@@ -236,6 +236,16 @@ test "the last copy of a picture isn't removed, unless it lacks permission" with
   })
 }
 
+test "a pin whose file is missing stops the album, but not a withdrawal" with scenarios {
+  with_season(() => {
+    _ = fill()
+    write_file("season/pictures.csv", "{picture_list}\nlost.jpg,Owls,Ann,5,yes")
+    set_answers("Ann,yes\nBo,no")
+    expect_fill_to_stop("lost.jpg is pinned, but its file is missing")
+    expect in_album() == "owls-1.jpg"
+  })
+}
+
 test "a wrong folder or a damaged record changes nothing" with scenarios {
   with_season(() => {
     write_file("album/.fair-album", "?")
