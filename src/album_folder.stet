@@ -61,7 +61,7 @@ pub fn inspect(folder: io.Folder, season: Season, originals: Path) -> Contents {
 
   var contents = Contents { record }
   for entry in folder.list() {
-    if file_trees.is_unfinished(entry.name) {
+    if entry.stat.kind == :file and file_trees.is_unfinished(entry.name) {
       contents.unfinished.push(entry.name)
       continue
     }
@@ -124,9 +124,13 @@ pub fn Contents.forbidden(self, season: Season) -> List<Text> {
     result.has(name) == (@copies.has(name) and not is_of_permitted(season, name))
   }
 
-  permitted = season.pictures.filter(picture => season.may_share(picture))
-  names = permitted.map(picture => picture.copy_name())
+  names = permitted_names(season)
   @copies.filter(name => not names.has(name))
+}
+
+fn permitted_names(season: Season) -> List<Text> {
+  permitted = season.pictures.filter(picture => season.may_share(picture))
+  permitted.map(picture => picture.copy_name())
 }
 
 // Takes out the forbidden copies. It needs no plan and no free space, so little can stop it.
@@ -158,6 +162,24 @@ pub fn withdraw(folder: io.Folder, contents: Contents, season: Season) {
 
   for name in contents.unfinished { folder.remove(name) }
   for name in contents.forbidden(season) { folder.remove(name) }
+}
+
+// Drops the withdrawn pictures from the record, which a fill that goes on to stop wouldn't rewrite.
+pub fn forget_withdrawn(folder: io.Folder, contents: Contents, season: Season) {
+  claim never uses files except [io.Folder.save]
+  claim before io.Folder.save(_, name, _, _, _) { name == record_name }
+
+  // A copy that couldn't be read is still there, and the next run has to know it.
+  if contents.read_error is not none { return }
+
+  found = contents.record else return
+  permitted = Set.of(permitted_names(season))
+  if found.names.all(name => permitted.has(name)) { return }
+
+  var record = found
+  record.names.retain(name => permitted.has(name))
+  record.fingerprints.retain((name, _) => permitted.has(name))
+  folder.save(record_name, json.encode(record))
 }
 
 // The picture's copy was found to match its original, as that was read in this call.

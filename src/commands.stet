@@ -58,6 +58,7 @@ fn revise(request: Request, folder: io.Folder) -> Text {
   // lists or the folder comes before it.
   claim album_folder.withdraw called or season_folder.load failed _ or album_folder.inspect failed _
   claim before plan(_, _, _) { album_folder.withdraw returned _ }
+  claim before album_folder.forget_withdrawn(_, _, _) { album_folder.withdraw returned _ }
 
   // Each step works from the lists and the folder as this run read them.
   claim before album_folder.withdraw(_, found, lists) { is_as_read(found, lists) }
@@ -68,6 +69,7 @@ fn revise(request: Request, folder: io.Folder) -> Text {
   season = season_folder.load(request.season)
   contents = album_folder.inspect(folder, season, request.season)
   album_folder.withdraw(folder, contents, season)
+  album_folder.forget_withdrawn(folder, contents, season)
   planned = plan(request, season, contents)
   album_folder.fill(folder, contents, planned, request.season)
   write_up(planned, contents, "The album is finished.")

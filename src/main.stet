@@ -12,6 +12,7 @@ claim never uses files except [
   io.Folder.lock,
   io.Folder.open_or_create,
   album_folder.withdraw,
+  album_folder.forget_withdrawn,
   album_folder.fill,
 ]
 

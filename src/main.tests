@@ -179,10 +179,11 @@ test "a file that takes the name of a withdrawn copy isn't ours" with scenarios 
     expect in_album() == "owls-1.jpg zz.jpg"
 
     remove_file("album/zz.jpg")
-    write_file("album/cubs-1.jpg", "mine")
+    mine = each("mine", "cubs/1.jpg")  // The second is the same picture, put back by hand.
+    write_file("album/cubs-1.jpg", mine)
     set_answers("Ann,yes\nBo,{each("no", "yes")}")
     expect_fill_to_stop("{stranger_message}: cubs-1.jpg")
-    expect read_file("album/cubs-1.jpg") == "mine"
+    expect read_file("album/cubs-1.jpg") == mine
   })
 }
 
@@ -196,16 +197,24 @@ test "a file that is saved over a copy isn't ours" with scenarios {
   })
 }
 
+fn set_mode(path: Path, mode: Int) {
+  main_host().edit_disk(disk => {
+    with Fs, Disk, FileInfo, FileControl = edit disk { file_details.chmod(path, mode) }
+  })
+}
+
 test "a copy that can't be read stops the album, but not the others' withdrawal" with scenarios {
   with_season(() => {
     _ = fill()
-    main_host().edit_disk(disk => {
-      with Fs, Disk, FileInfo, FileControl = edit disk { file_details.chmod("album/cubs-1.jpg", 0) }
-    })
+    set_mode("album/cubs-1.jpg", 0)
 
     set_answers("Ann,yes\nBo,no")
     expect_fill_to_stop("album/cubs-1.jpg: access is denied")
     expect in_album() == "cubs-1.jpg owls-1.jpg"
+
+    set_mode("album/cubs-1.jpg", 0x1a4)
+    _ = fill()
+    expect in_album() == "cubs-2.jpg cubs-3.jpg owls-1.jpg"
   })
 }
 
@@ -233,6 +242,14 @@ test "the last copy of a picture isn't removed, unless it lacks permission" with
       "owls/1.jpg is in the album, but its original is missing. Put it back, or delete its row"
     )
     expect in_album() == "owls-1.jpg"
+  })
+}
+
+test "a hidden folder isn't taken for an unfinished save" with scenarios {
+  with_revision_due(() => {
+    write_file("album/.partial-tree-of-site/index.html", "mine")
+    _ = fill("")
+    expect in_album() == ".partial-tree-of-site/index.html cubs-2.jpg owls-1.jpg owls-3.jpg"
   })
 }
 
