@@ -7,6 +7,7 @@ The spec is short, so these were decided without the owner.
 - **What if a child has several answers?** It's a yes only if all of them are. A later yes doesn't override an earlier no or a blank.
 - **What if nobody has listed who is in a picture?** It's left out, since it may show anyone.
 - **What is a shortfall?** The pictures that a player lacks of a fair share, which is the album's size divided among the players who have permission.
+- **When is there room for a player who is short?** When some album of this size, with the same pins, has more of them and takes nothing from anyone's share. Finding one can take very long, so the search has a limit. If it's reached, rule 4 may not hold, and the report says that there were too many choices to try.
 - **Which matters more, a fair share or avoiding a burst?** The share. A player whose only pictures are from one burst gets several of them.
 - **What if someone adds a file to the album by hand?** It's never removed, but nobody has said who is in it, so the album isn't finished until it's moved out.
 - **What if someone edits a copy in the album, or saves a file over it?** Nothing tells the two apart, so both count as added by hand. Rules 1 and 6 pull against each other here: the file isn't removed even if the picture has lost permission, but the fill stops, names it and says not to share the album.

@@ -50,7 +50,7 @@ Pins go in first. Each player's *fair share* is the album's size divided by the 
 3. show players, and not just guests or scenery;
 4. keep the players' counts close and the games even, weighed against the ratings.
 
-It swaps pictures until no single swap helps, so the album is a good one, and not always the best possible. A revision starts from the earlier picks, and replaces one only for permission, size, fairness, bursts or games, and never just for a better rating.
+It swaps pictures until no single swap helps, so the album is a good one, and not always the best possible. If a player is still short, it then tries every other choice of pictures for one that gives them more, and takes nothing from anyone's share. That search has a limit, and a player's note says if it was reached. A revision starts from the earlier picks, and replaces one only for permission, size, fairness, bursts or games, and never just for a better rating.
 
 The report lists what's added and removed, each child's count and shortfall, the picks from each game, and what was left out. A child's *usable* pictures are those that have everyone's permission and whose files were found.
 

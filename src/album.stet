@@ -13,6 +13,7 @@ pub type Album {
   pub readonly size: AlbumSize,  // as asked for. There may be too few pictures, or too many pins.
   pub readonly usable: List<Picture>,
   pub readonly pictures: List<Picture>,
+  pub readonly gave_up: Bool,  // a player is short, and not every way to make room was tried
 }
   // A picture appears only if every child in it has permission.
   claim every picture in @pictures { is_permitted(@season.replies, picture) }
@@ -68,8 +69,14 @@ pub fn plan(season: Season, missing: Set<Text>, size: AlbumSize, earlier: [Text]
   usable = season.pictures.filter(each => season.may_share(each) and not missing.has(each.file))
   players = permissions.players(season.replies)
   candidates = describe(usable, players, Set.of(earlier))
-  picks = search.choose(candidates, players.size, min(size, usable.size))
-  Album { season, size, pictures: keep_picked(usable, picks), usable }
+  choice = search.choose(candidates, players.size, min(size, usable.size))
+  Album {
+    season,
+    size,
+    pictures: keep_picked(usable, choice.picks),
+    usable,
+    gave_up: choice.gave_up,
+  }
 }
 
 fn describe(usable: [Picture], players: [Child], earlier: Set<Text>) -> List<Candidate> {

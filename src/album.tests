@@ -32,3 +32,8 @@ test "a missing file is passed over, unless it's a pin that may be shared" {
     message: "d is pinned, but its file is missing",
   }
 }
+
+test "an album with fewer places than players shows them all, if any choice does" {
+  pictures = "a,,Ann;Bo,5,\nb,,Ann;Cy,1,\nc,,Bo;Di,1,\nd,,Cy,5,"
+  expect files(season_of(pictures, "Ann,yes\nBo,yes\nCy,yes\nDi,yes"), 2) == "b c"
+}

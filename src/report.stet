@@ -6,7 +6,7 @@ import ./standings { Standing }
 
 pub fn describe(album: Album) -> Text {
   rows = standings.of_album(album)
-  sections = [summary(album, rows), children_table(rows), games_table(album), notes(album)]
+  sections = [summary(album, rows), children_table(album, rows), games_table(album), notes(album)]
   sections.filter(section => not section.is_empty()).join("\n")
 }
 
@@ -67,7 +67,7 @@ fn summary(album: Album, rows: [Standing]) -> Text {
   lines(texts)
 }
 
-fn children_table(rows: [Standing]) -> Text {
+fn children_table(album: Album, rows: [Standing]) -> Text {
   var cells: List<List<Text>> = [["Child", "In album", "Short by", "Usable", "Listed", "Note"]]
   for row in rows {
     shortfall = if row.is_player { "{row.shortfall}" } else { "-" }
@@ -77,20 +77,21 @@ fn children_table(rows: [Standing]) -> Text {
       shortfall,
       "{row.usable}",
       "{row.listed}",
-      remark(row),
+      remark(row, album.gave_up),
     ])
   }
 
   unicode.format_table(cells, [:left, :right, :right, :right, :right, :left])
 }
 
-fn remark(row: Standing) -> Text {
+fn remark(row: Standing, gave_up: Bool) -> Text {
   match row.answer {
     :no => "family said no"
     :unclear => "unclear answer, taken as no"
     :missing => "no answer, taken as no"
     :yes if not row.is_player => "guest"
     :yes if row.shortfall == 0 => ""
+    :yes if row.in_album < row.usable and gave_up => "no room found, with too many choices to try"
     :yes if row.in_album < row.usable => "needs a larger album or fewer pins"
     :yes if row.usable < row.listed => "their other pictures can't be used"
     :yes => "needs more pictures"

@@ -56,6 +56,14 @@ test "the report says when pins leave no room" {
   )
 }
 
+test "a larger album isn't called for if the search gave up" {
+  season =
+    Season.parse("file,game,children,rating\na,,Ann,3\nb,,Bo,1", "child,permission\nAnn,y\nBo,y")
+  bo = standings.of_album(albums.plan(season, Set(), 1))[1]
+  expect remark(bo, gave_up: false) == "needs a larger album or fewer pins"
+  expect remark(bo, gave_up: true) == "no room found, with too many choices to try"
+}
+
 test "the summary writes large numbers alike" {
   expect report_on("a,,Ann,3,,", "child,permission\nAnn,y", 2000).lines()[1..3] == [
     "That's 1,999 short of the 2,000 asked for.",

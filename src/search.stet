@@ -1,18 +1,58 @@
 // Chooses an album's pictures. It takes the pins, adds the most helpful picture until the album is
-// full, and then swaps pictures until no single swap would make it better.
+// full, and then swaps pictures until no single swap would make it better. If that leaves a player
+// short, it looks for other pictures that would make room for them, and starts again from those.
 import ./balance { Candidate, Cost, Tally }
+import ./cover { Option, Outcome }
 
 type Pool = earlier_picks | all
 
-// Returns whether each candidate is picked. A tie goes to the earlier one.
-pub fn choose(candidates: [Candidate], player_count: Size, size: Size) -> List<Bool> {
+// It's a count and not a time, so that the same lists always give the same picks.
+const default_budget = 5_000_000
+
+pub data Choice {
+  picks: List<Bool>,  // whether each candidate is picked
+  gave_up: Bool,      // there were too many ways to make room for a player to try them all
+}
+
+// A tie goes to the earlier candidate.
+pub fn choose(
+  candidates: [Candidate],
+  player_count: Size,
+  size: Size,
+  budget: Int = default_budget,
+) -> Choice {
+  claim has_pins(candidates, result.picks)
+  claim count_picked(result.picks)
+    == max(min(size, candidates.size), candidates.count(each => each.is_pinned))
+
+  // Each round leaves the players less short than the last, so this ends.
+  var picks = build_on([], candidates, player_count, size)
+  loop {
+    match make_room(candidates, picks, player_count, size, budget) {
+      :found(start) => picks = build_on(start, candidates, player_count, size)
+      :impossible => return Choice { picks, gave_up: false }
+      :gave_up => return Choice { picks, gave_up: true }
+    }
+  }
+}
+
+// Makes an album from the pins and the candidates at `start`, which a swap may then replace.
+fn build_on(start: [Size], candidates: [Candidate], player_count: Size, size: Size) -> List<Bool> {
+  proved require start.size <= max(size - candidates.count(each => each.is_pinned), 0)
   claim has_pins(candidates, result)
   claim count_picked(result)
     == max(min(size, candidates.size), candidates.count(each => each.is_pinned))
 
   var picks = candidates.map(each => each.is_pinned), tally = Tally(candidates, player_count, size)
-  for candidate in candidates {
-    if candidate.is_pinned { tally.add(candidate) }
+  spec pins = candidates.count(each => each.is_pinned)
+  for done, at in start {
+    invariant has_pins(candidates, picks) and pins <= count_picked(picks) <= pins + done
+
+    picks[at] = true
+  }
+
+  for at, candidate in candidates {
+    if picks[at] { tally.add(candidate) }
   }
 
   // A revision starts from the old album, so that it changes only what it has a reason to.
@@ -21,6 +61,64 @@ pub fn choose(candidates: [Candidate], player_count: Size, size: Size) -> List<B
   while swap_each_pick(candidates, edit picks, edit tally) {}
 
   picks
+}
+
+// Looks for pictures that, with the pins, give a player who is short one more than `picks` does,
+// and take nothing from anyone's share.
+fn make_room(
+  candidates: [Candidate],
+  picks: [Bool],
+  player_count: Size,
+  size: Size,
+  budget: Int,
+) -> Outcome {
+  claim if result is :found(start) {
+    start.size <= max(size - candidates.count(each => each.is_pinned), 0)
+  }
+
+  share = balance.fair_share(size, player_count)
+  shown = count_players(candidates, player_count, at => picks[at])
+  pinned = count_players(candidates, player_count, at => candidates[at].is_pinned)
+  usable = count_players(candidates, player_count, _ => true)
+  everyone = List.filled_by(player_count, player => Size(player))
+  short = everyone.filter(player => shown[player] < min(share, usable[player]))
+  if short.is_empty() { return :impossible }
+
+  // The present picks come first, so that as many as possible stay.
+  options = List
+    .filled_by(candidates.size, id => Option { id, players: candidates[id].players })
+    .filter(option => not candidates[option.id].is_pinned)
+    .sorted_by(option => not picks[option.id])
+  room = max(size - candidates.count(each => each.is_pinned), 0)
+
+  var outcome = Outcome.impossible
+  for player in short.sorted_by(each => shown[each]) {
+    var needs = everyone.map(each => min(shown[each], share) - pinned[each])
+    needs[player] += 1
+    var allowance = budget / short.size
+    match cover.find(options, needs, room, edit allowance) {
+      :found(start) => return :found(start)
+      :gave_up => outcome = :gave_up
+      :impossible => {}
+    }
+  }
+
+  outcome
+}
+
+// Counts each player's appearances in some of the candidates, which are named by position.
+fn count_players(
+  candidates: [Candidate],
+  player_count: Size,
+  is_counted: fn(Size) -> Bool,
+) -> List<Int> {
+  var counts = List.filled(player_count, 0)
+  for at, candidate in candidates {
+    if not is_counted(at) { continue }
+    for player in candidate.players { counts[player] += 1 }
+  }
+
+  counts
 }
 
 pub spec fn count_picked(picks: [Bool]) -> Int { picks.count(is_picked => is_picked) }

@@ -1,5 +1,5 @@
 fn picked(candidates: [Candidate], player_count: Size, size: Size) -> List<Int> {
-  picks = choose(candidates, player_count, size)
+  picks = choose(candidates, player_count, size).picks
   List.filled_by(picks.size, at => Int(at)).filter(at => picks[at])
 }
 
@@ -41,6 +41,26 @@ test "a first pick is swapped out if it keeps a player from appearing" {
   expect picked(apart(groups.map(players => Candidate { players })), 6, 2) == [1, 2]
 }
 
+// The best picture shows 0 and 1, and no single swap gets from there to the two that show everyone.
+fn needing_two_swaps() -> List<Candidate> {
+  apart([
+    Candidate { players: [0, 1], stars: 5 },
+    Candidate { players: [0, 2], stars: 1 },
+    Candidate { players: [1, 3], stars: 1 },
+    solo(2, 5),
+  ])
+}
+
+test "several picks are replaced at once, if that makes room for a player" {
+  expect choose(needing_two_swaps(), 4, 2)
+    == Choice { picks: [false, true, true, false], gave_up: false }
+}
+
+test "a search that runs out of budget says so, and still fills the album" {
+  expect choose(needing_two_swaps(), 4, 2, budget: 1)
+    == Choice { picks: [true, false, false, true], gave_up: true }
+}
+
 test "an empty season, or one with no players, is no trouble" {
   expect picked([], each(0, 3), 5) == []
   expect picked(apart([Candidate { players: [] }, Candidate { players: [], stars: 1 }]), 0, 1)
@@ -51,14 +71,14 @@ type Few = Int where 0 <= it <= 5
 type AlbumSize = Int where 1 <= it <= 14
 data Drawn { shows: [Bool; 4], game: Few, burst: Few, stars: Few, pin: Few, was_picked: Bool }
 
-fn season_of(drawn: [Drawn]) -> List<Candidate> {
+fn season_of(drawn: [Drawn], pinned_from: Few = 5) -> List<Candidate> {
   everyone: List<Size> = [0, 1, 2, 3]
   drawn.map(each => Candidate {
     players: everyone.filter(player => each.shows[player]),
     game: each.game,
     burst: each.burst,
     stars: each.stars,
-    is_pinned: each.pin == 5,
+    is_pinned: each.pin >= pinned_from,
     was_picked: each.was_picked,
   })
 }
@@ -82,7 +102,7 @@ test "a player goes short only if every other pick is needed" (
   drawn: List<Drawn>,
   size: AlbumSize,
 ) {
-  season = season_of(drawn)
+  season = season_of(drawn, pinned_from: each(5, 1))
   album = picked(season, 4, size).map(at => season[at])
   share = max(size / 4, 1)
   for player in 0..4 {
@@ -97,7 +117,9 @@ test "a burst is repeated only for a share, or if no other is left" (
   drawn: List<Drawn>,
   size: AlbumSize,
 ) {
-  season = season_of(drawn)
+  // A drawn season seldom forces a repeat, so also add one where player 3 has a single burst.
+  others = List.filled_by(15, at => solo(at % 3, 3, burst: 7 + at))
+  season = season_of(drawn) + each([], others + List.filled(3, solo(3, 3, burst: 6)))
   album = picked(season, 4, size).map(at => season[at])
   if season.all(each => album.any(pick => pick.burst == each.burst)) { return }
   for pick in album {
@@ -125,6 +147,6 @@ fn after_picking(season: [Candidate], picks: [Bool]) -> List<Candidate> {
 
 test "a revision with nothing new changes nothing" (drawn: List<Drawn>, size: AlbumSize) {
   season = season_of(drawn)
-  picks = choose(season, 4, size)
-  expect choose(after_picking(season, picks), 4, size) == picks
+  picks = choose(season, 4, size).picks
+  expect choose(after_picking(season, picks), 4, size).picks == picks
 }
