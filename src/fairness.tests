@@ -1,0 +1,122 @@
+// Checks the fair share from the text of the two lists to the printed report, against a model that
+// tries every album and uses none of the program's code.
+import random
+import ./album
+import ./report
+import ./season { Season }
+
+const kids: List<Text> = ["Ann", "Bo", "Cy", "Di", "Ed", "Flo", "Gus", "Hal"]
+
+type Family = player | player_listed_twice | guest | refusing | silent
+data Shot { file: Text, kids: List<Text>, is_pinned: Bool, is_missing: Bool, was_picked: Bool }
+data World { families: Map<Text, Family>, shots: List<Shot>, size: album.AlbumSize }
+
+// Drawn values are mostly small or empty, and this needs crowded seasons with tight albums.
+fn World.draw(edit rng: random.Rng) -> World {
+  families = Map.of(kids, kid => {
+    (kid, if rng.below(6) == 0 { Family.all[rng.below(Family.all.size)] } else { :player })
+  })
+
+  pins_in_ten = [0, 0, 3, 7][rng.below(4)]
+  shots = List.filled_by(14, at => {
+    is_pinned = rng.below(10) < pins_in_ten
+    Shot {
+      file: "{at}.jpg",
+      kids: kids.filter(_ => rng.below(10) < 3),
+      is_pinned,
+      is_missing: not is_pinned and rng.below(15) == 0,
+      was_picked: rng.below(4) == 0,
+    }
+  })
+
+  room = [0, 2, 3, 3, 4, 4, 7, 16][rng.below(8)]
+  World { families, shots, size: max(shots.count(shot => shot.is_pinned) + room, 1) }
+}
+
+fn World.season(self, edit rng: random.Rng) -> Season {
+  var pictures = "file,game,children,rating,pinned,burst\n", answers = "child,permission,guest\n"
+  for shot in @shots {
+    names = shot.kids.map(kid => [kid, kid.upper_ascii(), "{kid}; {kid}"][rng.below(3)])
+    children = if names.is_empty() { "nobody" } else { names.join(";") }
+    (game, stars, burst) = (rng.below(2), rng.below(6), rng.below(4))
+    pictures.add("{shot.file},{game},{children},{stars},{shot.is_pinned},{burst}\n")
+  }
+
+  for kid, family in @families {
+    answers.add(match family {
+      :player => "{kid},yes,\n"
+      :player_listed_twice => "{kid},yes,\n{kid.lower_ascii()},y,\n"
+      :guest => "{kid},yes,yes\n"
+      :refusing => "{kid},yes,\n{kid},no,\n"
+      :silent => ""
+    })
+  }
+
+  Season.parse(pictures, answers)
+}
+
+fn World.players(self) -> List<Text> {
+  kids.filter(kid => @families.get(kid) is some(:player | :player_listed_twice))
+}
+
+fn World.share(self) -> Int { max(@size / max(@players().size, 1), 1) }
+
+fn World.usable(self) -> List<Shot> {
+  @shots.filter(shot => {
+    not shot.is_missing
+      and shot.kids.all(kid => @families.get(kid) is not some(:refusing | :silent))
+  })
+}
+
+fn World.shortfalls(self, shots: [Shot]) -> List<Int> {
+  share = @share()
+  @players().map(kid => max(share - shots.count(shot => shot.kids.has(kid)), 0))
+}
+
+fn World.possible_albums(self) -> List<List<Shot>> {
+  usable = @usable()
+  var albums: List<List<Shot>> = [usable.filter(shot => shot.is_pinned)]
+  for shot in usable.filter(each => not each.is_pinned) {
+    albums.append(albums.filter(shots => shots.size < @size).map(shots => shots + [shot]))
+  }
+
+  albums
+}
+
+fn expect_fairness(world: World, edit rng: random.Rng) {
+  season = world.season(edit rng)
+  missing = Set.of(world.shots.filter(shot => shot.is_missing).map(shot => shot.file))
+  earlier = world.shots.filter(shot => shot.was_picked).map(shot => shot.file)
+  planned = album.plan(season, missing, world.size, earlier)
+  files = planned.pictures.map(picture => picture.file)
+  shortfalls = world.shortfalls(world.shots.filter(shot => files.has(shot.file)))
+
+  // No album leaves one player less short without leaving another more so.
+  for shots in world.possible_albums() {
+    other = world.shortfalls(shots)
+    expect other == shortfalls or any at in 0..other.size { other[at] > shortfalls[at] }
+  }
+
+  // The report gives each shortfall, and blames the album's size just if a picture went unused.
+  lines = report.describe(planned).lines().map(line => "{line}")
+  unused = world.usable().filter(shot => not files.has(shot.file))
+  for at, kid in world.players() {
+    row = lines.first_where(line => line.starts_with("{kid} ")) else panic("{kid} has no row")
+    expect row.words().get(2) == "{shortfalls[at]}"
+    expect row.ends_with("needs a larger album or fewer pins")
+      == (shortfalls[at] > 0 and unused.any(shot => shot.kids.has(kid)))
+  }
+
+  expect album.plan(season, missing, world.size, earlier: files).pictures == planned.pictures
+}
+
+// A season that single swaps can't settle is rare, so these seeds run even in a quick test.
+test "nobody is short of a share that some other album had room for" {
+  var rng = random.new(u64(each(0..1500)))
+  expect_fairness(World.draw(edit rng), edit rng)
+}
+
+test "nor in any other drawn season" (seed: u64) {
+  var rng = random.new(seed)
+  expect_fairness(World.draw(edit rng), edit rng)
+}
