@@ -1,7 +1,6 @@
 // Says how much one more picture would help or hurt an album.
 
-// A picture that may go in the album. Its players, game and burst are numbered from 0, and it lists
-// no player twice.
+// A picture that may go in the album. Its players, game and burst are numbered from 0.
 pub data Candidate {
   players: List<Size>,
   game: Size = 0,
@@ -9,7 +8,7 @@ pub data Candidate {
   stars: Int = 0,
   is_pinned: Bool = false,
   was_picked: Bool = false,  // it's in the album that is being revised
-}
+} where every player in players { players.count(each => each == player) == 1 }
 
 // More than any rating, so that a revision never replaces a picture just for a better one.
 const stars_for_staying = 6
@@ -32,18 +31,44 @@ pub data Cost {
 
 pub Cost is Ordered
 
+pub spec fn Cost.helps_a_share(self) -> Bool { @squared_shortfalls < 0 }
+
+// Only a picture that helps a share can show a player for the first time, so it outranks any other.
+pub spec fn Cost.is_consistent(self) -> Bool {
+  @unseen_players <= 0 and @squared_shortfalls <= 0 and (@unseen_players == 0 or @helps_a_share())
+}
+
 // The number of pictures that each player is owed. It's rounded down so that everyone's fits.
 pub fn fair_share(album_size: Int, player_count: Size) -> Int {
+  claim if player_count > album_size > 0 { result == 1 }
+  claim if album_size >= player_count > 0 {
+    result * player_count <= album_size < (result + 1) * player_count
+  }
+
   if player_count == 0 { 0 } else { max(album_size / player_count, 1) }
 }
 
 // What the album holds so far.
 pub type Tally {
-  share: Int,
-  by_player: List<Int>,
+  pub readonly share: Int,
+  pub readonly by_player: List<Int>,
   by_game: List<Int>,
   by_burst: List<Int>,
   extras: Int = 0,  // all players' appearances beyond their share
+}
+  claim @share >= 1 or @by_player.is_empty()
+
+pub spec fn Tally.is_short_of_any(self, candidate: Candidate) -> Bool {
+  any player in candidate.players { player < @by_player.size and @by_player[player] < @share }
+}
+
+pub spec fn Tally.differs_by(self, before: Tally, candidate: Candidate, step: Int) -> Bool {
+  @share == before.share
+    and @by_player.size == before.by_player.size
+    and every player in 0..@by_player.size {
+      @by_player[player]
+        == before.by_player[player] + if candidate.players.has(player) { step } else { 0 }
+    }
 }
 
 pub fn Tally.new(candidates: [Candidate], player_count: Size, album_size: Size) -> Tally {
@@ -56,7 +81,14 @@ pub fn Tally.new(candidates: [Candidate], player_count: Size, album_size: Size) 
 }
 
 pub fn Tally.add(edit self, candidate: Candidate) {
-  for player in candidate.players {
+  claim @differs_by(old self, candidate, 1)
+
+  for at, player in candidate.players {
+    invariant @by_player.size == (old @by_player).size and every each in 0..@by_player.size {
+      @by_player[each]
+        == (old @by_player)[each] + candidate.players[..at].count(shown => shown == each)
+    }
+
     if @by_player[player] >= @share { @extras += 1 }
     @by_player[player] += 1
   }
@@ -66,7 +98,14 @@ pub fn Tally.add(edit self, candidate: Candidate) {
 }
 
 pub fn Tally.remove(edit self, candidate: Candidate) {
-  for player in candidate.players {
+  claim @differs_by(old self, candidate, -1)
+
+  for at, player in candidate.players {
+    invariant @by_player.size == (old @by_player).size and every each in 0..@by_player.size {
+      @by_player[each]
+        == (old @by_player)[each] - candidate.players[..at].count(shown => shown == each)
+    }
+
     @by_player[player] -= 1
     if @by_player[player] >= @share { @extras -= 1 }
   }
@@ -76,6 +115,8 @@ pub fn Tally.remove(edit self, candidate: Candidate) {
 }
 
 pub fn Tally.cost_of_adding(self, candidate: Candidate) -> Cost {
+  claim result.is_consistent() and result.helps_a_share() == @is_short_of_any(candidate)
+
   var unseen_players = 0, squared_shortfalls = 0, squared_extras = 0, extras = 0
   for player in candidate.players {
     count = @by_player[player]

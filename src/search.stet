@@ -25,6 +25,13 @@ pub fn choose(
   claim count_picked(result.picks)
     == max(min(size, candidates.size), candidates.count(each => each.is_pinned))
 
+  claim wastes_no_place(
+    candidates,
+    result.picks,
+    player_count,
+    balance.fair_share(size, player_count),
+  )
+
   // Each round leaves the players less short than the last, so this ends.
   var picks = build_on([], candidates, player_count, size)
   loop {
@@ -43,6 +50,8 @@ fn build_on(start: [Size], candidates: [Candidate], player_count: Size, size: Si
   claim count_picked(result)
     == max(min(size, candidates.size), candidates.count(each => each.is_pinned))
 
+  claim wastes_no_place(candidates, result, player_count, balance.fair_share(size, player_count))
+
   var picks = candidates.map(each => each.is_pinned), tally = Tally(candidates, player_count, size)
   spec pins = candidates.count(each => each.is_pinned)
   for done, at in start {
@@ -52,6 +61,10 @@ fn build_on(start: [Size], candidates: [Candidate], player_count: Size, size: Si
   }
 
   for at, candidate in candidates {
+    invariant tally.share == balance.fair_share(size, player_count)
+      and tally.by_player.size == player_count
+    invariant is_tally_of(tally, candidates[..at], picks[..at])
+
     if picks[at] { tally.add(candidate) }
   }
 
@@ -129,6 +142,65 @@ pub spec fn has_pins(candidates: [Candidate], picks: [Bool]) -> Bool {
   }
 }
 
+pub spec fn appearances(candidates: [Candidate], picks: [Bool], player: Int) -> Int {
+  range_list(0, min(candidates.size, picks.size))
+    .count(at => picks[at] and candidates[at].players.any(each => each == player))
+}
+
+// If an unused picture shows a player who is short, each pick is a pin or part of someone's share.
+pub spec fn wastes_no_place(
+  candidates: [Candidate],
+  picks: [Bool],
+  player_count: Size,
+  share: Int,
+) -> Bool {
+  picks.size == candidates.size and every at in 0..picks.size {
+    if picks[at]
+        and not candidates[at].is_pinned
+        and is_any_wanted(candidates, picks, player_count, share) {
+      shows_any_below(share + 1, candidates[at], candidates, picks, player_count)
+    }
+  }
+}
+
+pub spec fn is_any_wanted(
+  candidates: [Candidate],
+  picks: [Bool],
+  player_count: Size,
+  share: Int,
+) -> Bool {
+  any at in 0..min(candidates.size, picks.size) {
+    not picks[at] and shows_any_below(share, candidates[at], candidates, picks, player_count)
+  }
+}
+
+pub spec fn shows_any_below(
+  limit: Int,
+  candidate: Candidate,
+  candidates: [Candidate],
+  picks: [Bool],
+  player_count: Size,
+) -> Bool {
+  any player in candidate.players {
+    player < player_count and appearances(candidates, picks, player) < limit
+  }
+}
+
+spec fn is_tally_of(tally: Tally, candidates: [Candidate], picks: [Bool]) -> Bool {
+  every player in 0..tally.by_player.size {
+    tally.by_player[player] == appearances(candidates, picks, player)
+  }
+}
+
+proof fn one_pick_changes(candidates: [Candidate], picks: [Bool], at: Size, is_picked: Bool) {
+  require at < picks.size, picks.size == candidates.size
+  claim every player: Size {
+    appearances(candidates, picks.with_item_at(at, is_picked), player)
+      == appearances(candidates, picks, player)
+        + if candidates[at].players.has(player) { Int(is_picked) - Int(picks[at]) } else { 0 }
+  }
+}
+
 // Adds the best pictures from the pool, until the album has this size or the pool runs out.
 fn fill_up(
   candidates: [Candidate],
@@ -137,8 +209,9 @@ fn fill_up(
   size: Size,
   pool: Pool,
 ) {
-  proved require has_pins(candidates, picks)
-  claim has_pins(candidates, picks)
+  proved require has_pins(candidates, picks), is_tally_of(tally, candidates, picks)
+  claim has_pins(candidates, picks) and is_tally_of(tally, candidates, picks)
+  claim tally.share == (old tally).share and tally.by_player.size == (old tally).by_player.size
   claim count_picked(old picks) <= count_picked(picks) <= max(size, count_picked(old picks))
   claim if pool == :all { count_picked(picks) >= min(size, picks.size) }
 
@@ -147,6 +220,7 @@ fn fill_up(
     invariant count == count_picked(picks) and count_picked(old picks) <= count
 
     (best, _) = cheapest(candidates, picks, tally, pool) else return
+    proof one_pick_changes(candidates, picks, best, true)
     picks[best] = true
     tally.add(candidates[best])
     count += 1
@@ -155,17 +229,32 @@ fn fill_up(
 
 // Replaces each unpinned pick that another picture would improve on. Returns whether there was one.
 fn swap_each_pick(candidates: [Candidate], edit picks: List<Bool>, edit tally: Tally) -> Bool {
-  proved require has_pins(candidates, picks)
-  claim has_pins(candidates, picks)
+  proved require has_pins(candidates, picks), is_tally_of(tally, candidates, picks)
+  claim has_pins(candidates, picks) and is_tally_of(tally, candidates, picks)
+  claim tally.share == (old tally).share and tally.by_player.size == (old tally).by_player.size
   claim count_picked(picks) == count_picked(old picks)
+  claim result or wastes_no_place(candidates, picks, tally.by_player.size, tally.share)
 
   var has_swapped = false
   for at, candidate in candidates {
+    invariant has_pins(candidates, picks) and is_tally_of(tally, candidates, picks)
+    invariant tally.share == (old tally).share
+      and tally.by_player.size == (old tally).by_player.size
+    invariant has_swapped or every done in 0..at {
+      if picks[done]
+          and not candidates[done].is_pinned
+          and is_any_wanted(candidates, picks, tally.by_player.size, tally.share) {
+        shows_any_below(tally.share + 1, candidates[done], candidates, picks, tally.by_player.size)
+      }
+    }
+
     if candidate.is_pinned or not picks[at] { continue }
     tally.remove(candidate)
     if cheapest(candidates, picks, tally, :all) is some((best, cost))
         and cost < tally.cost_of_adding(candidate) {
+      proof one_pick_changes(candidates, picks, at, false)
       picks[at] = false
+      proof one_pick_changes(candidates, picks, best, true)
       picks[best] = true
       tally.add(candidates[best])
       has_swapped = true
@@ -182,6 +271,12 @@ fn cheapest(candidates: [Candidate], picks: [Bool], tally: Tally, pool: Pool) ->
   require picks.size == candidates.size
   claim if result is some((at, _)) { at < picks.size and not picks[at] }
   claim if result is none and pool == :all { not picks.has(false) }
+  claim if result is some((_, cost)) { cost.is_consistent() }
+  claim every at in 0..picks.size {
+    if pool == :all and not picks[at] and tally.is_short_of_any(candidates[at]) {
+      result is some((_, cost)) and cost.helps_a_share()
+    }
+  }
 
   var best: (Size, Cost)? = none
   for at, candidate in candidates {
