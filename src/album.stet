@@ -1,10 +1,13 @@
 // Plans which pictures the album will hold.
+part proofs/album
+
 import ./balance { Candidate }
 import ./permissions { Child }
-import ./pictures { Picture, have_own_names }
+import ./pictures { Picture, have_own_names, is_in }
 import ./problem { Problem }
 import ./search
 import ./season { Season, is_permitted }
+import ./shares { count_in }
 
 pub type AlbumSize = Int where it >= 1
 
@@ -21,6 +24,14 @@ pub type Album {
   // Each is a listed picture, and will be a file of its own.
   claim every picture in @pictures { @season.pictures.has(picture) }
   claim have_own_names(@pictures)
+
+spec fn Album.players(self) -> [Child] { permissions.players(@season.replies) }
+
+pub spec fn Album.share(self) -> Int { shares.share_of(@size, @players()) }
+
+spec fn Album.leaves_anyone_short(self) -> Bool {
+  shares.is_anyone_short(@pictures, @usable, @players(), @share())
+}
 
 // `missing` has the files that are listed but can't be found. `earlier` has the names of the copies
 // in the album that is being revised.
@@ -60,6 +71,18 @@ pub fn plan(season: Season, missing: Set<Text>, size: AlbumSize, earlier: [Text]
       == max(min(size, result.usable.size), result.usable.count(each => each.is_pinned))
   }
 
+  // A player goes short only in a full album that has no picture to spare.
+  claim if succeeds and result.leaves_anyone_short() {
+    result.pictures.size >= size
+      and shares.are_all_needed(result.pictures, result.players(), result.share())
+  }
+
+  // So nobody does if there's a place for each pin, and for the rest of each share.
+  claim if succeeds
+      and shares.places_for_all(result.usable, result.players(), result.share()) <= size {
+    not result.leaves_anyone_short()
+  }
+
   for picture in season.pictures {
     if picture.is_pinned and season.may_share(picture) and missing.has(picture.file) {
       fail Problem { message: "{picture.file} is pinned, but its file is missing" }
@@ -70,18 +93,27 @@ pub fn plan(season: Season, missing: Set<Text>, size: AlbumSize, earlier: [Text]
   players = permissions.players(season.replies)
   candidates = describe(usable, players, Set.of(earlier))
   choice = search.choose(candidates, players.size, min(size, usable.size))
-  Album {
-    season,
-    size,
-    pictures: keep_picked(usable, choice.picks),
-    usable,
-    gave_up: choice.gave_up,
+  chosen = keep_picked(usable, choice.picks)
+  proof search_is_fair(usable, players, candidates, choice.picks, chosen, size)
+  Album { season, size, pictures: chosen, usable, gave_up: choice.gave_up }
+}
+
+spec fn stand_for(candidates: [Candidate], usable: [Picture], players: [Child]) -> Bool {
+  candidates.size == usable.size and every at in 0..usable.size {
+    candidates[at].is_pinned == usable[at].is_pinned and every player in 0..players.size {
+      candidates[at].players.any(each => each == player) == is_in(players[player], usable[at])
+    }
   }
 }
 
+spec fn picked(usable: [Picture], picks: [Bool]) -> [Picture] {
+  if usable.size == 0 or picks.size != usable.size { return [] }
+  last = usable.size - 1
+  picked(usable[..last], picks[..last]) + if picks[last] { [usable[last]] } else { [] }
+}
+
 fn describe(usable: [Picture], players: [Child], earlier: Set<Text>) -> List<Candidate> {
-  claim result.size == usable.size
-  claim every at in 0..usable.size { result[at].is_pinned == usable[at].is_pinned }
+  claim stand_for(result, usable, players)
   claim result.count(each => each.is_pinned) == usable.count(each => each.is_pinned)
 
   everyone = List.filled_by(players.size, player => Size(player))
@@ -103,6 +135,7 @@ fn describe(usable: [Picture], players: [Child], earlier: Set<Text>) -> List<Can
 fn keep_picked(usable: [Picture], picks: [Bool]) -> List<Picture> {
   require picks.size == usable.size
   claim if have_own_names(usable) { have_own_names(result) }
+  claim result == picked(usable, picks)
   claim result.size == search.count_picked(picks)
   claim every at in 0..usable.size {
     if picks[at] { result.has(usable[at]) }

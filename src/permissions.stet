@@ -38,10 +38,26 @@ pub fn answer_for(replies: [Reply], child: Child) -> Answer {
   answer
 }
 
+pub spec fn is_player(replies: [Reply], child: Child) -> Bool {
+  has_said_yes(replies, child)
+    and any reply in replies { reply.child.key == child.key and not reply.is_guest }
+}
+
 // Returns the children who are owed a share of the album, each once, in the order of the list.
 pub fn players(replies: [Reply]) -> List<Child> {
+  claim every child: Child {
+    result.count(each => each.key == child.key) == Int(is_player(replies, child))
+  }
+
   var seen = Set<Text>(), found = List<Child>()
-  for reply in replies {
+  for at, reply in replies {
+    invariant every child: Child {
+      found.count(each => each.key == child.key) == Int(seen.has(child.key))
+        and seen.has(child.key)
+          == (has_said_yes(replies, child)
+            and replies[..at].any(each => each.child.key == child.key and not each.is_guest))
+    }
+
     if reply.is_guest or answer_for(replies, reply.child) != :yes { continue }
     if seen.add(reply.child.key) { found.push(reply.child) }
   }

@@ -24,6 +24,10 @@ pub data Picture {
 // The album is one flat folder, and cameras reuse names, so a copy's name includes its folders.
 pub fn Picture.copy_name(self) -> Text { @file.replace("/", "-") }
 
+pub spec fn is_in(child: Child, picture: Picture) -> Bool {
+  picture.children is some(children) and any each in children { each.key == child.key }
+}
+
 pub fn Picture.shows(self, child: Child) -> Bool {
   @children is some(children) and children.any(each => each.key == child.key)
 }

@@ -2,7 +2,7 @@
 import ./album { Album }
 import ./balance
 import ./permissions { Answer, Child }
-import ./pictures { Picture }
+import ./pictures { Picture, is_in }
 import ./season { Season }
 
 pub data Standing {
@@ -26,6 +26,16 @@ pub fn of_album(album: Album) -> List<Standing> {
     standing.in_album == album.pictures.count(picture => is_in(standing.child, picture))
   }
 
+  // A shortfall is what a player lacks of the share.
+  claim every standing in result {
+    standing.shortfall
+      == if permissions.is_player(album.season.replies, standing.child) {
+        max(album.share() - standing.in_album, 0)
+      } else {
+        0
+      }
+  }
+
   // Nobody on the permission list is left out.
   claim every reply in album.season.replies {
     any standing in result { standing.child.key == reply.child.key }
@@ -46,10 +56,6 @@ pub fn of_album(album: Album) -> List<Standing> {
       shortfall: if is_player { max(share - in_album, 0) } else { 0 },
     }
   })
-}
-
-spec fn is_in(child: Child, picture: Picture) -> Bool {
-  picture.children is some(children) and any each in children { each.key == child.key }
 }
 
 fn count_showing(child: Child, pictures: [Picture]) -> Size {
