@@ -147,6 +147,11 @@ fn keep_picked(usable: [Picture], picks: [Bool]) -> List<Picture> {
 
   var kept = List<Picture>()
   for at, picture in usable {
+    // This keeps the proof about names short.
+    invariant every each in kept {
+      any earlier in 0..at { usable[earlier] == each }
+    }
+
     if picks[at] { kept.push(picture) }
   }
 

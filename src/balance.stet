@@ -83,12 +83,7 @@ pub fn Tally.new(candidates: [Candidate], player_count: Size, album_size: Size) 
 pub fn Tally.add(edit self, candidate: Candidate) {
   claim @differs_by(old self, candidate, 1)
 
-  for at, player in candidate.players {
-    invariant @by_player.size == (old @by_player).size and every each in 0..@by_player.size {
-      @by_player[each]
-        == (old @by_player)[each] + candidate.players[..at].count(shown => shown == each)
-    }
-
+  for player in candidate.players {
     if @by_player[player] >= @share { @extras += 1 }
     @by_player[player] += 1
   }
@@ -100,12 +95,7 @@ pub fn Tally.add(edit self, candidate: Candidate) {
 pub fn Tally.remove(edit self, candidate: Candidate) {
   claim @differs_by(old self, candidate, -1)
 
-  for at, player in candidate.players {
-    invariant @by_player.size == (old @by_player).size and every each in 0..@by_player.size {
-      @by_player[each]
-        == (old @by_player)[each] - candidate.players[..at].count(shown => shown == each)
-    }
-
+  for player in candidate.players {
     @by_player[player] -= 1
     if @by_player[player] >= @share { @extras -= 1 }
   }

@@ -54,7 +54,6 @@ pub fn read_pictures(rows: [sheet.Row]) -> List<Picture> {
   burst_numbers = bursts.number(shots)
   var pictures = List<Picture>(), line_of_name = Map<Text, Int>()
   for at, row in rows {
-    invariant pictures.size == at and have_own_names(pictures)
     invariant every each in pictures { line_of_name.has(unicode.name_key(each.copy_name())) }
 
     picture = Picture {

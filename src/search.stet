@@ -238,8 +238,6 @@ fn swap_each_pick(candidates: [Candidate], edit picks: List<Bool>, edit tally: T
   var has_swapped = false
   for at, candidate in candidates {
     invariant has_pins(candidates, picks) and is_tally_of(tally, candidates, picks)
-    invariant tally.share == (old tally).share
-      and tally.by_player.size == (old tally).by_player.size
     invariant has_swapped or every done in 0..at {
       if picks[done]
           and not candidates[done].is_pinned

@@ -88,21 +88,5 @@ proof fn held_pictures(chosen: [Picture], players: [Child], share: Int) {
   if players.last() is some(last) {
     rest = players[..players.size - 1]
     held_pictures(chosen, rest, share)
-    count_either(
-      chosen,
-      picture => is_held_by(picture, chosen, players, share),
-      picture => is_held_by(picture, chosen, rest, share),
-      picture => holds(last, picture, chosen, share),
-    )
   }
-}
-
-proof fn count_either(
-  pictures: [Picture],
-  either: fn(Picture) -> Bool,
-  first: fn(Picture) -> Bool,
-  second: fn(Picture) -> Bool,
-) {
-  require every picture in pictures { not either(picture) or first(picture) or second(picture) }
-  claim pictures.count(either) <= pictures.count(first) + pictures.count(second)
 }

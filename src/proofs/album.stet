@@ -55,8 +55,6 @@ proof fn search_is_fair(
   if players.find_where(player => count_in(chosen, player) < min(share, count_in(usable, player)))
       is some(short) {
     picked_counts(usable, picks, players[short])
-    prove search.is_any_wanted(candidates, picks, players.size, share)
-    prove shares.are_all_needed(chosen, players, share)
     shares.short_means_too_small(chosen, players, share)
   }
 }
