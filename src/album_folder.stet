@@ -36,6 +36,24 @@ pub fn Contents.empty() -> Contents { Contents {} }
 
 fn Contents.fingerprint_of(self, name: Str) -> u64? { (try @record).fingerprints.get(name) }
 
+spec fn Contents.accounts_for(self, name: Str) -> Bool {
+  @copies.has(name)
+    or @strangers.has(name)
+    or @unfinished.has(name)
+    or pictures.is_housekeeping(name)
+}
+
+spec fn Contents.was_judged_by_bytes(self, entry: io.Entry) -> Bool {
+  is_recorded = entry.stat.kind == :file and @record is some(saved) and saved.names.has(entry.name)
+  not is_recorded
+    or @read_error is not none
+    or @copies.has(entry.name)
+    or @unfinished.has(entry.name)
+    or any io.Folder.read(_, file, _) returned bytes {
+      file == entry.name and @fingerprint_of(file) != fingerprint(bytes)
+    }
+}
+
 pub fn inspect(folder: io.Folder, season: Season, originals: Path) -> Contents {
   // A file is taken for a copy only if it was read, and its bytes were as the record says.
   claim if succeeds {
@@ -46,21 +64,28 @@ pub fn inspect(folder: io.Folder, season: Season, originals: Path) -> Contents {
     }
   }
 
+  // A recorded file is disowned only if its bytes differ, or if a read failed.
+  claim if succeeds {
+    last io.Folder.list(_, _) returned entries
+      and every entry in entries { result.was_judged_by_bytes(entry) }
+  }
+
   // Nothing that a person would see in the folder is overlooked.
   claim if succeeds {
-    last io.Folder.list(_, _) returned entries and every entry in entries {
-      result.copies.has(entry.name)
-        or result.strangers.has(entry.name)
-        or result.unfinished.has(entry.name)
-        or pictures.is_housekeeping(entry.name)
-    }
+    last io.Folder.list(_, _) returned entries
+      and every entry in entries { result.accounts_for(entry.name) }
   }
 
   var record = read_record(folder)
   if edit record is some(saved) { add_lacking_fingerprints(edit saved, season, originals) }
 
   var contents = Contents { record }
-  for entry in folder.list() {
+  listing = folder.list()
+  for at, entry in listing {
+    invariant identical(contents.record, record)
+    invariant every done in listing[..at] { contents.accounts_for(done.name) }
+    invariant every done in listing[..at] { contents.was_judged_by_bytes(done) }
+
     if entry.stat.kind == :file and file_trees.is_unfinished(entry.name) {
       contents.unfinished.push(entry.name)
       continue
