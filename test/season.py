@@ -35,7 +35,8 @@ def make_season():
 
 
 def run(*arguments):
-    return subprocess.run([os.environ["PROGRAM"], *arguments], capture_output=True, text=True)
+    command = [os.environ["PROGRAM"], *arguments]
+    return subprocess.run(command, capture_output=True, text=True, timeout=120)
 
 
 # Fills the album, checks the spec's rules, and returns the names in the folder.
@@ -81,9 +82,30 @@ for refusing in [{"Max"}, {"Max", "Gus"}, {"Gus"}]:
 for size in [1000, 5000, 10]:
     fill(pictures, set(), size)
 
+# An album with fewer places than players shows everyone, at the least size that can.
+groups = {frozenset(p.children) for p in pictures.values()}
+shown = {frozenset(who for p in pictures.values() if p.pinned for who in p.children)}
+least = sum(p.pinned for p in pictures.values())
+while frozenset(PLAYERS) not in shown:
+    shown, least = {some | group for some in shown for group in groups}, least + 1
+assert least < len(PLAYERS)
+names = fill(pictures, set(), least)
+assert {who for name in names for who in pictures[name].children} == set(PLAYERS)
+
 # A link in the season can't bring a file from elsewhere into the album.
 pathlib.Path("private.txt").write_text("private")
 (season / "link.jpg").symlink_to("../private.txt")
 with open(season / "pictures.csv", "a") as listing:
     listing.write("link.jpg,0,nobody,5,yes,\n")
 assert run("fill", season, album).returncode == 1 and not (album / "link.jpg").exists()
+
+# A whole league has too many choices to try, so the search has to stop in good time and say so.
+rng = random.Random(1)
+league = [f"Kid{number}" for number in range(100)]
+rows = [f"{p.file},0,{';'.join(rng.sample(league, 5))},3\n" for p in pictures.values()]
+(season / "pictures.csv").write_text("file,game,children,rating\n" + "".join(rows))
+rows = [f"{kid},yes\n" for kid in league]
+(season / "permissions.csv").write_text("child,permission\n" + "".join(rows))
+report = run("preview", season, "league", "--size=20").stdout
+assert "Album: 20 pictures" in report and "too many choices to try" in report, report
+assert "needs a larger album" not in report
