@@ -77,7 +77,14 @@ pub fn plan(season: Season, missing: Set<Text>, size: AlbumSize, earlier: [Text]
       and shares.are_all_needed(result.pictures, result.players(), result.share())
   }
 
-  // So nobody does if there's a place for each pin, and for the rest of each share.
+  // Without pins, nobody does if there's a place for each player.
+  claim if succeeds
+      and result.players().size <= size
+      and not result.usable.any(each => each.is_pinned) {
+    not result.leaves_anyone_short()
+  }
+
+  // With pins, nobody does if there's a place for each pin, and for the rest of each share.
   claim if succeeds
       and shares.places_for_all(result.usable, result.players(), result.share()) <= size {
     not result.leaves_anyone_short()
@@ -90,10 +97,20 @@ pub fn plan(season: Season, missing: Set<Text>, size: AlbumSize, earlier: [Text]
   }
 
   usable = season.pictures.filter(each => season.may_share(each) and not missing.has(each.file))
+
+  // Without this step, the proof about names only just passes.
+  prove have_own_names(usable) by {
+    filter_keeps_own_names(
+      season.pictures,
+      each => season.may_share(each) and not missing.has(each.file),
+    )
+  }
+
   players = permissions.players(season.replies)
   candidates = describe(usable, players, Set.of(earlier))
   choice = search.choose(candidates, players.size, min(size, usable.size))
   chosen = keep_picked(usable, choice.picks)
+  proof shares.shares_fit_without_pins(usable, players, size)
   proof search_is_fair(usable, players, candidates, choice.picks, chosen, size)
   Album { season, size, pictures: chosen, usable, gave_up: choice.gave_up }
 }

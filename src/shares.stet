@@ -34,6 +34,18 @@ pub spec fn places_for_all(pictures: [Picture], players: [Child], share: Int) ->
   pins.size + players.sum(player => max(share - count_in(pins, player), 0))
 }
 
+pub proof fn shares_fit_without_pins(pictures: [Picture], players: [Child], size: Int) {
+  claim if players.size <= size and not pictures.any(picture => picture.is_pinned) {
+    places_for_all(pictures, players, share_of(size, players)) <= size
+  }
+
+  if not pictures.any(picture => picture.is_pinned) {
+    share = share_of(size, players)
+    pins = pictures.filter(picture => picture.is_pinned)
+    sum_bounds(players, player => max(share - count_in(pins, player), 0), 0, share)
+  }
+}
+
 // An album of needed pictures that leaves someone short is too small to have a place for all.
 pub proof fn short_means_too_small(chosen: [Picture], players: [Child], share: Int) {
   require are_all_needed(chosen, players, share)

@@ -1,5 +1,10 @@
 part of album
 
+proof fn filter_keeps_own_names(all: [Picture], is_kept: fn(Picture) -> Bool) {
+  require all.size <= 1 << 56, have_own_names(all)
+  claim have_own_names(all.filter(is_kept))
+}
+
 proof fn picked_items(usable: [Picture], picks: [Bool]) {
   require picks.size == usable.size
   claim every picture in picked(usable, picks) {
