@@ -57,20 +57,34 @@ The report lists what's added and removed, each child's count and shortfall, the
 ## The album's folder
 It holds the copies, named like owls-001.jpg, and a hidden record of them, .fair-album. A file is `fill`'s own only if the record has its name and a fingerprint of its bytes. So a copy that you edit becomes your file, which you'll have to move out, and one that you delete is made again. To change a picture, edit its original, and to drop it, delete its row.
 
-`fill` takes out pictures that have lost permission before it does anything else to the album, so they go even if it then has to stop. It stops if the folder has a file that it didn't put there, or if the original of a pin or of a picture in the album is missing. If it's interrupted, run it again.
+`fill` takes out pictures that have lost permission before it does anything else to the album, so they go even if it then has to stop. It stops if the folder has a file that it didn't put there or a copy that it can't read, or if the original of a pin or of a picture in the album is missing. If it's interrupted, run it again.
 
 ## What's proved, and what's only tested
-These are proved, given the two lists as they were read:
-- A picture is chosen, or passed to the code that copies it, only if its children are listed, and each of them has an answer and no answer but yes.
+The proofs start from the two lists as they were read, and end at the calls that read, save and remove files. None says that a run ends.
+
+**Proved of the choice:**
+- A picture is chosen only if its children are listed, and each of them has an answer and no answer but yes.
 - Every pinned picture with permission is chosen. Choosing fails only if the file of one is missing.
-- The chosen album has the size that was asked for, unless there are too few usable pictures or too many pins, and no row is used twice.
-- Each child's count is the number of chosen pictures that they're in, and a successful `fill` reports on the same album that it wrote.
-- In a successful `fill`, each chosen picture has been through the code that copies it, and every other copy that was found in the folder has been removed.
-- It removes only files that are named in its record, or that it found to be left from an unfinished save. A preview only reads and takes a lock.
+- The album has the size that was asked for, unless there are too few usable pictures or too many pins. No row is used twice, and no two pictures have the same name in the album.
+- Every player gets their share, or all their usable pictures, if the album has a place for each pin and for each picture that a player needs besides. Without pins, a place for each player is enough.
+- In a tighter album, a player lacks a share that they have pictures for only if it's full, and each picture is a pin or part of someone's share.
+- Each child's count is the number of chosen pictures that they're in, and each shortfall is what a player lacks of the share. A successful `fill` reports on the same album that it wrote.
 
-These are only tested:
-- Reading the lists, matching names, finding bursts and printing the report.
-- Fairness: without pins, and in an album with a place for each player, everyone gets their share or all their usable pictures. Also the spread across games and bursts, and that a revision with nothing new changes nothing.
-- Listing the folder and copying the bytes, and so that the files on the disk match the report. That's tested through generated revisions, kills, power cuts, a failing disk and two runs at once, and on a real folder of 2,000 pictures.
+**Proved of the folder,** as it was when `fill` looked at it:
+- A file is taken for a copy only if its name and its bytes' fingerprint are in the record. Only those, and files named like an unfinished save, are ever removed. Any other file that a person would see keeps the album from being finished.
+- A withdrawal removes every copy whose row lacks permission or is gone, and no other copy. It comes before the plan. Only a wrong folder, a mistake in a list or the record, or a failure to open, lock, read or remove can keep it from finishing.
+- A picture is saved only under its own name, with the bytes that were read from its original, and by a call that replaces nothing. The record has its fingerprint first. All else that's saved is the record.
+- In a successful `fill`, each chosen picture was saved, or else its copy matched the original's fingerprint and wasn't removed. Every other copy was removed.
+- A preview only reads and takes a lock.
 
-It's checked at run time that the program reads only the season's and the album's folders, and writes only in the album's. Nothing checks that pictures.csv is right about who is in a picture.
+**Only tested:**
+- Reading the lists, matching names in any case, making a copy's name, telling which files are hidden, finding missing files and bursts, and printing the report.
+- That no other choice of pictures has room for a player who is short. That's compared with every possible album, on generated seasons of 14 pictures, from the lists' text to the printed report. It may be false if the report says that there were too many choices to try.
+- The spread across games and bursts, and that a revision with nothing new changes nothing.
+- That different bytes have different fingerprints. They're 64-bit xxHash, which guards against accidents and not forgery.
+- Reading the record back, dropping withdrawn pictures from it, and reading an older one that has no fingerprints.
+- What the file calls do, and so that the files on the disk match the report. That's tested through generated revisions, kills, power cuts, a failing disk and two runs at once, and on a real folder of 2,000 pictures.
+
+**Checked at run time:** the program reads only the season's and the album's folders, and writes only in the album's. An original is checked against the record as it's copied, and `fill` stops if it has changed.
+
+Nothing checks that pictures.csv is right about who is in a picture, or notices a copy that's replaced by hand while `fill` is running.
