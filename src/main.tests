@@ -245,6 +245,16 @@ test "the last copy of a picture isn't removed, unless it lacks permission" with
   })
 }
 
+test "a copy that a row names as its original isn't removed" with scenarios {
+  with_season(() => {
+    expect run_command("fill season season/album --size 3").exit_code == 0
+    remove_file("season/owls/1.jpg")
+    write_file("season/pictures.csv", picture_list.replace("owls/1.jpg", "album/owls-1.jpg"))
+    _ = run_command("fill season season/album")
+    expect read_file("season/album/owls-1.jpg") == "owls/1.jpg"
+  })
+}
+
 test "a hidden folder isn't taken for an unfinished save" with scenarios {
   with_revision_due(() => {
     write_file("album/.partial-tree-of-site/index.html", "mine")
