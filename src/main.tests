@@ -478,3 +478,60 @@ test "the rules hold through any revision" (
     }
   })
 }
+
+// How a row leads to its picture, once the volunteer has rearranged the season.
+type Route = as_before | to_the_copy | by_linked_file | by_linked_folder
+
+fn make_link(target: Path, at: Path) {
+  main_host().edit_disk(disk => {
+    with Fs, Disk, FileInfo, FileControl = edit disk { file_details.make_symlink(target, at) }
+  })
+}
+
+test "whatever a row leads to, it's still there after a fill" (
+  routes: [Route; 3],
+  said: [Said; 3],
+  size: SmallSize,
+) with scenarios {
+  scenarios.run(main, autostart: false, () => {
+    header = "file,game,children,rating\n"
+    for kid in Kid.all { write_file("season/{kid.name}.jpg", kid.name) }
+    write_file(
+      "season/pictures.csv",
+      header + Kid.all.map(kid => "{kid.name}.jpg,,{kid.text},3\n").join(""),
+    )
+    set_answers("Ann,yes\nBo,yes\nCy,yes")
+    expect run_command("fill season season/album --size 3").exit_code == 0
+
+    make_link("album", "season/shared")
+    files = Kid.all.map(kid => {
+      name = "{kid.name}.jpg"
+      route = routes[Int(kid)]
+      if route != :as_before { remove_file("season/{name}") }
+      if route == :by_linked_file { make_link("album/{name}", "season/{name}") }
+      match route {
+        :as_before | :by_linked_file => name
+        :to_the_copy => "album/{name}"
+        :by_linked_folder => "shared/{name}"
+      }
+    })
+
+    write_file(
+      "season/pictures.csv",
+      header + Kid.all.map(kid => "{files[Int(kid)]},,{kid.text},3\n").join(""),
+    )
+    set_answers(Kid.all.map(kid => "{kid.text},{said[Int(kid)].text}").join("\n"))
+    outcome = run_command("fill season season/album --size {size}")
+    if routes.all(route => route == :as_before) { expect outcome.exit_code == 0 }
+    for kid in Kid.all {
+      its_copy = read_file("season/album/{kid.name}.jpg")
+      if routes[Int(kid)] == :as_before {
+        // Sparing one file is no excuse for keeping another.
+        if said[Int(kid)] is :no | :blank { expect its_copy is none }
+        expect read_file("season/{kid.name}.jpg") == kid.name
+      } else {
+        expect its_copy == kid.name
+      }
+    }
+  })
+}
