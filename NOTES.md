@@ -31,7 +31,7 @@ The spec is short, so these were decided without the owner.
 - A copy that can't be read stops a fill, after the others have been withdrawn.
 - A file with the same name and bytes as a copy in the record is taken for that copy. A withdrawn picture leaves the record even if the fill then stops, unless the disk fails.
 - In an album that was filled before the record had fingerprints, a file is the command's only if it matches the original of a listed picture.
-- The album's folder may be inside the season's, but not the other way around. A copy is still the command's to remove if a row names it as an original.
+- The album's folder may be inside the season's, but not the other way around. A file in the album that a row leads to, by its path or by a link, is an original. It's never removed, even without permission, and it stops a fill after the others have been withdrawn.
 - A preview stops for the same problems that a fill would find in the lists and the folder.
 - Two runs on one album take turns.
 - The same lists and the same earlier album always give the same picks.

@@ -57,7 +57,7 @@ The report lists what's added and removed, each child's count and shortfall, the
 ## The album's folder
 It holds the copies, named like owls-001.jpg, and a hidden record of them, .fair-album. A file is `fill`'s own only if the record has its name and a fingerprint of its bytes. So a copy that you edit becomes your file, which you'll have to move out, and one that you delete is made again. To change a picture, edit its original, and to drop it, delete its row.
 
-`fill` takes out pictures that have lost permission before it does anything else to the album, so they go even if it then has to stop. It stops if the folder has a file that it didn't put there or a copy that it can't read, or if the original of a pin or of a picture in the album is missing. If it's interrupted, run it again.
+`fill` takes out pictures that have lost permission before it does anything else to the album, so they go even if it then has to stop. It stops if the folder has a file that it didn't put there, one that a row names as an original or a copy that it can't read, or if the original of a pin or of a picture in the album is missing. If it's interrupted, run it again.
 
 ## What's proved, and what's only tested
 The proofs start from the two lists as they were read, and end at the calls that read, save and remove files. None says that a run ends.

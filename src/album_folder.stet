@@ -2,6 +2,7 @@
 import file_trees
 import io
 import json { Json }
+import unicode
 import xxh
 import ./album { Album, AlbumSize }
 import ./pictures { Picture }
@@ -25,6 +26,7 @@ pub type Contents {
   pub readonly copies: List<Text> = [],
   pub readonly strangers: List<Text> = [],    // whatever isn't known to be this program's
   pub readonly read_error: io.Error? = none,  // why one of those couldn't be checked
+  pub readonly originals: List<Text> = [],    // former copies that a row now has as its picture
   unfinished: List<Text> = [],                // parts of pictures, from a run that was killed
 }
   claim every name in @copies { @record is some(record) and record.names.has(name) }
@@ -49,12 +51,23 @@ spec fn Contents.was_judged_by_bytes(self, entry: io.Entry) -> Bool {
     or @read_error is not none
     or @copies.has(entry.name)
     or @unfinished.has(entry.name)
+    or @originals.has(entry.name)
     or any io.Folder.read(_, file, _) returned bytes {
       file == entry.name and @fingerprint_of(file) != fingerprint(bytes)
     }
 }
 
-pub fn inspect(folder: io.Folder, season: Season, originals: Path) -> Contents {
+// `path` is where `folder` is, and `originals` is the season's folder.
+pub fn inspect(folder: io.Folder, path: Path, season: Season, originals: Path) -> Contents {
+  // A file that a row leads to is an original, whoever made it. Only such a file is spared as one.
+  claim if succeeds {
+    last season_folder.find_originals_in returned listed
+      and (every name: Text {
+        if result.is_ours(name) { not listed.has(unicode.name_key(name)) }
+      })
+      and every name in result.originals { listed.has(unicode.name_key(name)) }
+  }
+
   // A file is taken for a copy only if it was read, and its bytes were as the record says.
   claim if succeeds {
     every name in result.copies {
@@ -64,7 +77,7 @@ pub fn inspect(folder: io.Folder, season: Season, originals: Path) -> Contents {
     }
   }
 
-  // A recorded file is disowned only if its bytes differ, or if a read failed.
+  // A recorded file is disowned only if it's an original, if its bytes differ or if a read failed.
   claim if succeeds {
     last io.Folder.list(_, _) returned entries
       and every entry in entries { result.was_judged_by_bytes(entry) }
@@ -79,12 +92,22 @@ pub fn inspect(folder: io.Folder, season: Season, originals: Path) -> Contents {
   var record = read_record(folder)
   if edit record is some(saved) { add_lacking_fingerprints(edit saved, season, originals) }
 
+  listed = season_folder.find_originals_in(path, originals, season)
   var contents = Contents { record }
   listing = folder.list()
   for at, entry in listing {
     invariant identical(contents.record, record)
     invariant every done in listing[..at] { contents.accounts_for(done.name) }
     invariant every done in listing[..at] { contents.was_judged_by_bytes(done) }
+
+    if listed.has(unicode.name_key(entry.name)) {
+      contents.strangers.push(entry.name)
+      if record is some(saved) and saved.names.has(entry.name) {
+        contents.originals.push(entry.name)
+      }
+
+      continue
+    }
 
     if entry.stat.kind == :file and file_trees.is_unfinished(entry.name) {
       contents.unfinished.push(entry.name)

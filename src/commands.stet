@@ -18,7 +18,7 @@ pub fn preview(request: Request) -> Text {
   if io.exists(request.album) {
     folder = io.Folder.open_to_read(request.album)
     _lock = folder.lock(shared: true)
-    contents = album_folder.inspect(folder, season, request.season)
+    contents = album_folder.inspect(folder, request.album, season, request.season)
   }
 
   planned = plan(request, season, contents)
@@ -67,7 +67,7 @@ fn revise(request: Request, folder: io.Folder) -> Text {
   }
 
   season = season_folder.load(request.season)
-  contents = album_folder.inspect(folder, season, request.season)
+  contents = album_folder.inspect(folder, request.album, season, request.season)
   album_folder.withdraw(folder, contents, season)
   album_folder.forget_withdrawn(folder, contents, season)
   planned = plan(request, season, contents)
@@ -97,6 +97,11 @@ fn plan(request: Request, season: Season, contents: Contents) -> Album {
   claim if succeeds { contents.strangers.is_empty() and result.season == season }
 
   if contents.read_error is some(error) { fail error }
+  if not contents.originals.is_empty() {
+    fail Problem {
+      message: "pictures.csv has originals in the album's folder. Move them out, or delete their rows: {name_some(contents.originals)}",
+    }
+  }
 
   // Nobody has said who is in these, so the album could be neither vouched for nor counted.
   if not contents.strangers.is_empty() {

@@ -1,5 +1,6 @@
 // These tests run the real main on a simulated machine.
 import file_details
+import system
 import server/scenarios {
   CommandResult, check_concurrent, power_loss, main_host, read_file, remove_file, run_command,
   write_file,
@@ -250,8 +251,26 @@ test "a copy that a row names as its original isn't removed" with scenarios {
     expect run_command("fill season season/album --size 3").exit_code == 0
     remove_file("season/owls/1.jpg")
     write_file("season/pictures.csv", picture_list.replace("owls/1.jpg", "album/owls-1.jpg"))
-    _ = run_command("fill season season/album")
+    expect_fill_to_stop(
+      "pictures.csv has originals in the album's folder. Move them out, or delete their rows: owls-1.jpg",
+      "season season/album",
+    )
     expect read_file("season/album/owls-1.jpg") == "owls/1.jpg"
+  })
+}
+
+test "a row that leads nowhere doesn't stop a withdrawal from inside the season" with scenarios {
+  with_season(() => {
+    expect run_command("fill season season/album --size 3").exit_code == 0
+    make_link("loop.jpg", "season/loop.jpg")
+    make_link("gone.jpg", "season/dangling.jpg")
+    make_link("../private.jpg", "season/outside.jpg")
+    make_link(".", "season/top")
+    file = each("gone/1.jpg", "loop.jpg", "dangling.jpg", "outside.jpg", "owls/1.jpg/a", "top")
+    write_file("season/pictures.csv", "{picture_list}\n{file},Owls,Bo,5,")
+    set_answers("Ann,yes\nBo,no")
+    expect run_command("fill season season/album").exit_code == 0
+    expect read_file("season/album/cubs-1.jpg") is none
   })
 }
 
@@ -482,9 +501,11 @@ test "the rules hold through any revision" (
 // How a row leads to its picture, once the volunteer has rearranged the season.
 type Route = as_before | to_the_copy | by_linked_file | by_linked_folder
 
-fn make_link(target: Path, at: Path) {
+fn make_link(target: Str, at: Path) {
   main_host().edit_disk(disk => {
-    with Fs, Disk, FileInfo, FileControl = edit disk { file_details.make_symlink(target, at) }
+    with Fs, Disk, FileInfo, FileControl = edit disk {
+      file_details.make_symlink(system.any_path(target), at)
+    }
   })
 }
 

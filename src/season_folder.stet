@@ -1,5 +1,7 @@
 // Reads the folder that has the two lists and the original pictures. Nothing here writes to it.
+import file_details
 import io
+import unicode
 import ./permissions
 import ./pictures { Picture }
 import ./season { Season }
@@ -20,6 +22,27 @@ pub fn find_missing(folder: Path, season: Season) -> Set<Text> {
   }
 
   missing
+}
+
+// Returns the names of the album's files that a row leads to, by its path or by a link. They're
+// given by `unicode.name_key`, since a disk may ignore case.
+pub fn find_originals_in(album: Path, folder: Path, season: Season) -> Set<Text> {
+  var names = Set<Text>()
+  if not io.is_within(album, folder) { return names }
+  for picture in season.pictures {
+    target = file_details.resolve_inside_text(folder, picture.file, :follow) catch e {
+      // A path that leads nowhere mustn't hold up a withdrawal.
+      if e.reason is :missing | :not_folder | :denied | :invalid { continue }
+      fail e
+    }
+
+    (parent, some(name)) = target.cut_last('/') else continue
+    if folder.inside(parent) is some(path) and io.is_same_file(path, album) {
+      names.add(unicode.name_key(name))
+    }
+  }
+
+  names
 }
 
 pub fn read_original(folder: Path, picture: Picture) -> List<u8> {
