@@ -146,6 +146,18 @@ test "a family that changes its mind is taken out, pins and all" with scenarios 
   })
 }
 
+test "a no counts under a name that looks the same" with scenarios {
+  with_season(() => {
+    write_file("season/pictures.csv", picture_list.replace("Bo", "Bo O'Neil"))
+    set_answers("Ann,yes\nBo O'Neil,yes")
+    _ = fill()
+    name = each("Bo\u{a0}O'Neil", "Bo  O'Neil", "Bo O\u{2019}Neil", "\u{feff}Bo O'Neil")
+    set_answers("Ann,yes\nBo O'Neil,yes\n{name},no")
+    _ = fill()
+    expect in_album() == "cubs-2.jpg cubs-3.jpg owls-1.jpg"
+  })
+}
+
 test "a copy that was deleted, or whose original has changed, is made again" with scenarios {
   with_season(() => {
     _ = fill()
