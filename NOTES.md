@@ -24,6 +24,7 @@ The spec is short, so these were decided without the owner.
 - A mistake in either list stops the command before it changes anything, and so before any withdrawal. An odd answer, such as "maybe", isn't a mistake but a no.
 - A list is refused if a cell has no column heading, if an answer has no child's name, or if two rows' pictures would have the same name in the album, ignoring case.
 - A picture's path is relative to the season's folder, with `/` between its parts. It can't leave that folder, even by a link, or name a hidden file.
+- Headings, games and burst labels are matched as names are.
 - A column that isn't known is ignored, and the report says so.
 - A listed picture whose file is missing is passed over with a note, unless it's pinned or already in the album.
 - A child who is in a picture but not in permissions.csv is reported as having no answer, which is also how a misspelled name shows up.

@@ -40,7 +40,7 @@ Cy,no,
 Little Sis,yes,yes
 ```
 
-Only `yes`, `y` or `true` gives permission. Anything else, a blank or a missing row means no. Names are matched in any case, so give two children with the same name different spellings, such as Sam B and Sam T.
+Only `yes`, `y` or `true` gives permission. Anything else, a blank or a missing row means no. Names are matched as they read, whatever their case, their invisible marks or their kind of space, apostrophe or hyphen. So give two children with the same name different spellings, such as Sam B and Sam T.
 
 ## How it chooses
 Pins go in first. Each player's *fair share* is the album's size divided by the number of players with permission, rounded down, and at least 1. The other picks aim, in this order, to:
@@ -78,7 +78,7 @@ The proofs start from the two lists as they were read, and end at the calls that
 - A preview only reads and takes a lock.
 
 **Only tested:**
-- Reading the lists, matching names in any case, making a copy's name, telling which files are hidden, finding missing files and bursts, and printing the report.
+- Reading the lists, matching names, making a copy's name, telling which files are hidden, finding missing files and bursts, and printing the report.
 - That no other choice of pictures has room for a player who is short. That's compared with every possible album, on generated seasons of 14 pictures, from the lists' text to the printed report. It may be false if the report says that there were too many choices to try.
 - The spread across games and bursts, and that a revision with nothing new changes nothing.
 - That different bytes have different fingerprints. They're 64-bit xxHash, which guards against accidents and not forgery.

@@ -1,6 +1,6 @@
 // What each family has said about sharing pictures of their child.
-import unicode
 import ./sheet
+import ./spelling
 
 pub const layout = sheet.Layout {
   file: "permissions.csv",
@@ -11,7 +11,7 @@ pub const layout = sheet.Layout {
 // Two spellings are the same child if they have the same key.
 pub data Child { name: Text, key: Text }
 
-pub fn Child.new(name: Str) -> Child { Child { name, key: unicode.name_key(name) } }
+pub fn Child.new(name: Str) -> Child { Child { name, key: spelling.key(name) } }
 
 pub type Answer = yes | no | unclear | missing
 
@@ -67,10 +67,10 @@ pub fn players(replies: [Reply]) -> List<Child> {
 
 pub fn read_replies(rows: [sheet.Row]) -> List<Reply> {
   rows.map(row => {
-    name = row.cell("child")
-    if name.is_empty() { fail row.problem("the child's name is blank") }
+    child = Child(row.cell("child"))
+    if child.key.is_empty() { fail row.problem("the child's name is blank") }
     answer = read_answer(row.cell("permission").lower_ascii())
-    Reply { child: Child(name), answer, is_guest: row.flag("guest") }
+    Reply { child, answer, is_guest: row.flag("guest") }
   })
 }
 

@@ -33,7 +33,7 @@ test "the players are those with permission who aren't guests" {
 }
 
 test "an answer with no name is refused" {
-  expect read(",no,") fails Problem {
+  expect read(each(",no,", "\u{200b},yes,")) fails Problem {
     message: "permissions.csv, line 2: the child's name is blank",
   }
 }

@@ -3,6 +3,7 @@ import unicode
 import ./bursts
 import ./permissions { Child }
 import ./sheet
+import ./spelling
 
 pub const layout = sheet.Layout {
   file: "pictures.csv",
@@ -82,8 +83,8 @@ pub fn read_pictures(rows: [sheet.Row]) -> List<Picture> {
 fn read_shots(rows: [sheet.Row]) -> List<bursts.Shot> {
   var spellings = Map<Text, Text>()
   rows.map(row => bursts.Shot {
-    game: spellings.get_or_insert(unicode.name_key(row.cell("game")), row.cell("game")),
-    label: unicode.name_key(row.cell("burst")),
+    game: spellings.get_or_insert(spelling.key(row.cell("game")), row.cell("game")),
+    label: spelling.key(row.cell("burst")),
     taken: read_taken(row),
   })
 }

@@ -2,6 +2,7 @@
 import csv
 import unicode
 import ./problem { Problem }
+import ./spelling
 
 pub data Layout { file: Text, required: List<Text>, optional: List<Text> }
 pub type Sheet { pub readonly rows: List<Row>, pub readonly unused_columns: List<Text> }
@@ -19,7 +20,7 @@ pub fn parse(layout: Layout, contents: [u8]) -> Sheet {
 fn parse_text(layout: Layout, text: Str) -> Sheet {
   // Only the header is used for the guess, since semicolons also separate the names in a cell.
   var reader = csv.named_reader(text, csv.guess_separator(text.trim_start().cut('\n').0))
-  reader.rename_columns(heading => unicode.name_key(heading))
+  reader.rename_columns(heading => spelling.key(heading))
   for column in layout.required {
     if not reader.names.has(column) {
       fail Problem { message: "{layout.file} needs a column headed \"{column}\"" }
