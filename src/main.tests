@@ -286,6 +286,24 @@ test "a row that leads nowhere doesn't stop a withdrawal from inside the season"
   })
 }
 
+test "a picture that's listed under two names doesn't go in twice" with scenarios {
+  with_season(() => {
+    write_file("season/best/1.jpg", "cubs/1.jpg")
+    write_file("season/pictures.csv", "{picture_list}\nbest/1.jpg,Cubs,Bo,4,")
+    _ = run_command("fill season album --size 6")
+    expect read_file("album/best-1.jpg") is none or read_file("album/cubs-1.jpg") is none
+  })
+}
+
+test "nor does it go in if one of its rows has a child without permission" with scenarios {
+  with_season(() => {
+    write_file("season/best/1.jpg", "cubs/1.jpg")
+    write_file("season/pictures.csv", "{picture_list}\nbest/1.jpg,Cubs,Bo;Cy,4,")
+    _ = run_command("fill season album --size 3")
+    expect read_file("album/cubs-1.jpg") is none
+  })
+}
+
 test "a hidden folder isn't taken for an unfinished save" with scenarios {
   with_revision_due(() => {
     write_file("album/.partial-tree-of-site/index.html", "mine")
