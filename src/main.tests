@@ -586,3 +586,39 @@ test "whatever a row leads to, it's still there after a fill" (
     }
   })
 }
+
+type PictureId = Int where 0 <= it <= 3
+data DrawnFile { kids: List<Kid>, is_pinned: Bool, picture: PictureId }
+
+test "whatever its files are called, a picture goes in once, and only with permission" (
+  drawn: [DrawnFile; 4],
+  refusing: Kid,
+  size: SmallSize,
+) with scenarios {
+  scenarios.run(main, autostart: false, () => {
+    var list = "file,game,children,rating,pinned\n"
+    for at, file in drawn {
+      list.add("{at}.jpg,,{file.kids.map(kid => kid.text).join(";")},3,{file.is_pinned}\n")
+      write_file("season/{at}.jpg", "picture {file.picture}")
+    }
+
+    write_file("season/pictures.csv", list)
+    set_answers(Kid.all.map(kid => "{kid.text},{kid != refusing}").join("\n"))
+    preview = run_command("preview season album --size {size}")
+    outcome = run_command("fill season album --size {size}")
+    expect preview.exit_code == outcome.exit_code
+
+    // Rows that couldn't put a picture in the album are no reason to stop.
+    listed = drawn.filter(file => not file.kids.is_empty())
+    usable = listed.filter(file => not file.kids.has(refusing))
+    if usable.all(file => listed.count(each => each.picture == file.picture) == 1) {
+      expect outcome.exit_code == 0
+    }
+
+    copies = in_album().words().filter_map(name => read_file("album/{name}"))
+    expect Set.of(copies).size == copies.size
+    for file in drawn {
+      if file.kids.has(refusing) { expect not copies.has("picture {file.picture}") }
+    }
+  })
+}
