@@ -57,7 +57,7 @@ The report lists what's added and removed, each child's count and shortfall, the
 ## The album's folder
 It holds the copies, named like owls-001.jpg, and a hidden record of them, .fair-album. A file is `fill`'s own only if the record has its name and a fingerprint of its bytes. So a copy that you edit becomes your file, which you'll have to move out, and one that you delete is made again. To change a picture, edit its original, and to drop it, delete its row.
 
-`fill` takes out pictures that have lost permission before it does anything else to the album, so they go even if it then has to stop. It stops if the folder has a file that it didn't put there, one that a row names as an original or a copy that it can't read, or if the original of a pin or of a picture in the album is missing. If it's interrupted, run it again.
+`fill` takes out pictures that have lost permission before it does anything else to the album, so they go even if it then has to stop. It stops if the folder has a file that it didn't put there, one that a row names as an original or a copy that it can't read, or if the original of a pin or of a picture in the album is missing. It also stops if two rows' files have the same bytes, and the album would have both, or would have one while the other names a child without permission. If it's interrupted, run it again.
 
 ## What's proved, and what's only tested
 The proofs start from the two lists as they were read, and end at the calls that read, save and remove files. None says that a run ends.
@@ -78,7 +78,7 @@ The proofs start from the two lists as they were read, and end at the calls that
 - A preview only reads and takes a lock.
 
 **Only tested:**
-- Reading the lists, matching names, making a copy's name, telling which files are hidden, finding missing files and bursts, and printing the report.
+- Reading the lists, matching names, making a copy's name, telling which files are hidden, finding missing files, files with the same bytes and bursts, and printing the report.
 - That no other choice of pictures has room for a player who is short. That's compared with every possible album, on generated seasons of 14 pictures, from the lists' text to the printed report. It may be false if the report says that there were too many choices to try.
 - The spread across games and bursts, and that a revision with nothing new changes nothing.
 - That different bytes have different fingerprints. They're 64-bit xxHash, which guards against accidents and not forgery.

@@ -6,6 +6,7 @@ import ./problem { Problem }
 import ./report
 import ./season { Season }
 import ./season_folder
+import ./twins
 
 pub data Request { season: Path, album: Path, size: AlbumSize?, is_fresh: Bool }
 
@@ -123,11 +124,21 @@ fn plan(request: Request, season: Season, contents: Contents) -> Album {
   size = request.size
     else contents.record?.size
     else fail Problem { message: "a new album needs a --size" }
-  if contents.record is some(record) and not request.is_fresh {
+  planned = if contents.record is some(record) and not request.is_fresh {
     album.plan(season, missing, size, earlier: record.names)
   } else {
     album.plan(season, missing, size)
   }
+
+  pairs =
+    twins.find(planned, request.season).map(((first, second)) => "{first} is the same as {second}")
+  if not pairs.is_empty() {
+    fail Problem {
+      message: "a picture needs just one row, with all its children, but {name_some(pairs)}",
+    }
+  }
+
+  planned
 }
 
 fn name_some(names: [Text]) -> Text {

@@ -286,11 +286,14 @@ test "a row that leads nowhere doesn't stop a withdrawal from inside the season"
   })
 }
 
+const twins_message =
+  "a picture needs just one row, with all its children, but cubs/1.jpg is the same as best/1.jpg"
+
 test "a picture that's listed under two names doesn't go in twice" with scenarios {
   with_season(() => {
     write_file("season/best/1.jpg", "cubs/1.jpg")
     write_file("season/pictures.csv", "{picture_list}\nbest/1.jpg,Cubs,Bo,4,")
-    _ = run_command("fill season album --size 6")
+    expect_fill_to_stop(twins_message, "season album --size 6")
     expect read_file("album/best-1.jpg") is none or read_file("album/cubs-1.jpg") is none
   })
 }
@@ -299,8 +302,23 @@ test "nor does it go in if one of its rows has a child without permission" with 
   with_season(() => {
     write_file("season/best/1.jpg", "cubs/1.jpg")
     write_file("season/pictures.csv", "{picture_list}\nbest/1.jpg,Cubs,Bo;Cy,4,")
-    _ = run_command("fill season album --size 3")
+    expect_fill_to_stop(twins_message)
     expect read_file("album/cubs-1.jpg") is none
+  })
+}
+
+test "a picture with two rows doesn't stop a withdrawal, or an album without it" with scenarios {
+  with_season(() => {
+    _ = fill()
+    write_file("season/best/1.jpg", "cubs/1.jpg")
+    write_file("season/pictures.csv", "{picture_list}\nbest/1.jpg,Cubs,Bo,4,")
+    set_answers("Ann,no\nBo,yes")
+    expect_fill_to_stop(twins_message)
+    expect in_album() == "cubs-1.jpg"
+
+    set_answers("Ann,yes\nBo,no")
+    set_mode("season/owls/3.jpg", 0)  // It lacks permission, so it needn't be readable.
+    _ = fill()
   })
 }
 

@@ -18,7 +18,7 @@ pub fn find_missing(folder: Path, season: Season) -> Set<Text> {
   var missing = Set<Text>()
   for picture in season.pictures {
     if not season.may_share(picture) { continue }
-    if io.stat(path_of(folder, picture))?.kind != :file { missing.add(picture.file) }
+    if size_of_original(folder, picture) is none { missing.add(picture.file) }
   }
 
   missing
@@ -32,7 +32,7 @@ pub fn find_originals_in(album: Path, folder: Path, season: Season) -> Set<Text>
   for picture in season.pictures {
     target = file_details.resolve_inside_text(folder, picture.file, :follow) catch e {
       // A path that leads nowhere mustn't hold up a withdrawal.
-      if e.reason is :missing | :not_folder | :denied | :invalid { continue }
+      if leads_nowhere(e) { continue }
       fail e
     }
 
@@ -43,6 +43,17 @@ pub fn find_originals_in(album: Path, folder: Path, season: Season) -> Set<Text>
   }
 
   names
+}
+
+// Whether a row's path has nothing that can be read, as opposed to the disk having failed.
+pub fn leads_nowhere(error: io.Error) -> Bool {
+  error.reason is :missing | :not_folder | :denied | :invalid
+}
+
+// Returns none if the file is missing.
+pub fn size_of_original(folder: Path, picture: Picture) -> Int? {
+  stat = try io.stat(path_of(folder, picture))
+  if stat.kind == :file { stat.size } else { none }
 }
 
 pub fn read_original(folder: Path, picture: Picture) -> List<u8> {
