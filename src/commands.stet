@@ -67,6 +67,11 @@ fn revise(request: Request, folder: io.Folder) -> Text {
     is_as_read(found, chosen.season) and originals == request.season
   }
 
+  // What's written is the album that was planned for this request.
+  claim before album_folder.fill(_, _, chosen, _) {
+    last plan(asked, _, _) returned made and asked == request and identical(made, chosen)
+  }
+
   season = season_folder.load(request.season)
   contents = album_folder.inspect(folder, request.album, season, request.season)
   album_folder.withdraw(folder, contents, season)
@@ -96,6 +101,9 @@ fn check_folders(request: Request) {
 
 fn plan(request: Request, season: Season, contents: Contents) -> Album {
   claim if succeeds { contents.strangers.is_empty() and result.season == season }
+
+  // The size is the one on the command line, or else the earlier album's.
+  claim if succeeds { result.size == (request.size else contents.record?.size) }
 
   if contents.read_error is some(error) { fail error }
   if not contents.originals.is_empty() {
