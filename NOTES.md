@@ -11,6 +11,12 @@ The spec is short, so these were decided without the owner.
 - **Which matters more, a fair share or avoiding a burst?** The share. A player whose only pictures are from one burst gets several of them.
 - **What if someone adds a file to the album by hand?** It's never removed, but nobody has said who is in it, so the album isn't finished until it's moved out.
 - **What if someone edits a copy in the album, or saves a file over it?** Nothing tells the two apart, so both count as added by hand. Rules 1 and 6 pull against each other here: the file isn't removed even if the picture has lost permission, but the fill stops, names it and says not to share the album.
+- **What if one picture has two rows, under different file names?** If the files have the same bytes, the command stops when both are chosen, or when one is and the other's row names a child without permission. It could instead pick a row itself. A resized or edited version counts as another picture.
+- **Should a mistake in a list hold up a withdrawal?** It does, even a rating of 4.5 in another row. The fill says not to share the album, but a folder that's already shared keeps the pictures until the list is mended.
+- **Should a no that matches no picture stop a fill?** It doesn't. If the pictures say Cy, and the answers are "Cy, yes" and "Cyrus, no", Cy stays in. The report shows Cyrus with no pictures listed.
+- **Should hidden files in the album stop a fill?** They don't, though Thumbs.db or a photo editor's hidden backup may still show a withdrawn child when the album is called finished.
+- **Should the report say when an original has changed?** It doesn't. The copy is replaced, even by an empty file or a different picture, under "No pictures to add or remove."
+- **What if something is changed by hand while a fill is running?** It isn't noticed until the next run. An answer saved then isn't applied, a file added then isn't counted, and a file saved over a copy may be removed, against rules 1, 3 and 6. Looking again before each removal and at the end would shorten that time, but not end it.
 
 ## Rules that must always hold
 1. My child is in no picture of the album unless I said yes. If I didn't answer, that's a no, and if I change my mind, the pictures come out.
@@ -33,6 +39,6 @@ The spec is short, so these were decided without the owner.
 - A file with the same name and bytes as a copy in the record is taken for that copy. A withdrawn picture leaves the record even if the fill then stops, unless the disk fails.
 - In an album that was filled before the record had fingerprints, a file is the command's only if it matches the original of a listed picture.
 - The album's folder may be inside the season's, but not the other way around. A file in the album that a row leads to, by its path or by a link, is an original. It's never removed, even without permission, and it stops a fill after the others have been withdrawn.
-- A preview stops for the same problems that a fill would find in the lists and the folder.
+- A preview stops for the same problems that a fill would find in the lists and the folder. It may miss those that only copying shows, such as an unreadable original or a name that's too long for the disk.
 - Two runs on one album take turns.
 - The same lists and the same earlier album always give the same picks.

@@ -71,15 +71,16 @@ The proofs start from the two lists as they were read, and end at the calls that
 - Each child's count is the number of chosen pictures that they're in, and each shortfall is what a player lacks of the share. A successful `fill` reports on the same album that it wrote.
 
 **Proved of the folder,** as it was when `fill` looked at it:
-- A file is taken for a copy only if its name and its bytes' fingerprint are in the record. Only those, and files named like an unfinished save, are ever removed. Any other file that a person would see keeps the album from being finished.
+- A file is taken for a copy only if its name and its bytes' fingerprint are in the record, and no row was found to lead to it. Only those, and files named like an unfinished save, are ever removed. Any other file that a person would see keeps the album from being finished.
 - A withdrawal removes every copy whose row lacks permission or is gone, and no other copy. It comes before the plan. Only a wrong folder, a mistake in a list or the record, or a failure to open, lock, read or remove can keep it from finishing.
 - A picture is saved only under its own name, with the bytes that were read from its original, and by a call that replaces nothing. The record has its fingerprint first. All else that's saved is the record.
 - In a successful `fill`, each chosen picture was saved, or else its copy matched the original's fingerprint and wasn't removed. Every other copy was removed.
 - A preview only reads and takes a lock.
 
 **Only tested:**
-- Reading the lists, matching names, making a copy's name, telling which files are hidden, finding missing files, files with the same bytes and bursts, and printing the report.
+- Reading the lists, matching names, making a copy's name, telling which files are hidden, finding missing files and bursts, and printing the report.
 - That no other choice of pictures has room for a player who is short. That's compared with every possible album, on generated seasons of 14 pictures, from the lists' text to the printed report. It may be false if the report says that there were too many choices to try.
+- Finding which of the album's files a row leads to, and that a picture with two file names doesn't go in twice or against either row's permission.
 - The spread across games and bursts, and that a revision with nothing new changes nothing.
 - That different bytes have different fingerprints. They're 64-bit xxHash, which guards against accidents and not forgery.
 - Reading the record back, dropping withdrawn pictures from it, and reading an older one that has no fingerprints.
@@ -87,4 +88,4 @@ The proofs start from the two lists as they were read, and end at the calls that
 
 **Checked at run time:** the program reads only the season's and the album's folders, and writes only in the album's. An original is checked against the record as it's copied, and `fill` stops if it has changed.
 
-Nothing checks that pictures.csv is right about who is in a picture, or notices a copy that's replaced by hand while `fill` is running.
+Nothing checks that pictures.csv is right about who is in a picture, or notices a list or a file in the album that's changed by hand while `fill` is running.
