@@ -640,3 +640,77 @@ test "whatever its files are called, a picture goes in once, and only with permi
     }
   })
 }
+
+const short_list = """
+  file,game,children,rating
+  a.jpg,Owls,Ann,5
+  b.jpg,Owls,Bo,4
+  c.jpg,Cubs,Cy,3
+  d.jpg,Cubs,Ann,2
+  """
+
+fn with_short_season(scene: fn()) {
+  scenarios.run(main, autostart: false, () => {
+    for (name, bytes) in [("a", "A"), ("b", "BB"), ("c", "CCC"), ("d", "DDDD")] {
+      write_file("season/{name}.jpg", bytes)
+    }
+
+    write_file("season/pictures.csv", short_list)
+    set_answers("Ann,yes\nBo,yes\nCy,yes")
+    scene()
+  })
+}
+
+// The album has a.jpg, b.jpg and c.jpg, and a record as an earlier version wrote it.
+fn with_filled_album(scene: fn()) {
+  with_short_season(() => {
+    for name in ["a.jpg", "b.jpg", "c.jpg"] {
+      write_file("album/{name}", read_file("season/{name}") else panic("it was just written"))
+    }
+
+    write_file(
+      "album/.fair-album",
+      `{"size":3,"names":["a.jpg","b.jpg","c.jpg"],"fingerprints":{"a.jpg":1371800463213966980,"b.jpg":5185924440818285491,"c.jpg":832013708995120863}}`,
+    )
+    scene()
+  })
+}
+
+test "an empty original doesn't replace its copy" with scenarios {
+  with_filled_album(() => {
+    write_file("season/b.jpg", "")
+    expect_fill_to_stop(
+      "b.jpg is in the album, but its original is missing or empty. Put it back, or delete its row",
+      "season album",
+    )
+    expect read_file("album/b.jpg") == "BB"
+  })
+}
+
+test "an empty original isn't chosen or counted" with scenarios {
+  with_short_season(() => {
+    write_file("season/a.jpg", "")
+    expect fill() == """
+      add  b.jpg  4/5  Bo
+      add  c.jpg  3/5  Cy
+      add  d.jpg  2/5  Ann
+
+      Album: 3 pictures, from 3 usable of 4 listed.
+      Fair share: 1 picture each. Nobody is short.
+
+      Child  In album  Short by  Usable  Listed  Note
+      Ann           1         0       1       2
+      Bo            1         0       1       1
+      Cy            1         0       1       1
+
+      Game  In album
+      Owls         1
+      Cubs         2
+
+      Left out a.jpg, whose file is missing or empty.
+
+      The album is finished.
+
+      """
+  })
+}
