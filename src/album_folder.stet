@@ -259,6 +259,9 @@ pub fn fill(folder: io.Folder, contents: Contents, album: Album, originals: Path
       and bytes == original
   }
 
+  // No picture goes in without any bytes, even if its original is emptied during the run.
+  claim before io.Folder.save_new(_, _, bytes, _, _) { not bytes.is_empty() }
+
   // All else that's saved is the record, and no copy is made before the record covers it.
   claim before io.Folder.save(_, name, bytes, _, _) {
     name == record_name and last record_of returned saved and bytes == json.encode(saved).bytes

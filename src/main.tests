@@ -714,3 +714,42 @@ test "an empty original isn't chosen or counted" with scenarios {
       """
   })
 }
+
+// Runs a command on the short season, and returns all that it printed and left in the album.
+fn outcome_of(arguments: Str) -> (CommandResult, List<Text?>) {
+  outcome = run_command(arguments)
+  (outcome, ["a.jpg", "b.jpg", "c.jpg", "d.jpg"].map(name => read_file("album/{name}")))
+}
+
+test "an empty original has just the effect of a missing one" (
+  are_lost: [Bool; 4],
+  are_pinned: [Bool; 4],
+  refusing: Kid?,
+  has_fingerprints: Bool,
+  size: SmallSize,
+) with scenarios {
+  with_filled_album(() => {
+    rows = short_list.lines()[1..]
+    pinned_rows = List.filled_by(4, at => "{rows[at]},{are_pinned[at]}\n")
+    write_file("season/pictures.csv", "file,game,children,rating,pinned\n{pinned_rows.join("")}")
+    set_answers(Kid.all.map(kid => "{kid.text},{kid != refusing}").join("\n"))
+    if not has_fingerprints {
+      write_file("album/.fair-album", `{"size":3,"names":["a.jpg","b.jpg","c.jpg"]}`)
+    }
+
+    before = files_on_disk()
+    outcomes = [true, false].map(is_empty => {
+      for name in in_album().words() { remove_file("album/{name}") }
+      for path, bytes in before { write_file(path, bytes) }
+      for at, row in rows {
+        if not are_lost[at] { continue }
+        path = "season/{row.cut(',').0}"
+        if is_empty { write_file(path, "") } else { remove_file(path) }
+      }
+
+      ["preview", "fill"].map(command => outcome_of("{command} season album --size {size}"))
+    })
+
+    expect outcomes[0] == outcomes[1]
+  })
+}
