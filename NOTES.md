@@ -15,7 +15,7 @@ The spec is short, so these were decided without the owner.
 - **Should a mistake in a list hold up a withdrawal?** It does, even a rating of 4.5 in another row. The fill says not to share the album, but a folder that's already shared keeps the pictures until the list is mended.
 - **Should a no that matches no picture stop a fill?** It doesn't. If the pictures say Cy, and the answers are "Cy, yes" and "Cyrus, no", Cy stays in. The report shows Cyrus with no pictures listed.
 - **Should hidden files in the album stop a fill?** They don't, though Thumbs.db or a photo editor's hidden backup may still show a withdrawn child when the album is called finished.
-- **Should the report say when an original has changed?** It doesn't. The copy is replaced, even by an empty file or a different picture, under "No pictures to add or remove."
+- **Should the report say when an original has changed?** It doesn't. The copy is replaced, even by a different picture, under "No pictures to add or remove."
 - **What if something is changed by hand while a fill is running?** It isn't noticed until the next run. An answer saved then isn't applied, a file added then isn't counted, and a file saved over a copy may be removed, against rules 1, 3 and 6. Looking again before each removal and at the end would shorten that time, but not end it.
 
 ## Rules that must always hold
@@ -32,7 +32,7 @@ The spec is short, so these were decided without the owner.
 - A picture's path is relative to the season's folder, with `/` between its parts. It can't leave that folder, even by a link, or name a hidden file.
 - Headings, games and burst labels are matched as names are.
 - A column that isn't known is ignored, and the report says so.
-- A listed picture whose file is missing is passed over with a note, unless it's pinned or already in the album.
+- An original with no bytes counts as missing, everywhere. A listed picture whose file is missing is passed over with a note, unless it's pinned or already in the album.
 - A child who is in a picture but not in permissions.csv is reported as having no answer, which is also how a misspelled name shows up.
 - Hidden files, Thumbs.db and desktop.ini in the album's folder are left alone, and don't stop a fill.
 - A copy that can't be read stops a fill, after the others have been withdrawn.

@@ -33,8 +33,8 @@ spec fn Album.leaves_anyone_short(self) -> Bool {
   shares.is_anyone_short(@pictures, @usable, @players(), @share())
 }
 
-// `missing` has the files that are listed but can't be found. `earlier` has the names of the copies
-// in the album that is being revised.
+// `missing` has the files that are listed but are missing or empty. `earlier` has the names of the
+// copies in the album that is being revised.
 pub fn plan(season: Season, missing: Set<Text>, size: AlbumSize, earlier: [Text] = []) -> Album {
   claim fails == any picture in season.pictures {
     picture.is_pinned and is_permitted(season.replies, picture) and missing.has(picture.file)
@@ -92,7 +92,7 @@ pub fn plan(season: Season, missing: Set<Text>, size: AlbumSize, earlier: [Text]
 
   for picture in season.pictures {
     if picture.is_pinned and season.may_share(picture) and missing.has(picture.file) {
-      fail Problem { message: "{picture.file} is pinned, but its file is missing" }
+      fail Problem { message: "{picture.file} is pinned, but its file is missing or empty" }
     }
   }
 

@@ -29,7 +29,7 @@ test "a missing file is passed over, unless it's a pin that may be shared" {
   season = season_of("a,,Ann,5,\nb,,Ann,1,\nc,,Cy,1,yes\nd,,Bo,1,yes")
   expect files(season, 2, missing: ["a", "c"]) == "b d"
   expect files(season, 2, missing: ["d"]) fails Problem {
-    message: "d is pinned, but its file is missing",
+    message: "d is pinned, but its file is missing or empty",
   }
 }
 

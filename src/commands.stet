@@ -124,7 +124,7 @@ fn plan(request: Request, season: Season, contents: Contents) -> Album {
     // The album may have the only copy that's left, which passing over the picture would remove.
     if missing.has(picture.file) and contents.copies.has(picture.copy_name()) {
       fail Problem {
-        message: "{picture.file} is in the album, but its original is missing. Put it back, or delete its row",
+        message: "{picture.file} is in the album, but its original is missing or empty. Put it back, or delete its row",
       }
     }
   }

@@ -87,7 +87,7 @@ test "a picture whose file is missing isn't counted" with scenarios {
     remove_file("season/cubs/1.jpg")
     report = run_command("preview season album --size 3").stdout
     expect report.contains("Bo            1 ")
-    expect report.contains("Left out cubs/1.jpg, whose file is missing.\n")
+    expect report.contains("Left out cubs/1.jpg, whose file is missing or empty.\n")
   })
 }
 
@@ -252,7 +252,7 @@ test "the last copy of a picture isn't removed, unless it lacks permission" with
     remove_file("season/cubs/1.jpg")
     set_answers("Ann,yes\nBo,no")
     expect_fill_to_stop(
-      "owls/1.jpg is in the album, but its original is missing. Put it back, or delete its row"
+      "owls/1.jpg is in the album, but its original is missing or empty. Put it back, or delete its row"
     )
     expect in_album() == "owls-1.jpg"
   })
@@ -335,7 +335,7 @@ test "a pin whose file is missing stops the album, but not a withdrawal" with sc
     _ = fill()
     write_file("season/pictures.csv", "{picture_list}\nlost.jpg,Owls,Ann,5,yes")
     set_answers("Ann,yes\nBo,no")
-    expect_fill_to_stop("lost.jpg is pinned, but its file is missing")
+    expect_fill_to_stop("lost.jpg is pinned, but its file is missing or empty")
     expect in_album() == "owls-1.jpg"
   })
 }

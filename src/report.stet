@@ -117,7 +117,7 @@ fn notes(album: Album) -> Text {
   for picture in album.season.pictures {
     if usable_files.has(picture.file) { continue }
     if album.season.may_share(picture) {
-      texts.push("Left out {picture.file}, whose file is missing.")
+      texts.push("Left out {picture.file}, whose file is missing or empty.")
     } else if picture.is_pinned {
       texts.push("Left out {picture.file}, which is pinned but lacks permission.")
     }

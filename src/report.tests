@@ -39,7 +39,7 @@ test "the report explains each shortfall, and what was left out" {
     (none)         0
 
     Left out d, which is pinned but lacks permission.
-    Left out gone, whose file is missing.
+    Left out gone, whose file is missing or empty.
     Left out 1 picture with a blank list of children.
     Used 1 picture from the same burst as another.
     Ignored the column "phone".

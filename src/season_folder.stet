@@ -13,7 +13,7 @@ pub fn load(folder: Path) -> Season {
   )
 }
 
-// Returns the files of the pictures that may be shared, but aren't there.
+// Returns the files of the pictures that may be shared, but are missing or empty.
 pub fn find_missing(folder: Path, season: Season) -> Set<Text> {
   var missing = Set<Text>()
   for picture in season.pictures {
@@ -50,18 +50,22 @@ pub fn leads_nowhere(error: io.Error) -> Bool {
   error.reason is :missing | :not_folder | :denied | :invalid
 }
 
-// Returns none if the file is missing.
+// Returns none if the file is missing, or is empty, as a failed transfer may leave it.
 pub fn size_of_original(folder: Path, picture: Picture) -> Int? {
   stat = try io.stat(path_of(folder, picture))
-  if stat.kind == :file { stat.size } else { none }
+  if stat.kind == :file and stat.size > 0 { stat.size } else { none }
 }
 
+// An empty file counts as missing here too.
 pub fn read_original(folder: Path, picture: Picture) -> List<u8> {
   claim if succeeds {
     last io.read(path, _) returned bytes and folder.inside(picture.file) == path and bytes == result
   }
 
-  io.read(path_of(folder, picture))
+  path = path_of(folder, picture)
+  original = io.read(path)
+  if original.is_empty() { fail io.error(path, :missing) }
+  original
 }
 
 fn path_of(folder: Path, picture: Picture) -> Path {
