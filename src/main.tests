@@ -753,3 +753,25 @@ test "an empty original has just the effect of a missing one" (
     expect outcomes[0] == outcomes[1]
   })
 }
+
+test "a copy whose original has changed is listed between removals and additions" with scenarios {
+  with_filled_album(() => {
+    write_file("season/b.jpg", "BB, brighter")
+    set_answers("Ann,yes\nBo,yes\nCy,no")
+    expect run_command("{each("preview", "fill")} season album").stdout.lines()[..4] == [
+      "remove  c.jpg  no longer permitted or listed",
+      "update  b.jpg  its original changed",
+      "add     d.jpg  2/5  Ann",
+      "",
+    ]
+  })
+}
+
+test "an update alone isn't reported as no change" with scenarios {
+  with_filled_album(() => {
+    write_file("season/b.jpg", "BB, brighter")
+    expect fill("").starts_with("update  b.jpg  its original changed\n\nAlbum: 3 pictures")
+    expect read_file("album/b.jpg") == "BB, brighter"
+    expect fill("").starts_with("No pictures to add or remove.\n\n")
+  })
+}
