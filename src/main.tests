@@ -775,3 +775,52 @@ test "an update alone isn't reported as no change" with scenarios {
     expect fill("").starts_with("No pictures to add or remove.\n\n")
   })
 }
+
+type Mishap = nothing | original_changed | original_saved_again | copy_deleted
+
+test "both commands list just the changes that a fill makes to the album" (
+  mishaps: [Mishap; 4],
+  refusing: Kid?,
+  size: SmallSize,
+  is_fresh: Bool,
+) with scenarios {
+  with_filled_album(() => {
+    names = ["a.jpg", "b.jpg", "c.jpg", "d.jpg"]
+    for at, name in names {
+      original = read_file("season/{name}") else panic("the season has it")
+      match mishaps[at] {
+        :nothing => {}
+        :original_changed => write_file("season/{name}", original.lower_ascii())
+        :original_saved_again => write_file("season/{name}", original)
+        :copy_deleted => if name != "d.jpg" { remove_file("album/{name}") }
+      }
+    }
+
+    set_answers(Kid.all.map(kid => "{kid.text},{kid != refusing}").join("\n"))
+    arguments = "season album --size {size}{if is_fresh { " --fresh" } else { "" }}"
+    (preview, before) = outcome_of("preview {arguments}")
+    (filled, after) = outcome_of("fill {arguments}")
+
+    var removed = List<Text>(), updated = List<Text>(), added = List<Text>()
+    for at, name in names {
+      if before[at] == after[at] { continue }
+      if after[at] is none {
+        removed.push("remove {name}")
+      } else if before[at] is none {
+        added.push("add {name}")
+      } else {
+        updated.push("update {name}")
+      }
+    }
+
+    made = removed + updated + added
+    for outcome in [preview, filled] {
+      rows = outcome.stdout.cut_text("\n\n").0.lines()
+      if made.is_empty() {
+        expect rows == ["No pictures to add or remove."]
+      } else {
+        expect rows.map(row => row.words().list()[..2].join(" ")) == made
+      }
+    }
+  })
+}
