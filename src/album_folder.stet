@@ -243,9 +243,23 @@ spec fn Contents.is_out_of_date(self, picture: Picture) -> Bool {
   }
 }
 
-// Makes the folder hold just the album. The record covers every copy at every step, so that a run
-// which is cut off can be finished, or revised, by the next.
-pub fn fill(folder: io.Folder, contents: Contents, album: Album, originals: Path) {
+// Returns the names of the copies that `fill` would update. It reads no other picture's original.
+pub fn foresee_updates(contents: Contents, album: Album, originals: Path) -> List<Text> {
+  var updates = List<Text>()
+  for picture in album.pictures {
+    name = picture.copy_name()
+    if not contents.copies.has(name) { continue }
+    original = season_folder.read_original(originals, picture)
+    if contents.fingerprint_of(name) != fingerprint(original) { updates.push(name) }
+  }
+
+  updates
+}
+
+// Makes the folder hold just the album, and returns the names of the copies that it updated. The
+// record covers every copy at every step, so that a run which is cut off can be finished, or
+// revised, by the next.
+pub fn fill(folder: io.Folder, contents: Contents, album: Album, originals: Path) -> List<Text> {
   proved require contents.strangers.is_empty()
   claim never uses files except [files.read, io.Folder.remove, io.Folder.save, io.Folder.save_new]
   claim before io.Folder.remove(_, name, _) { contents.is_ours(name) }
@@ -295,6 +309,13 @@ pub fn fill(folder: io.Folder, contents: Contents, album: Album, originals: Path
     }
   }
 
+  // No copy gets new bytes unannounced.
+  claim if succeeds {
+    every name in contents.copies {
+      result.has(name) or not any io.Folder.save_new(_, saved, _, _, _) returned _ { saved == name }
+    }
+  }
+
   record = record_of(album, originals)
 
   // A copy that's out of date goes too, since a child may have been cropped out of the original.
@@ -316,6 +337,8 @@ pub fn fill(folder: io.Folder, contents: Contents, album: Album, originals: Path
     if kept.has(picture.copy_name()) { continue }
     copy_in(folder, album.season, picture, originals, record)
   }
+
+  contents.copies.filter(name => record.fingerprints.has(name) and not kept.has(name))
 }
 
 fn record_of(album: Album, originals: Path) -> Record {

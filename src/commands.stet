@@ -23,7 +23,8 @@ pub fn preview(request: Request) -> Text {
   }
 
   planned = plan(request, season, contents)
-  write_up(planned, contents, "This is a preview, so nothing has changed.")
+  updates = album_folder.foresee_updates(contents, planned, request.season)
+  write_up(planned, contents, updates, "This is a preview, so nothing has changed.")
 }
 
 pub fn fill(request: Request) -> Text {
@@ -77,8 +78,8 @@ fn revise(request: Request, folder: io.Folder) -> Text {
   album_folder.withdraw(folder, contents, season)
   album_folder.forget_withdrawn(folder, contents, season)
   planned = plan(request, season, contents)
-  album_folder.fill(folder, contents, planned, request.season)
-  write_up(planned, contents, "The album is finished.")
+  updates = album_folder.fill(folder, contents, planned, request.season)
+  write_up(planned, contents, updates, "The album is finished.")
 }
 
 spec fn is_as_read(contents: Contents, season: Season) -> Bool {
@@ -88,8 +89,8 @@ spec fn is_as_read(contents: Contents, season: Season) -> Bool {
     and identical(found, contents)
 }
 
-fn write_up(planned: Album, contents: Contents, last_line: Str) -> Text {
-  changes = report.changes(planned, contents.copies, contents.forbidden(planned.season))
+fn write_up(planned: Album, contents: Contents, updates: [Text], last_line: Str) -> Text {
+  changes = report.changes(planned, contents.copies, contents.forbidden(planned.season), updates)
   "{changes}{report.describe(planned)}\n{last_line}\n"
 }
 

@@ -10,14 +10,18 @@ pub fn describe(album: Album) -> Text {
   sections.filter(section => not section.is_empty()).join("\n")
 }
 
-// Lists what goes into and out of a folder that has these `copies`, and then a blank line.
-pub fn changes(album: Album, copies: [Text], forbidden: [Text]) -> Text {
+// Lists what changes in a folder that has these `copies`, and then a blank line.
+pub fn changes(album: Album, copies: [Text], forbidden: [Text], updates: [Text]) -> Text {
   names = album.pictures.map(picture => picture.copy_name())
   var cells = List<List<Text>>()
   for name in copies {
     if names.has(name) { continue }
     reason = if forbidden.has(name) { "no longer permitted or listed" } else { "to make room" }
     cells.push(["remove", name, reason])
+  }
+
+  for name in names {
+    if updates.has(name) { cells.push(["update", name, "its original changed"]) }
   }
 
   for at, picture in album.pictures {

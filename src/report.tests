@@ -73,7 +73,7 @@ test "the summary writes large numbers alike" {
 
 test "a picture without children is listed as showing nobody" {
   season = Season.parse("file,game,children,rating\nfield,,nobody,2", "child,permission")
-  expect changes(albums.plan(season, Set(), 1), [], []) == "add  field  2/5  nobody\n\n"
+  expect changes(albums.plan(season, Set(), 1), [], [], []) == "add  field  2/5  nobody\n\n"
 }
 
 test "a list can't put control characters in the report" {
