@@ -824,3 +824,33 @@ test "both commands list just the changes that a fill makes to the album" (
     }
   })
 }
+
+test "hidden backups are named in the last note, and stop nothing" with scenarios {
+  with_filled_album(() => {
+    write_file("season/b.jpg", "BB, brighter")
+    write_file("album/.picasaoriginals/b.jpg", "BB")
+    write_file("album/Thumbs.db", "T")
+    write_file("album/.DS_Store", "S")
+    report = """
+      update  b.jpg  its original changed
+
+      Album: 3 pictures, from 4 usable of 4 listed.
+      Fair share: 1 picture each. Nobody is short.
+
+      Child  In album  Short by  Usable  Listed  Note
+      Ann           1         0       2       2
+      Bo            1         0       1       1
+      Cy            1         0       1       1
+
+      Game  In album
+      Owls         2
+      Cubs         1
+
+      Hidden in the album, and not checked: .picasaoriginals, Thumbs.db
+      """
+    expect run_command("preview season album")
+      == CommandResult { stdout: "{report}\n\nThis is a preview, so nothing has changed.\n" }
+    expect fill("") == "{report}\n\nThe album is finished.\n"
+    expect in_album() == ".DS_Store .picasaoriginals/b.jpg Thumbs.db a.jpg b.jpg c.jpg"
+  })
+}
