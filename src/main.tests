@@ -854,3 +854,46 @@ test "hidden backups are named in the last note, and stop nothing" with scenario
     expect in_album() == ".DS_Store .picasaoriginals/b.jpg Thumbs.db a.jpg b.jpg c.jpg"
   })
 }
+
+// Those that have to be named are in byte order.
+table Hidden     | path: Str                       | is_named: Bool {
+  resource_fork  | "._b.jpg"                       | true
+  capital_folder | ".Trash/b.jpg"                  | true
+  backup         | ".b.jpg.bak"                    | true
+  record_backup  | ".fair-album.bak"               | true
+  partial_folder | ".partial-tree-of-site/old.jpg" | true
+  editors_folder | ".picasaoriginals/b.jpg"        | true
+  accented       | ".\u{e9}t\u{e9}.jpg"            | true
+  thumbnails     | "Thumbs.db"                     | true
+  mac_settings   | ".DS_Store"                     | false
+  windows_icon   | "desktop.ini"                   | false
+}
+
+test "whatever is hidden in the album stays, and is named if it may hold a picture" (
+  are_there: [Bool; 10],
+  has_other_note: Bool,
+) with scenarios {
+  with_filled_album(() => {
+    hidden = Hidden.all.filter(each => are_there[Int(each)])
+    for each in hidden { write_file("album/{each.path}", "hidden") }
+    if has_other_note { write_file("season/d.jpg", "") }
+
+    names = hidden.filter(each => each.is_named).map(each => each.path.cut('/').0)
+    var notes = if has_other_note {
+      "Left out d.jpg, whose file is missing or empty.\n"
+    } else {
+      ""
+    }
+
+    if not names.is_empty() {
+      more = if names.size > 5 { " and {names.size - 5} more" } else { "" }
+      notes.add("Hidden in the album, and not checked: {names.first_items(5).join(", ")}{more}\n")
+    }
+
+    ending = "\nCubs         1\n\n{notes}{if notes.is_empty() { "" } else { "\n" }}"
+    expect run_command("preview season album").stdout
+      .ends_with("{ending}This is a preview, so nothing has changed.\n")
+    expect fill("").ends_with("{ending}The album is finished.\n")
+    for each in hidden { expect read_file("album/{each.path}") == "hidden" }
+  })
+}
