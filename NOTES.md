@@ -14,7 +14,6 @@ The spec is short, so these were decided without the owner.
 - **What if one picture has two rows, under different file names?** If the files have the same bytes, the command stops when both are chosen, or when one is and the other's row names a child without permission. It could instead pick a row itself. A resized or edited version counts as another picture.
 - **Should a mistake in a list hold up a withdrawal?** It does, even a rating of 4.5 in another row. The fill says not to share the album, but a folder that's already shared keeps the pictures until the list is mended.
 - **Should a no that matches no picture stop a fill?** It doesn't. If the pictures say Cy, and the answers are "Cy, yes" and "Cyrus, no", Cy stays in. The report shows Cyrus with no pictures listed.
-- **Should hidden files in the album stop a fill?** They don't, though Thumbs.db or a photo editor's hidden backup may still show a withdrawn child when the album is called finished.
 - **What if something is changed by hand while a fill is running?** It isn't noticed until the next run. An answer saved then isn't applied, a file added then isn't counted, and a file saved over a copy may be removed, against rules 1, 3 and 6. Looking again before each removal and at the end would shorten that time, but not end it.
 
 ## Rules that must always hold
@@ -34,7 +33,7 @@ The spec is short, so these were decided without the owner.
 - An original with no bytes counts as missing, everywhere. A listed picture whose file is missing is passed over with a note, unless it's pinned or already in the album.
 - A copy that stays in the album, and whose original has changed, is listed as an update by both commands. Updates are in the order of pictures.csv, as additions are.
 - A child who is in a picture but not in permissions.csv is reported as having no answer, which is also how a misspelled name shows up.
-- Hidden files, Thumbs.db and desktop.ini in the album's folder are left alone, and don't stop a fill.
+- Hidden files, Thumbs.db and desktop.ini in the album's folder are left alone, and don't stop a fill. The report's last note names them, in byte order and five at most, apart from the command's own files, .DS_Store and desktop.ini.
 - A copy that can't be read stops a fill, after the others have been withdrawn.
 - A file with the same name and bytes as a copy in the record is taken for that copy. A withdrawn picture leaves the record even if the fill then stops, unless the disk fails.
 - In an album that was filled before the record had fingerprints, a file is the command's only if it matches the original of a listed picture.

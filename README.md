@@ -52,7 +52,7 @@ Pins go in first. Each player's *fair share* is the album's size divided by the 
 
 It swaps pictures until no single swap helps, so the album is a good one, and not always the best possible. If a player is still short, it then tries every other choice of pictures for one that gives them more, and takes nothing from anyone's share. That search has a limit, and a player's note says if it was reached. A revision starts from the earlier picks, and replaces one only for permission, size, fairness, bursts or games, and never just for a better rating.
 
-The report lists what's removed, updated and added, each child's count and shortfall, the picks from each game, and what was left out. A child's *usable* pictures are those that have everyone's permission and whose files were found and aren't empty.
+The report lists what's removed, updated and added, each child's count and shortfall, the picks from each game, and what was left out. Its last note names what's hidden in the album, such as a photo editor's backups, which you have to check yourself. A child's *usable* pictures are those that have everyone's permission and whose files were found and aren't empty.
 
 ## The album's folder
 It holds the copies, named like owls-001.jpg, and a hidden record of them, .fair-album. A file is `fill`'s own only if the record has its name and a fingerprint of its bytes. So a copy that you edit becomes your file, which you'll have to move out, and one that you delete is made again. To change a picture, edit its original, and to drop it, delete its row.

@@ -12,6 +12,9 @@ import ./season_folder
 
 const record_name = ".fair-album"
 
+// Anything else that's hidden may hold a picture, as an editor's backup or Thumbs.db does.
+const pictureless: List<Text> = [record_name, ".DS_Store", "desktop.ini"]
+
 // The album's picks, and what their copies hold. A name alone doesn't show whose a file is, since
 // its copy may have been removed or never made. The record goes wherever the album is shared, so it
 // says nothing about children or their answers.
@@ -27,6 +30,7 @@ pub type Contents {
   pub readonly strangers: List<Text> = [],    // whatever isn't known to be this program's
   pub readonly read_error: io.Error? = none,  // why one of those couldn't be checked
   pub readonly originals: List<Text> = [],    // former copies that a row now has as its picture
+  pub readonly hidden: List<Text> = [],       // what a person doesn't see, and may hold a picture
   unfinished: List<Text> = [],                // parts of pictures, from a run that was killed
 }
   claim every name in @copies { @record is some(record) and record.names.has(name) }
@@ -42,7 +46,7 @@ spec fn Contents.accounts_for(self, name: Str) -> Bool {
   @copies.has(name)
     or @strangers.has(name)
     or @unfinished.has(name)
-    or pictures.is_housekeeping(name)
+    or (pictures.is_housekeeping(name) and (@hidden.has(name) or pictureless.has(name)))
 }
 
 spec fn Contents.was_judged_by_bytes(self, entry: io.Entry) -> Bool {
@@ -83,7 +87,7 @@ pub fn inspect(folder: io.Folder, path: Path, season: Season, originals: Path) -
       and every entry in entries { result.was_judged_by_bytes(entry) }
   }
 
-  // Nothing that a person would see in the folder is overlooked.
+  // Nothing in the folder that may hold a picture is overlooked.
   claim if succeeds {
     last io.Folder.list(_, _) returned entries
       and every entry in entries { result.accounts_for(entry.name) }
@@ -124,6 +128,8 @@ pub fn inspect(folder: io.Folder, path: Path, season: Season, originals: Path) -
       contents.copies.push(entry.name)
     } else if not pictures.is_housekeeping(entry.name) {
       contents.strangers.push(entry.name)
+    } else if not pictureless.has(entry.name) {
+      contents.hidden.push(entry.name)
     }
   }
 

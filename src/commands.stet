@@ -3,7 +3,7 @@ import io
 import ./album { Album, AlbumSize }
 import ./album_folder { Contents }
 import ./problem { Problem }
-import ./report
+import ./report { name_some }
 import ./season { Season }
 import ./season_folder
 import ./twins
@@ -91,7 +91,7 @@ spec fn is_as_read(contents: Contents, season: Season) -> Bool {
 
 fn write_up(planned: Album, contents: Contents, updates: [Text], last_line: Str) -> Text {
   changes = report.changes(planned, contents.copies, contents.forbidden(planned.season), updates)
-  "{changes}{report.describe(planned)}\n{last_line}\n"
+  "{changes}{report.describe(planned, contents.hidden)}\n{last_line}\n"
 }
 
 fn check_folders(request: Request) {
@@ -148,10 +148,4 @@ fn plan(request: Request, season: Season, contents: Contents) -> Album {
   }
 
   planned
-}
-
-fn name_some(names: [Text]) -> Text {
-  first = names.first_items(5)
-  first.join(", ")
-    + if first.size < names.size { " and {names.size - first.size} more" } else { "" }
 }

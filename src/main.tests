@@ -857,8 +857,8 @@ test "hidden backups are named in the last note, and stop nothing" with scenario
 
 // Those that have to be named are in byte order.
 table Hidden     | path: Str                       | is_named: Bool {
-  resource_fork  | "._b.jpg"                       | true
   capital_folder | ".Trash/b.jpg"                  | true
+  resource_fork  | "._b.jpg"                       | true
   backup         | ".b.jpg.bak"                    | true
   record_backup  | ".fair-album.bak"               | true
   partial_folder | ".partial-tree-of-site/old.jpg" | true

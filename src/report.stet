@@ -1,12 +1,19 @@
 // Describes an album to the volunteer.
 import printf
+import system
 import unicode
 import ./album { Album }
 import ./standings { Standing }
 
-pub fn describe(album: Album) -> Text {
+// `hidden` has the names of the hidden things in the album's folder.
+pub fn describe(album: Album, hidden: [Text] = []) -> Text {
   rows = standings.of_album(album)
-  sections = [summary(album, rows), children_table(album, rows), games_table(album), notes(album)]
+  sections = [
+    summary(album, rows),
+    children_table(album, rows),
+    games_table(album),
+    notes(album, hidden),
+  ]
   sections.filter(section => not section.is_empty()).join("\n")
 }
 
@@ -42,6 +49,12 @@ pub fn changes(album: Album, copies: [Text], forbidden: [Text], updates: [Text])
 // Names come from the lists, so they mustn't be able to add a line or control the terminal.
 fn lines(texts: [Text]) -> Text {
   texts.map(text => "{printf.replace_control_chars(text)}\n").join("")
+}
+
+pub fn name_some(names: [Text]) -> Text {
+  first = names.first_items(5)
+  first.join(", ")
+    + if first.size < names.size { " and {names.size - first.size} more" } else { "" }
 }
 
 fn count_pictures(count: Int) -> Text { count.with_noun("picture", "pictures") }
@@ -115,7 +128,7 @@ fn games_table(album: Album) -> Text {
   unicode.format_table(cells, [:left, :right])
 }
 
-fn notes(album: Album) -> Text {
+fn notes(album: Album, hidden: [Text]) -> Text {
   var texts = List<Text>()
   usable_files = Set.of(album.usable.map(picture => picture.file))
   for picture in album.season.pictures {
@@ -138,5 +151,10 @@ fn notes(album: Album) -> Text {
   }
 
   for column in album.season.unused_columns { texts.push("Ignored the column \"{column}\".") }
+  if not hidden.is_empty() {
+    names = hidden.sorted_by(name => system.raw_name_bytes(name))
+    texts.push("Hidden in the album, and not checked: {name_some(names)}")
+  }
+
   lines(texts)
 }

@@ -80,3 +80,10 @@ test "a list can't put control characters in the report" {
   text = report_on("\u{1b}a,\u{1b}b,\u{1b}c,3,yes,", "child,permission,\u{1b}d", 1)
   expect not text.has(0x1b)
 }
+
+test "hidden names are in the order of their bytes, and can't control the terminal" {
+  season = Season.parse("file,game,children,rating", "child,permission")
+  latin1 = system.decode_file_name(['.', 0xc0, 'x'])
+  expect notes(albums.plan(season, Set(), 1), [".\u{e9}", latin1, ".\n"])
+    == "Hidden in the album, and not checked: .\u{fffd}, .\u{fffd}x, .\u{e9}\n"
+}
