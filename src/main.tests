@@ -49,10 +49,19 @@ fn fill(options: Str = "--size 3") -> Text {
   outcome.stdout
 }
 
-fn expect_fill_to_stop(message: Str, arguments: Str = "season album --size 3") {
+fn stopped_with(lines: [Text]) -> CommandResult {
   warning = "the album isn't finished, so don't share it until fill succeeds"
-  expect run_command("fill {arguments}")
-    == CommandResult { exit_code: 1, stderr: "fair-album: {message}\nfair-album: {warning}\n" }
+  stderr = lines.map(line => "fair-album: {line}\n").join("") + "fair-album: {warning}\n"
+  CommandResult { exit_code: 1, stderr }
+}
+
+fn expect_fill_to_stop(
+  message: Str,
+  arguments: Str = "season album --size 3",
+  took_out: [Text] = [],
+) {
+  lines = took_out.map(name => "took out {name}") + ["{message}"]
+  expect run_command("fill {arguments}") == stopped_with(lines)
 }
 
 test "a preview shows each player's count" with scenarios {
@@ -897,3 +906,34 @@ test "whatever is hidden in the album stays, and is named if it may hold a pictu
     for each in hidden { expect read_file("album/{each.path}") == "hidden" }
   })
 }
+
+const rating_message =
+  `pictures.csv, line 5: the rating must be a whole number from 0 to 5, and not "4.5"`
+
+test "a wrong rating stops the album, but not a withdrawal" with scenarios {
+  with_filled_album(() => {
+    write_file("season/pictures.csv", short_list.replace("Ann,2", "Ann,4.5"))
+    set_answers("Ann,yes\nBo,no\nCy,yes")
+    expect_fill_to_stop(rating_message, "season album", took_out: ["b.jpg"])
+    expect in_album() == "a.jpg c.jpg"
+    expect_fill_to_stop(rating_message, "season album")
+
+    write_file("season/pictures.csv", short_list)
+    expect fill("") == "add  d.jpg  2/5  Ann\n\n{summary_without_bo}\nThe album is finished.\n"
+  })
+}
+
+const summary_without_bo = """
+  Album: 3 pictures, from 3 usable of 4 listed.
+  Fair share: 1 picture each. Nobody is short.
+
+  Child  In album  Short by  Usable  Listed  Note
+  Ann           2         0       2       2
+  Bo            0         -       0       1  family said no
+  Cy            1         0       1       1
+
+  Game  In album
+  Owls         1
+  Cubs         2
+
+  """
