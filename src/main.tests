@@ -1,4 +1,5 @@
 // These tests run the real main on a simulated machine.
+import arrays
 import file_details
 import system
 import server/scenarios {
@@ -937,3 +938,97 @@ const summary_without_bo = """
   Cubs         2
 
   """
+
+// Mistakes that say nothing about permission, in the order in which they're reported.
+table Typo | column: Str | cell: Str | message: Str {
+  taken    | "taken"     | "noon"    | `taken must look like 2026-05-02 10:15:03, and not "noon"`
+  rating   | "rating"    | "4.5"     | `the rating must be a whole number from 0 to 5, and not "4.5"`
+  pinned   | "pinned"    | "maybe"   | `pinned must be yes, no or blank, and not "maybe"`
+  guest    | "guest"     | "sis"     | `guest must be yes, no or blank, and not "sis"`
+}
+
+// Mistakes that leave it unclear who is in a picture, or what a family said. Each is a last row.
+table Blunder  | file: Str         | row: Str {
+  same_file    | "pictures.csv"    | "a.jpg,Owls,Bo,,,"
+  outside      | "pictures.csv"    | "../e.jpg,Owls,Bo,,,"
+  spilled_name | "pictures.csv"    | "e.jpg,Owls,Ann,,,,Bo"
+  open_quote   | "pictures.csv"    | "e.jpg,Owls,\"Bo,,,"
+  no_name      | "permissions.csv" | ",no,"
+  spilled_no   | "permissions.csv" | "Ann,yes,,no"
+}
+
+// Rewrites the short season's lists, with the typos in this kid's rows.
+fn write_lists(said: [Said; 3], typos: [Typo], mistyped: Kid, blunder: Blunder?) {
+  var lists = Map<Text, Text>()
+  lists["pictures.csv"] = "file,game,children,rating,pinned,taken\n"
+  lists["permissions.csv"] = "child,permission,guest\n"
+  for kid in Kid.all {
+    cells = arrays.map(
+      [Typo.rating, Typo.pinned, Typo.taken, Typo.guest],
+      typo => if kid == mistyped and typos.has(typo) { typo.cell } else { "" },
+    )
+    lists["pictures.csv"].add("{kid.file()},,{kid.text},{cells[..3].join(",")}\n")
+    lists["permissions.csv"].add("{kid.text},{said[Int(kid)].text},{cells[3]}\n")
+  }
+
+  if blunder is some(made) { lists[made.file].add(made.row) }
+  for file, text in lists { write_file("season/{file}", text) }
+}
+
+fn Kid.file(self) -> Text { ["a.jpg", "b.jpg", "c.jpg"][Int(self)] }
+
+fn Kid.has_refused(self, said: [Said; 3]) -> Bool { said[Int(self)] is :no | :blank }
+
+test "a mistake holds up a withdrawal only if it may be about permission" (
+  said: [Said; 3],
+  typo: Typo,
+  more_typos: [Typo?; 2],
+  mistyped: Kid,
+  blunder: Blunder?,
+) with scenarios {
+  with_filled_album(() => {
+    typos = Typo.all.filter(each => each == typo or more_typos.has(each))
+    write_lists(said, typos, mistyped, blunder)
+    before = files_on_disk()
+    preview = run_command("preview season album")
+    expect files_on_disk() == before and preview.exit_code == 1 and preview.stdout == ""
+    [complaint] = preview.stderr.lines() else panic("a preview gives one reason")
+    reason = complaint.trim_prefix("fair-album: ")
+
+    if blunder is some(made) {
+      expect reason.starts_with("{made.file}, line 5: ")
+      expect_fill_to_stop(reason)
+      expect files_on_disk() == before
+      return
+    }
+
+    file = if typos[0] == :guest { "permissions.csv" } else { "pictures.csv" }
+    expect reason == "{file}, line {Int(mistyped) + 2}: {typos[0].message}"
+    withdrawn = Kid.all.filter(kid => kid.has_refused(said)).map(kid => kid.file())
+    expect_fill_to_stop(reason, "season album --size 1", took_out: withdrawn)
+    staying = Kid.all.filter(kid => not kid.has_refused(said)).map(kid => kid.file())
+    expect in_album() == staying.join(" ")
+  })
+}
+
+test "whatever stops a fill, it first says what it took out" with scenarios {
+  with_revision_due(() => {
+    outcome = simulate(
+      except: [:crash, :power_loss],  // A run that's killed can't say anything.
+      () => run_command("fill season album"),
+    )
+    if outcome.exit_code == 0 {
+      expect outcome.stderr == ""
+      return
+    }
+
+    said = outcome.stderr.lines().filter_map(line => line.strip_prefix("fair-album: took out "))
+    expect outcome.stderr.starts_with(said.map(name => "fair-album: took out {name}\n").join(""))
+    expect said.all(name => name == "cubs-1.jpg" or name == "owls-2.jpg")
+    for name in ["cubs-1.jpg", "owls-2.jpg"] {
+      // A removal that fails may still have happened, and then its error names the file.
+      is_gone = read_file("album/{name}") is none
+      expect if said.has(name) { is_gone } else { not is_gone or outcome.stderr.contains(name) }
+    }
+  })
+}
