@@ -12,7 +12,6 @@ The spec is short, so these were decided without the owner.
 - **What if someone adds a file to the album by hand?** It's never removed, but nobody has said who is in it, so the album isn't finished until it's moved out.
 - **What if someone edits a copy in the album, or saves a file over it?** Nothing tells the two apart, so both count as added by hand. Rules 1 and 6 pull against each other here: the file isn't removed even if the picture has lost permission, but the fill stops, names it and says not to share the album.
 - **What if one picture has two rows, under different file names?** If the files have the same bytes, the command stops when both are chosen, or when one is and the other's row names a child without permission. It could instead pick a row itself. A resized or edited version counts as another picture.
-- **Should a mistake in a list hold up a withdrawal?** It does, even a rating of 4.5 in another row. The fill says not to share the album, but a folder that's already shared keeps the pictures until the list is mended.
 - **Should a no that matches no picture stop a fill?** It doesn't. If the pictures say Cy, and the answers are "Cy, yes" and "Cyrus, no", Cy stays in. The report shows Cyrus with no pictures listed.
 - **What if something is changed by hand while a fill is running?** It isn't noticed until the next run. An answer saved then isn't applied, a file added then isn't counted, and a file saved over a copy may be removed, against rules 1, 3 and 6. Looking again before each removal and at the end would shorten that time, but not end it.
 
@@ -25,7 +24,8 @@ The spec is short, so these were decided without the owner.
 6. My originals, and any file that the command didn't put in the album, are never changed or removed. A preview changes nothing at all.
 
 ## Other rules
-- A mistake in either list stops the command before it changes anything, and so before any withdrawal. An odd answer, such as "maybe", isn't a mistake but a no.
+- A bad rating, pinned, taken or guest cell stops a fill after its withdrawals. Any other mistake in either list stops it before it changes anything, and is the one that's reported if there are both kinds. An odd answer, such as "maybe", isn't a mistake but a no.
+- A fill that withdraws pictures and then stops says "took out" and each name, in the names' order, on standard error before the reason. One that's killed, even by Ctrl-C, says nothing.
 - A list is refused if a cell has no column heading, if an answer has no child's name, or if two rows' pictures would have the same name in the album, ignoring case.
 - A picture's path is relative to the season's folder, with `/` between its parts. It can't leave that folder, even by a link, or name a hidden file.
 - Headings, games and burst labels are matched as names are.

@@ -57,7 +57,7 @@ The report lists what's removed, updated and added, each child's count and short
 ## The album's folder
 It holds the copies, named like owls-001.jpg, and a hidden record of them, .fair-album. A file is `fill`'s own only if the record has its name and a fingerprint of its bytes. So a copy that you edit becomes your file, which you'll have to move out, and one that you delete is made again. To change a picture, edit its original, and to drop it, delete its row.
 
-`fill` takes out pictures that have lost permission before it does anything else to the album, so they go even if it then has to stop. It stops if the folder has a file that it didn't put there, one that a row names as an original or a copy that it can't read, or if the original of a pin or of a picture in the album is missing or empty. It also stops if two rows' files have the same bytes, and the album would have both, or would have one while the other names a child without permission. If it's interrupted, run it again.
+`fill` takes out pictures that have lost permission before it does anything else to the album, so they go even if it then has to stop, and it says which it took out. It stops if a rating, pinned, taken or guest cell is wrong, if the folder has a file that it didn't put there, one that a row names as an original or a copy that it can't read, or if the original of a pin or of a picture in the album is missing or empty. It also stops if two rows' files have the same bytes, and the album would have both, or would have one while the other names a child without permission. Any other mistake in a list stops it before it changes anything. If it's interrupted, run it again.
 
 ## What's proved, and what's only tested
 The proofs start from the two lists as they were read, and end at the calls that read, save and remove files. None says that a run ends.
@@ -72,7 +72,7 @@ The proofs start from the two lists as they were read, and end at the calls that
 
 **Proved of the folder,** as it was when `fill` looked at it:
 - A file is taken for a copy only if its name and its bytes' fingerprint are in the record, and no row was found to lead to it. Only those, and files named like an unfinished save, are ever removed. Any other file that a person would see keeps the album from being finished.
-- A withdrawal removes every copy whose row lacks permission or is gone, and no other copy. It comes before the plan. Only a wrong folder, a mistake in a list or the record, or a failure to open, lock, read or remove can keep it from finishing.
+- A withdrawal removes every copy whose row lacks permission or is gone, and no other copy. It comes before the plan. Only a wrong folder, a list or a record that's refused, or a failure to open, lock, read or remove can keep it from finishing.
 - A picture is saved only under its own name, with the bytes that were read from its original, never with none, and by a call that replaces nothing. The record has its fingerprint first. All else that's saved is the record.
 - In a successful `fill`, each chosen picture was saved, or else its copy matched the original's fingerprint and wasn't removed. Every other copy was removed.
 - A preview only reads and takes a lock.

@@ -187,8 +187,9 @@ fn permitted_names(season: Season) -> List<Text> {
   permitted.map(picture => picture.copy_name())
 }
 
-// Takes out the forbidden copies. It needs no plan and no free space, so little can stop it.
-pub fn withdraw(folder: io.Folder, contents: Contents, season: Season) {
+// Takes out the forbidden copies, and adds each to `taken_out` as it goes. It needs no plan and no
+// free space, so little can stop it.
+pub fn withdraw(folder: io.Folder, contents: Contents, season: Season, edit taken_out: List<Text>) {
   claim never uses files except [io.Folder.remove]
   claim before io.Folder.remove(_, name, _) { contents.is_ours(name) }
   claim if succeeds {
@@ -215,7 +216,10 @@ pub fn withdraw(folder: io.Folder, contents: Contents, season: Season) {
   claim if fails { io.Folder.remove failed _ }
 
   for name in contents.unfinished { folder.remove(name) }
-  for name in contents.forbidden(season) { folder.remove(name) }
+  for name in contents.forbidden(season) {
+    folder.remove(name)
+    taken_out.push(name)
+  }
 }
 
 // Drops the withdrawn pictures from the record, which a fill that goes on to stop wouldn't rewrite.

@@ -27,7 +27,8 @@ pub fn preview(request: Request) -> Text {
   write_up(planned, contents, updates, "This is a preview, so nothing has changed.")
 }
 
-pub fn fill(request: Request) -> Text {
+// `taken_out` gets the names of the pictures that are withdrawn, even if the fill then stops.
+pub fn fill(request: Request, edit taken_out: List<Text>) -> Text {
   // The report is of the very album that was written.
   claim if succeeds {
     last album_folder.fill(_, _, written, _) returned _
@@ -52,10 +53,10 @@ pub fn fill(request: Request) -> Text {
 
   // The lists are read after any wait, so that an older answer can't undo a newer one.
   _lock = folder.lock()
-  revise(request, folder)
+  revise(request, folder, edit taken_out)
 }
 
-fn revise(request: Request, folder: io.Folder) -> Text {
+fn revise(request: Request, folder: io.Folder, edit taken_out: List<Text>) -> Text {
   // A family's no takes effect even if the album can't be finished. Only a failure to read the
   // lists or the folder comes before it.
   claim album_folder.withdraw called or season_folder.load failed _ or album_folder.inspect failed _
@@ -63,7 +64,7 @@ fn revise(request: Request, folder: io.Folder) -> Text {
   claim before album_folder.forget_withdrawn(_, _, _) { album_folder.withdraw returned _ }
 
   // Each step works from the lists and the folder as this run read them.
-  claim before album_folder.withdraw(_, found, lists) { is_as_read(found, lists) }
+  claim before album_folder.withdraw(_, found, lists, _) { is_as_read(found, lists) }
   claim before album_folder.fill(_, found, chosen, originals) {
     is_as_read(found, chosen.season) and originals == request.season
   }
@@ -75,7 +76,7 @@ fn revise(request: Request, folder: io.Folder) -> Text {
 
   season = season_folder.load(request.season)
   contents = album_folder.inspect(folder, request.album, season, request.season)
-  album_folder.withdraw(folder, contents, season)
+  album_folder.withdraw(folder, contents, season, edit taken_out)
   album_folder.forget_withdrawn(folder, contents, season)
   planned = plan(request, season, contents)
   updates = album_folder.fill(folder, contents, planned, request.season)
@@ -102,10 +103,12 @@ fn check_folders(request: Request) {
 
 fn plan(request: Request, season: Season, contents: Contents) -> Album {
   claim if succeeds { contents.strangers.is_empty() and result.season == season }
+  claim if succeeds { season.mistake is none }
 
   // The size is the one on the command line, or else the earlier album's.
   claim if succeeds { result.size == (request.size else contents.record?.size) }
 
+  if season.mistake is some(mistake) { fail mistake }
   if contents.read_error is some(error) { fail error }
   if not contents.originals.is_empty() {
     fail Problem {

@@ -31,10 +31,10 @@ data Options {
 
 Command is cli.Cli
 
-fn run(command: Command) -> Text {
+fn run(command: Command, edit taken_out: List<Text>) -> Text {
   match command {
     :preview(season, album, options) => commands.preview(request(season, album, options))
-    :fill(season, album, options) => commands.fill(request(season, album, options))
+    :fill(season, album, options) => commands.fill(request(season, album, options), edit taken_out)
   }
 }
 
@@ -47,20 +47,34 @@ fn request(season: cli.File, album: cli.File, options: Options) -> Request {
   }
 }
 
-fn complain(message: Str) -> u8 { io.report(1, "fair-album: {system.unquoted_line(message)}") }
+fn complain(message: Str) { Log.line("fair-album: {system.unquoted_line(message)}") }
+
+// Without its report, a run still has to say what it withdrew.
+fn explain_stop(taken_out: [Text], reason: Str) {
+  for name in taken_out { complain("took out {name}") }
+  complain(reason)
+}
 
 fn main() -> u8 {
   command = cli.read<Command>("fair-album") catch e { return cli.report(e) }
-  report = run(command) catch e {
-    code = match e {
-      Problem(problem) => complain(problem.message)
-      io.Error(error) => complain(error.unquoted())
+  var taken_out = List<Text>()
+  report = run(command, edit taken_out) catch e {
+    match e {
+      Problem(problem) => explain_stop(taken_out, problem.message)
+      io.Error(error) => explain_stop(taken_out, error.unquoted())
     }
 
-    if command is not :fill(..) { return code }
-    return complain("the album isn't finished, so don't share it until fill succeeds")
+    if command is :fill(..) {
+      complain("the album isn't finished, so don't share it until fill succeeds")
+    }
+
+    return 1
   }
 
-  io.write_stdout(report) catch e { return complain("the report was lost: {e.unquoted()}") }
+  io.write_stdout(report) catch e {
+    explain_stop(taken_out, "the report was lost: {e.unquoted()}")
+    return 1
+  }
+
   0
 }

@@ -17,6 +17,8 @@ const picture_list = """
   cubs/3.jpg,Cubs,Ann,1,
   """
 
+const copies_with_bo: List<Text> = ["cubs-1.jpg", "owls-2.jpg"]
+
 fn set_answers(rows: Str) {
   write_file("season/permissions.csv", "child,permission\n{rows}")
 }
@@ -185,7 +187,7 @@ test "someone else's file is left alone and stops the album, but not a withdrawa
     write_file("album/.DS_Store", "")
     write_file("album/cubs-2.jpg", "mine")
     set_answers("Ann,yes\nBo,no")
-    expect_fill_to_stop("move out of the album what fair-album didn't put there: cubs-2.jpg")
+    expect_fill_to_stop("{stranger_message}: cubs-2.jpg", took_out: copies_with_bo)
     expect in_album() == ".DS_Store cubs-2.jpg owls-1.jpg"
       and read_file("album/cubs-2.jpg") == "mine"
   })
@@ -198,7 +200,7 @@ test "a file that takes the name of a withdrawn copy isn't ours" with scenarios 
     _ = fill()
     set_answers("Ann,yes\nBo,no")
     write_file("album/zz.jpg", "mine")
-    expect_fill_to_stop("{stranger_message}: zz.jpg")
+    expect_fill_to_stop("{stranger_message}: zz.jpg", took_out: copies_with_bo)
     expect in_album() == "owls-1.jpg zz.jpg"
 
     remove_file("album/zz.jpg")
@@ -214,8 +216,14 @@ test "a file that is saved over a copy isn't ours" with scenarios {
   with_season(() => {
     _ = fill()
     write_file("album/cubs-1.jpg", "cubs/1.png")
-    set_answers("Ann,yes\nBo,{each("no", "yes")}")
-    expect_fill_to_stop("{stranger_message}: cubs-1.jpg", "season album --size {each(1, 3)}")
+    answer = each("no", "yes")
+    set_answers("Ann,yes\nBo,{answer}")
+    took_out: List<Text> = if answer == "no" { ["owls-2.jpg"] } else { [] }
+    expect_fill_to_stop(
+      "{stranger_message}: cubs-1.jpg",
+      "season album --size {each(1, 3)}",
+      took_out,
+    )
     expect read_file("album/cubs-1.jpg") == "cubs/1.png"
   })
 }
@@ -232,7 +240,7 @@ test "a copy that can't be read stops the album, but not the others' withdrawal"
     set_mode("album/cubs-1.jpg", 0)
 
     set_answers("Ann,yes\nBo,no")
-    expect_fill_to_stop("album/cubs-1.jpg: access is denied")
+    expect_fill_to_stop("album/cubs-1.jpg: access is denied", took_out: ["owls-2.jpg"])
     expect in_album() == "cubs-1.jpg owls-1.jpg"
 
     set_mode("album/cubs-1.jpg", 0x1a4)
@@ -250,7 +258,7 @@ test "with a record that has only names, a copy is ours if it matches its origin
     write_file("album/.fair-album", `{"size":3,"names":["owls-1.jpg","owls-2.jpg","cubs-1.jpg"]}`)
     write_file("album/cubs-1.jpg", "mine")
     set_answers("Ann,yes\nBo,no")
-    expect_fill_to_stop("{stranger_message}: cubs-1.jpg")
+    expect_fill_to_stop("{stranger_message}: cubs-1.jpg", took_out: ["owls-2.jpg"])
     expect in_album() == "cubs-1.jpg owls-1.jpg" and read_file("album/cubs-1.jpg") == "mine"
   })
 }
@@ -262,7 +270,8 @@ test "the last copy of a picture isn't removed, unless it lacks permission" with
     remove_file("season/cubs/1.jpg")
     set_answers("Ann,yes\nBo,no")
     expect_fill_to_stop(
-      "owls/1.jpg is in the album, but its original is missing or empty. Put it back, or delete its row"
+      "owls/1.jpg is in the album, but its original is missing or empty. Put it back, or delete its row",
+      took_out: copies_with_bo,
     )
     expect in_album() == "owls-1.jpg"
   })
@@ -323,7 +332,7 @@ test "a picture with two rows doesn't stop a withdrawal, or an album without it"
     write_file("season/best/1.jpg", "cubs/1.jpg")
     write_file("season/pictures.csv", "{picture_list}\nbest/1.jpg,Cubs,Bo,4,")
     set_answers("Ann,no\nBo,yes")
-    expect_fill_to_stop(twins_message)
+    expect_fill_to_stop(twins_message, took_out: ["owls-1.jpg", "owls-2.jpg"])
     expect in_album() == "cubs-1.jpg"
 
     set_answers("Ann,yes\nBo,no")
@@ -345,7 +354,10 @@ test "a pin whose file is missing stops the album, but not a withdrawal" with sc
     _ = fill()
     write_file("season/pictures.csv", "{picture_list}\nlost.jpg,Owls,Ann,5,yes")
     set_answers("Ann,yes\nBo,no")
-    expect_fill_to_stop("lost.jpg is pinned, but its file is missing or empty")
+    expect_fill_to_stop(
+      "lost.jpg is pinned, but its file is missing or empty",
+      took_out: copies_with_bo,
+    )
     expect in_album() == "owls-1.jpg"
   })
 }
@@ -449,7 +461,10 @@ test "wherever a revision is cut off, a name that it left free isn't ours" with 
     names = ["cubs-1.jpg", "cubs-2.jpg", "owls-2.jpg", "owls-3.jpg"]
     free = names.filter(name => read_file("album/{name}") is none)
     for name in free { write_file("album/{name}", "mine") }
-    expect_fill_to_stop("{stranger_message}: {free.join(", ")}")
+    expect_fill_to_stop(
+      "{stranger_message}: {free.join(", ")}",
+      took_out: copies_with_bo.filter(name => not free.has(name)),
+    )
     for name in free { expect read_file("album/{name}") == "mine" }
   })
 }
@@ -1024,8 +1039,8 @@ test "whatever stops a fill, it first says what it took out" with scenarios {
 
     said = outcome.stderr.lines().filter_map(line => line.strip_prefix("fair-album: took out "))
     expect outcome.stderr.starts_with(said.map(name => "fair-album: took out {name}\n").join(""))
-    expect said.all(name => name == "cubs-1.jpg" or name == "owls-2.jpg")
-    for name in ["cubs-1.jpg", "owls-2.jpg"] {
+    expect said.all(name => copies_with_bo.has(name))
+    for name in copies_with_bo {
       // A removal that fails may still have happened, and then its error names the file.
       is_gone = read_file("album/{name}") is none
       expect if said.has(name) { is_gone } else { not is_gone or outcome.stderr.contains(name) }

@@ -1,22 +1,38 @@
 // The two lists together, and the rule about which pictures may be shared.
 import ./permissions { Reply }
 import ./pictures { Picture }
-import ./sheet
+import ./problem { Problem }
+import ./sheet { Sheet }
 
 pub type Season {
   pub readonly pictures: List<Picture>,
   pub readonly replies: List<Reply>,
   pub readonly unused_columns: List<Text>,  // reported, in case one is a misspelled heading
+
+  // A bad cell that says nothing about permission. With one, the lists were read without the
+  // columns of that kind, so they'll do for a withdrawal, but not for choosing an album.
+  pub readonly mistake: Problem?,
 }
   claim pictures.have_own_names(@pictures)
 
 pub fn Season.parse(pictures_csv: [u8], permissions_csv: [u8]) -> Season {
   picture_sheet = sheet.parse(pictures.layout, pictures_csv)
   reply_sheet = sheet.parse(permissions.layout, permissions_csv)
+  read(picture_sheet, reply_sheet, mistake: none) catch mistake {
+    read(
+      picture_sheet.without(["rating", "pinned", "taken"]),
+      reply_sheet.without(["guest"]),
+      mistake,
+    )
+  }
+}
+
+fn read(picture_sheet: Sheet, reply_sheet: Sheet, take mistake: Problem?) -> Season {
   Season {
     pictures: pictures.read_pictures(picture_sheet.rows),
     replies: permissions.read_replies(reply_sheet.rows),
     unused_columns: picture_sheet.unused_columns + reply_sheet.unused_columns,
+    mistake,
   }
 }
 

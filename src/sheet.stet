@@ -47,6 +47,13 @@ fn parse_text(layout: Layout, text: Str) -> Sheet {
   Sheet { rows, unused_columns }
 }
 
+// Returns the same rows, as if these columns had been left blank.
+pub fn Sheet.without(self, columns: [Text]) -> Sheet {
+  var rows = @rows
+  for edit row in rows { row.cells.retain((column, _) => not columns.has(column)) }
+  Sheet { rows, unused_columns: @unused_columns }
+}
+
 // A column that the sheet doesn't have reads as blank.
 pub fn Row.cell(self, column: Str) -> Str { @cells.get(column) else "" }
 
