@@ -1047,3 +1047,44 @@ test "whatever stops a fill, it first says what it took out" with scenarios {
     }
   })
 }
+
+// Bo's picture has been edited in the album, and then his family has said no.
+fn with_edited_copy_refused(scene: fn()) {
+  with_filled_album(() => {
+    write_file("album/b.jpg", "BB, rotated")
+    set_answers("Ann,yes\nBo,no\nCy,yes")
+    scene()
+  })
+}
+
+fn report_on_setting_aside(kept_as: Str) -> Text {
+  reason = "no longer permitted or listed; edited, so kept as set-aside/{kept_as}"
+  "remove  b.jpg  {reason}\nadd     d.jpg  2/5  Ann\n\n{summary_without_bo}"
+}
+
+test "an edited copy is set aside after a no, as the preview said" with scenarios {
+  with_edited_copy_refused(() => {
+    before = files_on_disk()
+    report = report_on_setting_aside("b.jpg")
+    expect run_command("preview season album")
+      == CommandResult { stdout: "{report}\nThis is a preview, so nothing has changed.\n" }
+    expect files_on_disk() == before and not has_set_aside()
+
+    expect fill("") == "{report}\nThe album is finished.\n"
+    expect in_album() == "a.jpg c.jpg d.jpg"
+      and read_file("season/set-aside/b.jpg") == "BB, rotated"
+  })
+}
+
+fn has_set_aside() -> Bool {
+  main_host().edit_disk(disk => disk.is_folder("season/set-aside"))
+}
+
+test "what was set aside before isn't replaced" with scenarios {
+  with_edited_copy_refused(() => {
+    write_file("season/set-aside/b.jpg", "BB, cropped")
+    expect fill("") == "{report_on_setting_aside("b-2.jpg")}\nThe album is finished.\n"
+    expect read_file("season/set-aside/b.jpg") == "BB, cropped"
+      and read_file("season/set-aside/b-2.jpg") == "BB, rotated"
+  })
+}
