@@ -3,8 +3,8 @@ import arrays
 import file_details
 import system
 import server/scenarios {
-  CommandResult, check_concurrent, power_loss, main_host, read_file, remove_file, run_command,
-  write_file,
+  CommandResult, check_concurrent, power_loss, main_host, read_file, read_file_bytes, remove_file,
+  run_command, write_file,
 }
 
 const picture_list = """
@@ -1086,5 +1086,129 @@ test "what was set aside before isn't replaced" with scenarios {
     expect fill("") == "{report_on_setting_aside("b-2.jpg")}\nThe album is finished.\n"
     expect read_file("season/set-aside/b.jpg") == "BB, cropped"
       and read_file("season/set-aside/b-2.jpg") == "BB, rotated"
+  })
+}
+
+// What has been done to the album's copy of a picture.
+type Handling = untouched | edited | emptied | deleted
+
+type SetAside = absent | in_use | a_file | read_only | linked_to_album | linked_to_season
+
+fn prepare_set_aside(state: SetAside) {
+  match state {
+    :absent => {}
+    :in_use => for name in ["a.jpg", "b.jpg", "b-2.jpg"] {
+      write_file("season/set-aside/{name}", "earlier {name}")
+    }
+    :a_file => write_file("season/set-aside", "notes")
+    :read_only => {
+      write_file("season/set-aside/notes.txt", "notes")
+      set_mode("season/set-aside", 0o555)
+    }
+    :linked_to_album => make_link("../album", "season/set-aside")
+    :linked_to_season => make_link(".", "season/set-aside")
+  }
+}
+
+fn put_album_on_own_disk() { main_host().edit_disk(disk => disk.mount("album")) }
+
+// Nothing in the season has changed, or is new outside set-aside, and every edit is still
+// somewhere.
+fn expect_nothing_lost(before: Map<Text, List<u8>>) {
+  after = files_on_disk()
+  for path, bytes in before {
+    if path.starts_with("season/") { expect after.get(path) == bytes }
+    if bytes.starts_with("edited") { expect after.values().has(bytes) }
+  }
+
+  for path, _ in after {
+    expect before.has(path) or path.starts_with("album/") or path.starts_with("season/set-aside/")
+  }
+}
+
+test "after a no, each picture is out of the album or said to be stuck, and no edit is lost" (
+  handling: [Handling; 3],
+  said: [Said; 3],
+  unlisted: Kid?,
+  set_aside: SetAside,
+  is_on_own_disk: Bool,
+  has_typo: Bool,
+) with scenarios {
+  with_filled_album(() => {
+    write_lists(said, if has_typo { [Typo.guest] } else { [] }, :ann, none)
+    rows = Kid.all.filter(kid => kid != unlisted).map(kid => "{kid.file()},,{kid.text},3\n")
+    write_file("season/pictures.csv", "file,game,children,rating\n{rows.join("")}")
+    for kid in Kid.all {
+      match handling[Int(kid)] {
+        :untouched => {}
+        :edited => write_file("album/{kid.file()}", "edited {kid.file()}")
+        :emptied => write_file("album/{kid.file()}", "")
+        :deleted => remove_file("album/{kid.file()}")
+      }
+    }
+
+    prepare_set_aside(set_aside)
+    if is_on_own_disk { put_album_on_own_disk() }
+    before = files_on_disk()
+    preview = run_command("preview season album")
+    expect files_on_disk() == before
+    outcome = run_command("fill season album")
+    expect_nothing_lost(before)
+    again = run_command("fill season album")
+
+    var should_finish = not has_typo, needs_set_aside = false
+    for kid in Kid.all {
+      name = kid.file()
+      was = before.get("album/{name}") else continue
+      now = read_file_bytes("album/{name}")
+      is_edited = handling[Int(kid)] != :untouched
+      if not kid.has_refused(said) and kid != unlisted {
+        expect now == was
+        if is_edited { should_finish = false }
+      } else if is_edited and set_aside is not (:absent | :in_use) {
+        expect now == was
+        for run in [outcome, again] { expect run.stderr.contains(": {name} lacks permission") }
+        should_finish = false
+      } else {
+        expect now is none
+        var told = "took out {name}\n"
+        if is_edited {
+          kept_as = if set_aside == :in_use { ["a-2.jpg", "b-3.jpg", name][Int(kid)] } else { name }
+          expect read_file_bytes("season/set-aside/{kept_as}") == was
+          told = "took out {name}, kept as set-aside/{kept_as}\n"
+          needs_set_aside = true
+        }
+
+        expect outcome.exit_code == 0 or outcome.stderr.contains(told)
+      }
+    }
+
+    expect outcome.exit_code == again.exit_code == Int(not should_finish)
+    if set_aside == :absent { expect has_set_aside() == needs_set_aside }
+
+    // Only trying to write shows that a folder is read-only.
+    if set_aside != :read_only {
+      expect preview.exit_code == outcome.exit_code
+      expect preview.stdout.cut_text("This is a").0 == outcome.stdout.cut_text("The album is").0
+    }
+  })
+}
+
+test "wherever a fill is cut off, no edit is lost, and the next one sets it aside" with scenarios {
+  with_edited_copy_refused(() => {
+    write_file("album/b.jpg", "edited")
+    if each(false, true) { put_album_on_own_disk() }
+    before = files_on_disk()
+    outcome = simulate(() => run_command("fill season album"))
+    power_loss()
+    expect_nothing_lost(before)
+    if outcome.exit_code == 0 or outcome.stderr.contains("took out b.jpg") {
+      expect read_file("album/b.jpg") is none
+    }
+
+    _ = fill("")
+    power_loss()
+    expect_nothing_lost(before)
+    expect in_album() == "a.jpg c.jpg d.jpg" and read_file("season/set-aside/b.jpg") == "edited"
   })
 }
