@@ -10,18 +10,17 @@ The spec is short, so these were decided without the owner.
 - **When is there room for a player who is short?** When some album of this size, with the same pins, has more of them and takes nothing from anyone's share. Finding one can take very long, so the search has a limit. If it's reached, rule 4 may not hold, and the report says that there were too many choices to try.
 - **Which matters more, a fair share or avoiding a burst?** The share. A player whose only pictures are from one burst gets several of them.
 - **What if someone adds a file to the album by hand?** It's never removed, but nobody has said who is in it, so the album isn't finished until it's moved out.
-- **What if someone edits a copy in the album, or saves a file over it?** Nothing tells the two apart, so both count as added by hand. Rules 1 and 6 pull against each other here: the file isn't removed even if the picture has lost permission, but the fill stops, names it and says not to share the album.
 - **What if one picture has two rows, under different file names?** If the files have the same bytes, the command stops when both are chosen, or when one is and the other's row names a child without permission. It could instead pick a row itself. A resized or edited version counts as another picture.
 - **Should a no that matches no picture stop a fill?** It doesn't. If the pictures say Cy, and the answers are "Cy, yes" and "Cyrus, no", Cy stays in. The report shows Cyrus with no pictures listed.
 - **What if something is changed by hand while a fill is running?** It isn't noticed until the next run. An answer saved then isn't applied, a file added then isn't counted, and a file saved over a copy may be removed, against rules 1, 3 and 6. Looking again before each removal and at the end would shorten that time, but not end it.
 
 ## Rules that must always hold
-1. My child is in no picture of the album unless I said yes. If I didn't answer, that's a no, and if I change my mind, the pictures come out.
+1. My child is in no picture of the album unless I said yes. If I didn't answer, that's a no, and if I change my mind, the next fill takes the pictures out, edited or not, or says that it couldn't.
 2. A picture that I pinned stays in, unless a child in it lacks permission.
 3. The count that I'm shown for each player is the number of pictures of them in the finished album.
 4. No player goes short of a fair share while there's a picture of them to use and room for it.
 5. The album has as many pictures as I asked for, if there are enough, and none of them twice.
-6. My originals, and any file that the command didn't put in the album, are never changed or removed. A preview changes nothing at all.
+6. My originals are never changed, and no bytes of mine are lost, even if a fill is cut off. A file that the command didn't put in the album stays there, except that an edited copy without permission moves to set-aside. Nothing else in the season's folder is written to, apart from an album that's inside it. A preview changes nothing at all.
 
 ## Other rules
 - A bad rating, pinned, taken or guest cell stops a fill after its withdrawals. Any other mistake in either list stops it before it changes anything, and is the one that's reported if there are both kinds. An odd answer, such as "maybe", isn't a mistake but a no.
@@ -34,10 +33,14 @@ The spec is short, so these were decided without the owner.
 - A copy that stays in the album, and whose original has changed, is listed as an update by both commands. Updates are in the order of pictures.csv, as additions are.
 - A child who is in a picture but not in permissions.csv is reported as having no answer, which is also how a misspelled name shows up.
 - Hidden files, Thumbs.db and desktop.ini in the album's folder are left alone, and don't stop a fill. The report's last note names them, in byte order and five at most, apart from the command's own files, .DS_Store and desktop.ini.
-- A copy that can't be read stops a fill, after the others have been withdrawn.
+- An edited copy is any file with a recorded copy's name and other bytes, so one that was saved over a copy counts too. If its picture has permission, it stops a fill, as a file that was added by hand does.
+- An edited copy without permission keeps its name in set-aside, or else gets the first free one of b-2.jpg, b-3.jpg and so on. A path that a row names isn't free, even if its file is missing.
+- Nothing is moved if set-aside is the album, a file or a link. From another disk, an edited copy is copied and then removed, so a fill that fails in between may leave it in set-aside twice.
+- A file without permission that can't be read, removed or set aside stays in the album and in the record. The other withdrawals go ahead, and the fill then stops, with a line that says that the file lacks permission, and why it's stuck. The next fill tries again.
+- A copy that can't be read stops a fill even if it has permission.
 - A file with the same name and bytes as a copy in the record is taken for that copy. A withdrawn picture leaves the record even if the fill then stops, unless the disk fails.
-- In an album that was filled before the record had fingerprints, a file is the command's only if it matches the original of a listed picture.
+- In an album that was filled before the record had fingerprints, a file is the command's only if it matches the original of a listed picture. Any other with a recorded name counts as edited.
 - The album's folder may be inside the season's, but not the other way around. A file in the album that a row leads to, by its path or by a link, is an original. It's never removed, even without permission, and it stops a fill after the others have been withdrawn.
-- A preview stops for the same problems that a fill would find in the lists and the folder. It may miss those that only copying shows, such as a new pick's unreadable original or a name that's too long for the disk.
+- A preview stops for the same problems that a fill would find in the lists and the folder. It may miss those that only copying or moving shows, such as a new pick's unreadable original, a read-only folder or a name that's too long for the disk.
 - Two runs on one album take turns.
 - The same lists and the same earlier album always give the same picks.

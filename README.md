@@ -57,6 +57,8 @@ The report lists what's removed, updated and added, each child's count and short
 ## The album's folder
 It holds the copies, named like owls-001.jpg, and a hidden record of them, .fair-album. A file is `fill`'s own only if the record has its name and a fingerprint of its bytes. So a copy that you edit becomes your file, which you'll have to move out, and one that you delete is made again. To change a picture, edit its original, and to drop it, delete its row.
 
+If an edited copy's picture loses its permission or its row, `fill` moves it to the folder set-aside in the season's folder. It replaces nothing there, so a second b.jpg becomes b-2.jpg. If a file without permission can't be taken out, `fill` names it and stops, and tries again the next time.
+
 `fill` takes out pictures that have lost permission before it does anything else to the album, so they go even if it then has to stop, and it says which it took out. It stops if a rating, pinned, taken or guest cell is wrong, if the folder has a file that it didn't put there, one that a row names as an original or a copy that it can't read, or if the original of a pin or of a picture in the album is missing or empty. It also stops if two rows' files have the same bytes, and the album would have both, or would have one while the other names a child without permission. Any other mistake in a list stops it before it changes anything. If it's interrupted, run it again.
 
 ## What's proved, and what's only tested
@@ -86,6 +88,6 @@ The proofs start from the two lists as they were read, and end at the calls that
 - Reading the record back, dropping withdrawn pictures from it, and reading an older one that has no fingerprints.
 - What the file calls do, and so that the files on the disk match the report. That's tested through generated revisions, kills, power cuts, a failing disk and two runs at once, and on a real folder of 2,000 pictures.
 
-**Checked at run time:** the program reads only the season's and the album's folders, and writes only in the album's. An original is checked against the record as it's copied, and `fill` stops if it has changed.
+**Checked at run time:** the program reads only the season's and the album's folders, and writes only in the album's and in set-aside. An original is checked against the record as it's copied, and `fill` stops if it has changed.
 
 Nothing checks that pictures.csv is right about who is in a picture, or notices a list or a file in the album that's changed by hand while `fill` is running.

@@ -1,4 +1,4 @@
-// The album's folder. This is the only module that writes or removes a file.
+// The album's folder. This is the only module that writes or removes a file, apart from set_aside.
 import file_trees
 import io
 import json { Json }
@@ -9,6 +9,8 @@ import ./pictures { Picture }
 import ./problem { Problem }
 import ./season { Season, is_permitted }
 import ./season_folder
+import ./set_aside { SetAside }
+import ./withdrawal { Fate, Withdrawal }
 
 const record_name = ".fair-album"
 
@@ -27,11 +29,14 @@ fn fingerprint(bytes: [u8]) -> u64 { xxh.xxh64(bytes) }
 pub type Contents {
   pub readonly record: Record? = none,
   pub readonly copies: List<Text> = [],
-  pub readonly strangers: List<Text> = [],    // whatever isn't known to be this program's
-  pub readonly read_error: io.Error? = none,  // why one of those couldn't be checked
-  pub readonly originals: List<Text> = [],    // former copies that a row now has as its picture
-  pub readonly hidden: List<Text> = [],       // what a person doesn't see, and may hold a picture
-  unfinished: List<Text> = [],                // parts of pictures, from a run that was killed
+  pub readonly strangers: List<Text> = [],  // whatever else isn't known to be this program's
+  pub readonly originals: List<Text> = [],  // former copies that a row now has as its picture
+  pub readonly hidden: List<Text> = [],     // what a person doesn't see, and may hold a picture
+  edited: List<Text> = [],                  // former copies with other bytes, which lack permission
+  unfinished: List<Text> = [],              // parts of pictures, from a run that was killed
+
+  // The strangers that may be copies, and why each couldn't be checked.
+  pub readonly read_errors: Map<Text, io.Error> = Map(),
 }
   claim every name in @copies { @record is some(record) and record.names.has(name) }
   claim every name in @copies { @record is some(record) and record.fingerprints.has(name) }
@@ -44,15 +49,19 @@ fn Contents.fingerprint_of(self, name: Str) -> u64? { (try @record).fingerprints
 
 spec fn Contents.accounts_for(self, name: Str) -> Bool {
   @copies.has(name)
+    or @edited.has(name)
     or @strangers.has(name)
     or @unfinished.has(name)
     or (pictures.is_housekeeping(name) and (@hidden.has(name) or pictureless.has(name)))
 }
 
+spec fn Contents.has_recorded(self, entry: io.Entry) -> Bool {
+  entry.stat.kind == :file and @record is some(saved) and saved.names.has(entry.name)
+}
+
 spec fn Contents.was_judged_by_bytes(self, entry: io.Entry) -> Bool {
-  is_recorded = entry.stat.kind == :file and @record is some(saved) and saved.names.has(entry.name)
-  not is_recorded
-    or @read_error is not none
+  not @has_recorded(entry)
+    or @read_errors.has(entry.name)
     or @copies.has(entry.name)
     or @unfinished.has(entry.name)
     or @originals.has(entry.name)
@@ -67,7 +76,9 @@ pub fn inspect(folder: io.Folder, path: Path, season: Season, originals: Path) -
   claim if succeeds {
     last season_folder.find_originals_in returned listed
       and (every name: Text {
-        if result.is_ours(name) { not listed.has(unicode.name_key(name)) }
+        if result.is_ours(name) or result.edited.has(name) {
+          not listed.has(unicode.name_key(name))
+        }
       })
       and every name in result.originals { listed.has(unicode.name_key(name)) }
   }
@@ -97,6 +108,7 @@ pub fn inspect(folder: io.Folder, path: Path, season: Season, originals: Path) -
   if edit record is some(saved) { add_lacking_fingerprints(edit saved, season, originals) }
 
   listed = season_folder.find_originals_in(path, originals, season)
+  permitted = permitted_names(season)
   var contents = Contents { record }
   listing = folder.list()
   for at, entry in listing {
@@ -120,26 +132,32 @@ pub fn inspect(folder: io.Folder, path: Path, season: Season, originals: Path) -
 
     // One file that can't be read mustn't hold up the withdrawal of the rest.
     is_ours = is_copy(folder, record, entry) catch e {
-      contents.read_error = e
-      false
+      contents.read_errors[entry.name] = e
+      contents.strangers.push(entry.name)
+      continue
     }
 
     if is_ours {
       contents.copies.push(entry.name)
-    } else if not pictures.is_housekeeping(entry.name) {
+    } else if pictures.is_housekeeping(entry.name) {
+      if not pictureless.has(entry.name) { contents.hidden.push(entry.name) }
+    } else if is_recorded(record, entry) and not permitted.has(entry.name) {
+      contents.edited.push(entry.name)
+    } else {
       contents.strangers.push(entry.name)
-    } else if not pictureless.has(entry.name) {
-      contents.hidden.push(entry.name)
     }
   }
 
   contents
 }
 
+fn is_recorded(record: Record?, entry: io.Entry) -> Bool {
+  entry.stat.kind == :file and record is some(saved) and saved.names.has(entry.name)
+}
+
 fn is_copy(folder: io.Folder, record: Record?, entry: io.Entry) -> Bool {
   saved = record else return false
-  entry.stat.kind == :file
-    and saved.names.has(entry.name)
+  is_recorded(record, entry)
     and saved.fingerprints.get(entry.name) == fingerprint(folder.read(entry.name))
 }
 
@@ -158,7 +176,7 @@ fn add_lacking_fingerprints(edit record: Record, season: Season, originals: Path
   for picture in season.pictures {
     if not lacking.has(picture.copy_name()) { continue }
 
-    // Without its original, a copy counts as a stranger, which stops a fill but not a withdrawal.
+    // Without its original, a copy can't be told from one that was edited, and is treated as one.
     original = season_folder.read_original(originals, picture) catch _ { continue }
     record.fingerprints[picture.copy_name()] = fingerprint(original)
   }
@@ -172,14 +190,19 @@ spec fn is_of_permitted(season: Season, name: Str) -> Bool {
 
 spec fn Contents.is_ours(self, name: Str) -> Bool { @unfinished.has(name) or @copies.has(name) }
 
-// Returns the copies that aren't of a listed picture with permission.
-pub fn Contents.forbidden(self, season: Season) -> List<Text> {
+// The file is a copy, or was one until it was edited, or may be one but couldn't be read.
+spec fn Contents.may_show(self, name: Str) -> Bool {
+  @copies.has(name) or @edited.has(name) or @read_errors.has(name)
+}
+
+// Returns those files that aren't of a listed picture with permission, in order of name.
+fn Contents.forbidden(self, season: Season) -> List<Text> {
   claim every name: Text {
-    result.has(name) == (@copies.has(name) and not is_of_permitted(season, name))
+    result.has(name) == (@may_show(name) and not is_of_permitted(season, name))
   }
 
   names = permitted_names(season)
-  @copies.filter(name => not names.has(name))
+  (@copies + @edited + @read_errors.keys()).filter(name => not names.has(name)).sorted()
 }
 
 fn permitted_names(season: Season) -> List<Text> {
@@ -187,24 +210,62 @@ fn permitted_names(season: Season) -> List<Text> {
   permitted.map(picture => picture.copy_name())
 }
 
-// Takes out the forbidden copies, and adds each to `taken_out` as it goes. It needs no plan and no
-// free space, so little can stop it.
-pub fn withdraw(folder: io.Folder, contents: Contents, season: Season, edit taken_out: List<Text>) {
-  claim never uses files except [io.Folder.remove]
-  claim before io.Folder.remove(_, name, _) { contents.is_ours(name) }
-  claim if succeeds {
-    every name in contents.copies {
-      is_of_permitted(season, name)
-        or any io.Folder.remove(_, removed, _) returned _ { removed == name }
+// Returns what `withdraw` would do, as far as that can be told without trying.
+pub fn foresee_withdrawals(
+  contents: Contents,
+  season: Season,
+  take aside: SetAside,
+) -> List<Withdrawal> {
+  contents.forbidden(season).map(name => {
+    fate = {
+      if contents.read_errors.get(name) is some(error) { fail error }
+      if contents.edited.has(name) { aside.foresee(name) } else { Fate.removed }
+    } catch e {
+      Fate.stuck(e.unquoted())
     }
+
+    Withdrawal { name, fate }
+  })
+}
+
+// The file was removed or set aside, or else this says that it couldn't be.
+spec fn is_true(withdrawal: Withdrawal) -> Bool {
+  match withdrawal.fate {
+    :removed => any io.Folder.remove(_, name, _) returned _ { name == withdrawal.name }
+    :kept_as(_) => any SetAside.keep(_, name) returned fate {
+      name == withdrawal.name and fate == withdrawal.fate
+    }
+    :stuck(_) => true
+  }
+}
+
+// Takes out the forbidden files, and sets `withdrawals` to what became of them. It needs no plan,
+// and a file that's stuck doesn't hold up the rest.
+pub fn withdraw(
+  folder: io.Folder,
+  contents: Contents,
+  season: Season,
+  take aside: SetAside,
+  edit withdrawals: List<Withdrawal>,
+) {
+  claim never uses files except [io.Folder.remove, SetAside.keep]
+  claim before io.Folder.remove(_, name, _) { contents.is_ours(name) }
+  claim before SetAside.keep(_, name) {
+    contents.edited.has(name) and not is_of_permitted(season, name)
   }
 
-  // No copy is left of a picture in which any child lacks permission.
-  claim if succeeds {
-    every picture in season.pictures {
-      if contents.copies.has(picture.copy_name()) and not is_permitted(season.replies, picture) {
-        any io.Folder.remove(_, removed, _) returned _ { removed == picture.copy_name() }
-      }
+  // Each file that lacks permission is taken out, or else is said to be stuck.
+  claim every name: Text {
+    withdrawals.any(each => each.name == name)
+      == (contents.may_show(name) and not is_of_permitted(season, name))
+  }
+
+  claim every each in withdrawals { is_true(each) }
+
+  // No picture in which any child lacks permission is overlooked.
+  claim every picture in season.pictures {
+    if contents.may_show(picture.copy_name()) and not is_permitted(season.replies, picture) {
+      withdrawals.any(each => each.name == picture.copy_name())
     }
   }
 
@@ -215,28 +276,42 @@ pub fn withdraw(folder: io.Folder, contents: Contents, season: Season, edit take
 
   claim if fails { io.Folder.remove failed _ }
 
-  for name in contents.unfinished { folder.remove(name) }
+  withdrawals = []
   for name in contents.forbidden(season) {
-    folder.remove(name)
-    taken_out.push(name)
+    fate = take_out(folder, contents, name, edit aside) catch e { Fate.stuck(e.unquoted()) }
+    withdrawals.push(Withdrawal { name, fate })
   }
+
+  for name in contents.unfinished { folder.remove(name) }
+}
+
+fn take_out(folder: io.Folder, contents: Contents, name: Str, edit aside: SetAside) -> Fate {
+  if contents.read_errors.get(name) is some(error) { fail error }
+  if contents.edited.has(name) { return aside.keep(name) }
+  folder.remove(name)
+  :removed
 }
 
 // Drops the withdrawn pictures from the record, which a fill that goes on to stop wouldn't rewrite.
-pub fn forget_withdrawn(folder: io.Folder, contents: Contents, season: Season) {
+pub fn forget_withdrawn(
+  folder: io.Folder,
+  contents: Contents,
+  season: Season,
+  withdrawals: [Withdrawal],
+) {
   claim never uses files except [io.Folder.save]
   claim before io.Folder.save(_, name, _, _, _) { name == record_name }
 
-  // A copy that couldn't be read is still there, and the next run has to know it.
-  if contents.read_error is not none { return }
-
   found = contents.record else return
-  permitted = Set.of(permitted_names(season))
-  if found.names.all(name => permitted.has(name)) { return }
+
+  // A file that's stuck is still there, and the next run has to know it to try again.
+  stuck = withdrawals.filter(each => each.is_stuck()).map(each => each.name)
+  staying = Set.of(permitted_names(season) + stuck)
+  if found.names.all(name => staying.has(name)) { return }
 
   var record = found
-  record.names.retain(name => permitted.has(name))
-  record.fingerprints.retain((name, _) => permitted.has(name))
+  record.names.retain(name => staying.has(name))
+  record.fingerprints.retain((name, _) => staying.has(name))
   folder.save(record_name, json.encode(record))
 }
 

@@ -6,11 +6,14 @@ import ./problem { Problem }
 import ./report { name_some }
 import ./season { Season }
 import ./season_folder
+import ./set_aside { SetAside }
 import ./twins
+import ./withdrawal { Withdrawal }
 
 pub data Request { season: Path, album: Path, size: AlbumSize?, is_fresh: Bool }
 
-pub fn preview(request: Request) -> Text {
+// `withdrawals` is set to those that would be stuck, since a preview takes nothing out.
+pub fn preview(request: Request, edit withdrawals: List<Withdrawal>) -> Text {
   claim never uses files except [files.read, io.Folder.lock]
 
   check_folders(request)
@@ -22,13 +25,17 @@ pub fn preview(request: Request) -> Text {
     contents = album_folder.inspect(folder, request.album, season, request.season)
   }
 
-  planned = plan(request, season, contents)
+  aside = SetAside(request.season, request.album, season)
+  foreseen = album_folder.foresee_withdrawals(contents, season, aside)
+  withdrawals = foreseen.filter(each => each.is_stuck())
+  planned = plan(request, season, contents, foreseen)
   updates = album_folder.foresee_updates(contents, planned, request.season)
-  write_up(planned, contents, updates, "This is a preview, so nothing has changed.")
+  write_up(planned, contents, foreseen, updates, "This is a preview, so nothing has changed.")
 }
 
-// `taken_out` gets the names of the pictures that are withdrawn, even if the fill then stops.
-pub fn fill(request: Request, edit taken_out: List<Text>) -> Text {
+// `withdrawals` is set to what became of the files that lack permission, even if the fill then
+// stops.
+pub fn fill(request: Request, edit withdrawals: List<Withdrawal>) -> Text {
   // The report is of the very album that was written.
   claim if succeeds {
     last album_folder.fill(_, _, written, _) returned _
@@ -37,7 +44,7 @@ pub fn fill(request: Request, edit taken_out: List<Text>) -> Text {
   }
 
   // If the album exists, only a wrong folder, or one that can't be opened, keeps it from revision.
-  claim before preview(_) { last io.exists returned false }
+  claim before preview(_, _) { last io.exists returned false }
   claim revise called
     or preview failed _
     or check_folders failed _
@@ -48,39 +55,40 @@ pub fn fill(request: Request, edit taken_out: List<Text>) -> Text {
   check_folders(request)
 
   // A mistake shouldn't leave an empty folder behind.
-  if not io.exists(request.album) { _ = preview(request) }
+  if not io.exists(request.album) { _ = preview(request, edit withdrawals) }
   folder = io.Folder.open_or_create(request.album)
 
   // The lists are read after any wait, so that an older answer can't undo a newer one.
   _lock = folder.lock()
-  revise(request, folder, edit taken_out)
+  revise(request, folder, edit withdrawals)
 }
 
-fn revise(request: Request, folder: io.Folder, edit taken_out: List<Text>) -> Text {
+fn revise(request: Request, folder: io.Folder, edit withdrawals: List<Withdrawal>) -> Text {
   // A family's no takes effect even if the album can't be finished. Only a failure to read the
   // lists or the folder comes before it.
   claim album_folder.withdraw called or season_folder.load failed _ or album_folder.inspect failed _
-  claim before plan(_, _, _) { album_folder.withdraw returned _ }
-  claim before album_folder.forget_withdrawn(_, _, _) { album_folder.withdraw returned _ }
+  claim before plan(_, _, _, _) { album_folder.withdraw returned _ }
+  claim before album_folder.forget_withdrawn(_, _, _, _) { album_folder.withdraw returned _ }
 
   // Each step works from the lists and the folder as this run read them.
-  claim before album_folder.withdraw(_, found, lists, _) { is_as_read(found, lists) }
+  claim before album_folder.withdraw(_, found, lists, _, _) { is_as_read(found, lists) }
   claim before album_folder.fill(_, found, chosen, originals) {
     is_as_read(found, chosen.season) and originals == request.season
   }
 
   // What's written is the album that was planned for this request.
   claim before album_folder.fill(_, _, chosen, _) {
-    last plan(asked, _, _) returned made and asked == request and identical(made, chosen)
+    last plan(asked, _, _, _) returned made and asked == request and identical(made, chosen)
   }
 
   season = season_folder.load(request.season)
   contents = album_folder.inspect(folder, request.album, season, request.season)
-  album_folder.withdraw(folder, contents, season, edit taken_out)
-  album_folder.forget_withdrawn(folder, contents, season)
-  planned = plan(request, season, contents)
+  aside = SetAside(request.season, request.album, season)
+  album_folder.withdraw(folder, contents, season, aside, edit withdrawals)
+  album_folder.forget_withdrawn(folder, contents, season, withdrawals)
+  planned = plan(request, season, contents, withdrawals)
   updates = album_folder.fill(folder, contents, planned, request.season)
-  write_up(planned, contents, updates, "The album is finished.")
+  write_up(planned, contents, withdrawals, updates, "The album is finished.")
 }
 
 spec fn is_as_read(contents: Contents, season: Season) -> Bool {
@@ -90,8 +98,14 @@ spec fn is_as_read(contents: Contents, season: Season) -> Bool {
     and identical(found, contents)
 }
 
-fn write_up(planned: Album, contents: Contents, updates: [Text], last_line: Str) -> Text {
-  changes = report.changes(planned, contents.copies, contents.forbidden(planned.season), updates)
+fn write_up(
+  planned: Album,
+  contents: Contents,
+  withdrawals: [Withdrawal],
+  updates: [Text],
+  last_line: Str,
+) -> Text {
+  changes = report.changes(planned, contents.copies, withdrawals, updates)
   "{changes}{report.describe(planned, contents.hidden)}\n{last_line}\n"
 }
 
@@ -101,19 +115,26 @@ fn check_folders(request: Request) {
   }
 }
 
-fn plan(request: Request, season: Season, contents: Contents) -> Album {
+fn plan(request: Request, season: Season, contents: Contents, withdrawals: [Withdrawal]) -> Album {
   claim if succeeds { contents.strangers.is_empty() and result.season == season }
-  claim if succeeds { season.mistake is none }
+  claim if succeeds {
+    season.mistake is none and not withdrawals.any(each => each.is_stuck())
+  }
 
   // The size is the one on the command line, or else the earlier album's.
   claim if succeeds { result.size == (request.size else contents.record?.size) }
 
   if season.mistake is some(mistake) { fail mistake }
-  if contents.read_error is some(error) { fail error }
+  if contents.read_errors.values().last() is some(error) { fail error }
   if not contents.originals.is_empty() {
     fail Problem {
       message: "pictures.csv has originals in the album's folder. Move them out, or delete their rows: {name_some(contents.originals)}",
     }
+  }
+
+  stuck = withdrawals.filter(each => each.is_stuck()).map(each => each.name)
+  if not stuck.is_empty() {
+    fail Problem { message: "move out of the album what lacks permission: {name_some(stuck)}" }
   }
 
   // Nobody has said who is in these, so the album could be neither vouched for nor counted.

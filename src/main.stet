@@ -5,6 +5,7 @@ import ./album { AlbumSize }
 import ./album_folder
 import ./commands { Request }
 import ./problem { Problem }
+import ./withdrawal { Withdrawal }
 
 // These are the only ways in which the program changes the disk.
 claim never uses files except [
@@ -31,10 +32,12 @@ data Options {
 
 Command is cli.Cli
 
-fn run(command: Command, edit taken_out: List<Text>) -> Text {
+fn run(command: Command, edit withdrawals: List<Withdrawal>) -> Text {
   match command {
-    :preview(season, album, options) => commands.preview(request(season, album, options))
-    :fill(season, album, options) => commands.fill(request(season, album, options), edit taken_out)
+    :preview(season, album, options) =>
+      commands.preview(request(season, album, options), edit withdrawals)
+    :fill(season, album, options) =>
+      commands.fill(request(season, album, options), edit withdrawals)
   }
 }
 
@@ -49,19 +52,26 @@ fn request(season: cli.File, album: cli.File, options: Options) -> Request {
 
 fn complain(message: Str) { Log.line("fair-album: {system.unquoted_line(message)}") }
 
-// Without its report, a run still has to say what it withdrew.
-fn explain_stop(taken_out: [Text], reason: Str) {
-  for name in taken_out { complain("took out {name}") }
+// Without its report, a run still has to say what it withdrew, and what it couldn't.
+fn explain_stop(withdrawals: [Withdrawal], reason: Str) {
+  for each in withdrawals.sorted_by(each => each.is_stuck()) {
+    complain(match each.fate {
+      :removed => "took out {each.name}"
+      :kept_as(path) => "took out {each.name}, kept as {path}"
+      :stuck(why) => "{each.name} lacks permission, but couldn't be taken out: {why}"
+    })
+  }
+
   complain(reason)
 }
 
 fn main() -> u8 {
   command = cli.read<Command>("fair-album") catch e { return cli.report(e) }
-  var taken_out = List<Text>()
-  report = run(command, edit taken_out) catch e {
+  var withdrawals = List<Withdrawal>()
+  report = run(command, edit withdrawals) catch e {
     match e {
-      Problem(problem) => explain_stop(taken_out, problem.message)
-      io.Error(error) => explain_stop(taken_out, error.unquoted())
+      Problem(problem) => explain_stop(withdrawals, problem.message)
+      io.Error(error) => explain_stop(withdrawals, error.unquoted())
     }
 
     if command is :fill(..) {
@@ -72,7 +82,7 @@ fn main() -> u8 {
   }
 
   io.write_stdout(report) catch e {
-    explain_stop(taken_out, "the report was lost: {e.unquoted()}")
+    explain_stop(withdrawals, "the report was lost: {e.unquoted()}")
     return 1
   }
 

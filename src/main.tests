@@ -216,15 +216,14 @@ test "a file that is saved over a copy isn't ours" with scenarios {
   with_season(() => {
     _ = fill()
     write_file("album/cubs-1.jpg", "cubs/1.png")
-    answer = each("no", "yes")
-    set_answers("Ann,yes\nBo,{answer}")
-    took_out: List<Text> = if answer == "no" { ["owls-2.jpg"] } else { [] }
-    expect_fill_to_stop(
-      "{stranger_message}: cubs-1.jpg",
-      "season album --size {each(1, 3)}",
-      took_out,
-    )
+    size = each(1, 3)
+    expect_fill_to_stop("{stranger_message}: cubs-1.jpg", "season album --size {size}")
     expect read_file("album/cubs-1.jpg") == "cubs/1.png"
+
+    set_answers("Ann,yes\nBo,no")
+    _ = fill("--size {size}")
+    expect read_file("album/cubs-1.jpg") is none
+      and read_file("season/set-aside/cubs-1.jpg") == "cubs/1.png"
   })
 }
 
@@ -240,7 +239,11 @@ test "a copy that can't be read stops the album, but not the others' withdrawal"
     set_mode("album/cubs-1.jpg", 0)
 
     set_answers("Ann,yes\nBo,no")
-    expect_fill_to_stop("album/cubs-1.jpg: access is denied", took_out: ["owls-2.jpg"])
+    expect run_command("fill season album") == stopped_with([
+      "took out owls-2.jpg",
+      "cubs-1.jpg lacks permission, but couldn't be taken out: album/cubs-1.jpg: access is denied",
+      "album/cubs-1.jpg: access is denied",
+    ])
     expect in_album() == "cubs-1.jpg owls-1.jpg"
 
     set_mode("album/cubs-1.jpg", 0x1a4)
@@ -257,9 +260,14 @@ test "with a record that has only names, a copy is ours if it matches its origin
 
     write_file("album/.fair-album", `{"size":3,"names":["owls-1.jpg","owls-2.jpg","cubs-1.jpg"]}`)
     write_file("album/cubs-1.jpg", "mine")
+    expect_fill_to_stop("{stranger_message}: cubs-1.jpg")
+    expect read_file("album/cubs-1.jpg") == "mine"
+
     set_answers("Ann,yes\nBo,no")
-    expect_fill_to_stop("{stranger_message}: cubs-1.jpg", took_out: ["owls-2.jpg"])
-    expect in_album() == "cubs-1.jpg owls-1.jpg" and read_file("album/cubs-1.jpg") == "mine"
+    _ = fill()
+    expect in_album() == "cubs-2.jpg cubs-3.jpg owls-1.jpg"
+    expect read_file("season/set-aside/cubs-1.jpg") == "mine"
+      and read_file("season/set-aside/owls-2.jpg") is none
   })
 }
 
@@ -461,11 +469,23 @@ test "wherever a revision is cut off, a name that it left free isn't ours" with 
     names = ["cubs-1.jpg", "cubs-2.jpg", "owls-2.jpg", "owls-3.jpg"]
     free = names.filter(name => read_file("album/{name}") is none)
     for name in free { write_file("album/{name}", "mine") }
+
+    // Under a withdrawn name that's still in the record, a file can't be told from an edited copy.
+    record = read_file("album/.fair-album") else panic("the first fill wrote it")
+    due = copies_with_bo.filter(name => record.contains(name))
+    staying = free.filter(name => not due.has(name))
     expect_fill_to_stop(
-      "{stranger_message}: {free.join(", ")}",
-      took_out: copies_with_bo.filter(name => not free.has(name)),
+      "{stranger_message}: {staying.join(", ")}",
+      took_out: due.map(name => if free.has(name) {
+        "{name}, kept as set-aside/{name}"
+      } else {
+        name
+      }),
     )
-    for name in free { expect read_file("album/{name}") == "mine" }
+    for name in free {
+      folder = if due.has(name) { "season/set-aside" } else { "album" }
+      expect read_file("{folder}/{name}") == "mine"
+    }
   })
 }
 
@@ -764,7 +784,7 @@ test "an empty original has just the effect of a missing one" (
 
     before = files_on_disk()
     outcomes = [true, false].map(is_empty => {
-      for name in in_album().words() { remove_file("album/{name}") }
+      for path in files_on_disk().keys() { remove_file(path) }
       for path, bytes in before { write_file(path, bytes) }
       for at, row in rows {
         if not are_lost[at] { continue }
@@ -1210,5 +1230,103 @@ test "wherever a fill is cut off, no edit is lost, and the next one sets it asid
     power_loss()
     expect_nothing_lost(before)
     expect in_album() == "a.jpg c.jpg d.jpg" and read_file("season/set-aside/b.jpg") == "edited"
+  })
+}
+
+test "an edited copy stays if set-aside is the album, and the others go" with scenarios {
+  with_short_season(() => {
+    expect run_command("fill season season/set-aside --size 3").exit_code == 0
+    write_file("season/set-aside/b.jpg", "BB, rotated")
+    set_answers("Ann,yes\nBo,no\nCy,no")
+    stuck = "b.jpg lacks permission, but couldn't be taken out: set-aside is the album"
+    reason = "move out of the album what lacks permission: b.jpg"
+    expect run_command("preview season season/set-aside")
+      == CommandResult { exit_code: 1, stderr: "fair-album: {stuck}\nfair-album: {reason}\n" }
+    expect run_command("fill season season/set-aside")
+      == stopped_with(["took out c.jpg", stuck, reason])
+    expect read_file("season/set-aside/b.jpg") == "BB, rotated"
+  })
+}
+
+test "the next fill sets aside a copy that was stuck" with scenarios {
+  with_edited_copy_refused(() => {
+    prepare_set_aside(:a_file)
+    expect run_command("fill season album").exit_code == 1
+    remove_file("season/set-aside")
+    expect fill("") == "{report_on_setting_aside("b.jpg")}\nThe album is finished.\n"
+  })
+}
+
+test "a full disk doesn't hide that an edited copy is stuck" with scenarios {
+  with_edited_copy_refused(() => {
+    put_album_on_own_disk()
+    main_host().edit_disk(disk => disk.free_bytes = 0)
+    expect run_command("fill season album").stderr.starts_with("fair-album: b.jpg lacks permission")
+    expect read_file("album/b.jpg") == "BB, rotated"
+  })
+}
+
+test "each copy that can't be removed is said to lack permission" with scenarios {
+  with_filled_album(() => {
+    set_answers("Ann,yes")
+    set_mode("album", 0o555)
+    expect run_command("fill season album") == stopped_with([
+      "b.jpg lacks permission, but couldn't be taken out: album/b.jpg: access is denied",
+      "c.jpg lacks permission, but couldn't be taken out: album/c.jpg: access is denied",
+      "move out of the album what lacks permission: b.jpg, c.jpg",
+    ])
+  })
+}
+
+test "an edited copy that a row leads to isn't set aside" with scenarios {
+  with_short_season(() => {
+    expect run_command("fill season season/album --size 3").exit_code == 0
+    write_file("season/album/b.jpg", "BB, rotated")
+    write_file("season/pictures.csv", short_list.replace("b.jpg", "album/b.jpg"))
+    set_answers("Ann,yes\nBo,no\nCy,yes")
+    expect_fill_to_stop(
+      "pictures.csv has originals in the album's folder. Move them out, or delete their rows: b.jpg",
+      "season season/album",
+    )
+    expect read_file("season/album/b.jpg") == "BB, rotated" and not has_set_aside()
+  })
+}
+
+test "an edited copy doesn't become the original of a row whose file is missing" with scenarios {
+  with_edited_copy_refused(() => {
+    write_file("season/pictures.csv", "{short_list}\nset-aside/b.jpg,Owls,Ann,5")
+    _ = fill("")
+    expect in_album() == "a.jpg c.jpg d.jpg"
+      and read_file("season/set-aside/b-2.jpg") == "BB, rotated"
+  })
+}
+
+test "two edited copies that want one name get the names that were previewed" with scenarios {
+  with_short_season(() => {
+    write_file("season/b-2.jpg", "BB2")
+    write_file("season/pictures.csv", "{short_list}\nb-2.jpg,Owls,Bo,4")
+    _ = fill("--size 5")
+    for name in ["b.jpg", "b-2.jpg"] { write_file("album/{name}", "edited {name}") }
+    write_file("season/set-aside/b.jpg", "earlier")
+    set_answers("Ann,no\nBo,no\nCy,yes")
+    for command in ["preview", "fill"] {
+      expect run_command("{command} season album").stdout.lines()[..5] == [
+        "remove  a.jpg    no longer permitted or listed",
+        "remove  b-2.jpg  no longer permitted or listed; edited, so kept as set-aside/b-2.jpg",
+        "remove  b.jpg    no longer permitted or listed; edited, so kept as set-aside/b-3.jpg",
+        "remove  d.jpg    no longer permitted or listed",
+        "",
+      ]
+    }
+
+    expect read_file("season/set-aside/b-3.jpg") == "edited b.jpg"
+  })
+}
+
+test "fills of two albums at once each set aside their own edit" with scenarios {
+  with_edited_copy_refused(() => {
+    write_file("other/b.jpg", "BB, cropped")
+    write_file("other/.fair-album", read_file("album/.fair-album") else panic("it was filled"))
+    check_concurrent("fill season album", "fill season other")
   })
 }

@@ -4,6 +4,7 @@ import system
 import unicode
 import ./album { Album }
 import ./standings { Standing }
+import ./withdrawal { Withdrawal }
 
 // `hidden` has the names of the hidden things in the album's folder.
 pub fn describe(album: Album, hidden: [Text] = []) -> Text {
@@ -18,14 +19,20 @@ pub fn describe(album: Album, hidden: [Text] = []) -> Text {
 }
 
 // Lists what changes in a folder that has these `copies`, and then a blank line.
-pub fn changes(album: Album, copies: [Text], forbidden: [Text], updates: [Text]) -> Text {
+pub fn changes(album: Album, copies: [Text], withdrawals: [Withdrawal], updates: [Text]) -> Text {
   names = album.pictures.map(picture => picture.copy_name())
-  var cells = List<List<Text>>()
+  var reasons = Map<Text, Text>()
   for name in copies {
-    if names.has(name) { continue }
-    reason = if forbidden.has(name) { "no longer permitted or listed" } else { "to make room" }
-    cells.push(["remove", name, reason])
+    if not names.has(name) { reasons[name] = "to make room" }
   }
+
+  for each in withdrawals {
+    keeping = if each.fate is :kept_as(path) { "; edited, so kept as {path}" } else { "" }
+    reasons[each.name] = "no longer permitted or listed{keeping}"
+  }
+
+  var cells = List<List<Text>>()
+  for name in reasons.keys().sorted() { cells.push(["remove", name, reasons[name]]) }
 
   for name in names {
     if updates.has(name) { cells.push(["update", name, "its original changed"]) }
