@@ -70,6 +70,15 @@ spec fn Contents.was_judged_by_bytes(self, entry: io.Entry) -> Bool {
     }
 }
 
+spec fn Contents.is_due_if_forbidden(self, season: Season, entry: io.Entry) -> Bool {
+  not @has_recorded(entry)
+    or is_of_permitted(season, entry.name)
+    or @may_show(entry.name)
+    or @unfinished.has(entry.name)
+    or @originals.has(entry.name)
+    or pictures.is_housekeeping(entry.name)  // No copy has such a name.
+}
+
 // `path` is where `folder` is, and `originals` is the season's folder.
 pub fn inspect(folder: io.Folder, path: Path, season: Season, originals: Path) -> Contents {
   // A file that a row leads to is an original, whoever made it. Only such a file is spared as one.
@@ -98,6 +107,19 @@ pub fn inspect(folder: io.Folder, path: Path, season: Season, originals: Path) -
       and every entry in entries { result.was_judged_by_bytes(entry) }
   }
 
+  // Only a recorded file that lacks permission is due to be set aside.
+  claim if succeeds {
+    every name in result.edited {
+      result.record is some(saved) and saved.names.has(name) and not is_of_permitted(season, name)
+    }
+  }
+
+  // And whatever its bytes, such a file is due to be withdrawn, unless it's an original.
+  claim if succeeds {
+    last io.Folder.list(_, _) returned entries
+      and every entry in entries { result.is_due_if_forbidden(season, entry) }
+  }
+
   // Nothing in the folder that may hold a picture is overlooked.
   claim if succeeds {
     last io.Folder.list(_, _) returned entries
@@ -115,6 +137,7 @@ pub fn inspect(folder: io.Folder, path: Path, season: Season, originals: Path) -
     invariant identical(contents.record, record)
     invariant every done in listing[..at] { contents.accounts_for(done.name) }
     invariant every done in listing[..at] { contents.was_judged_by_bytes(done) }
+    invariant every done in listing[..at] { contents.is_due_if_forbidden(season, done) }
 
     if listed.has(unicode.name_key(entry.name)) {
       contents.strangers.push(entry.name)
@@ -206,6 +229,8 @@ fn Contents.forbidden(self, season: Season) -> List<Text> {
 }
 
 fn permitted_names(season: Season) -> List<Text> {
+  claim every name: Text { result.has(name) == is_of_permitted(season, name) }
+
   permitted = season.pictures.filter(picture => season.may_share(picture))
   permitted.map(picture => picture.copy_name())
 }
@@ -418,12 +443,15 @@ pub fn fill(folder: io.Folder, contents: Contents, album: Album, originals: Path
   }
 
   folder.save(record_name, json.encode(record))
+  var updates = List<Text>()
   for picture in album.pictures {
-    if kept.has(picture.copy_name()) { continue }
+    name = picture.copy_name()
+    if kept.has(name) { continue }
     copy_in(folder, album.season, picture, originals, record)
+    if contents.copies.has(name) { updates.push(name) }
   }
 
-  contents.copies.filter(name => record.fingerprints.has(name) and not kept.has(name))
+  updates
 }
 
 fn record_of(album: Album, originals: Path) -> Record {

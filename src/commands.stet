@@ -70,6 +70,13 @@ fn revise(request: Request, folder: io.Folder, edit withdrawals: List<Withdrawal
   claim before plan(_, _, _, _) { album_folder.withdraw returned _ }
   claim before album_folder.forget_withdrawn(_, _, _, _) { album_folder.withdraw returned _ }
 
+  // The album isn't written, and so isn't called finished, while any such file is stuck in it.
+  claim before album_folder.fill(_, _, _, _) {
+    album_folder.withdraw returned _ and every album_folder.withdraw(_, _, _, _, made) returned _ {
+      not made.any(each => each.is_stuck())
+    }
+  }
+
   // Each step works from the lists and the folder as this run read them.
   claim before album_folder.withdraw(_, found, lists, _, _) { is_as_read(found, lists) }
   claim before album_folder.fill(_, found, chosen, originals) {

@@ -34,9 +34,7 @@ pub fn changes(album: Album, copies: [Text], withdrawals: [Withdrawal], updates:
   var cells = List<List<Text>>()
   for name in reasons.keys().sorted() { cells.push(["remove", name, reasons[name]]) }
 
-  for name in names {
-    if updates.has(name) { cells.push(["update", name, "its original changed"]) }
-  }
+  for name in updates { cells.push(["update", name, "its original changed"]) }
 
   for at, picture in album.pictures {
     if copies.has(names[at]) { continue }
