@@ -82,6 +82,20 @@ for refusing in [{"Max"}, {"Max", "Gus"}, {"Gus"}]:
 for size in [1000, 5000, 10]:
     fill(pictures, set(), size)
 
+# Every copy in the largest album is edited, and every family then says no. The moves have to be
+# within the program's limits, which only the built program enforces.
+names = fill(pictures, set(), 5000)
+for name in names:
+    (album / name).write_text(f"edited {name}")
+(season / "permissions.csv").write_text("child,permission\n")
+aside = season / "set-aside"
+aside.symlink_to("../album")
+stopped = run("fill", season, album)
+assert stopped.returncode == 1 and stopped.stderr.count(" lacks permission, but") == len(names)
+aside.unlink()
+assert fill(pictures, set(PLAYERS), 5000) == set()
+assert {file.name: file.read_text() for file in aside.iterdir()} == {n: f"edited {n}" for n in names}
+
 # An album with fewer places than players shows everyone, at the least size that can.
 groups = {frozenset(p.children) for p in pictures.values()}
 shown = {frozenset(who for p in pictures.values() if p.pinned for who in p.children)}
