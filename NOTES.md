@@ -1,18 +1,8 @@
 # Notes
 
 ## Open questions
-The spec is short, so these were decided without the owner.
-
-- **What if there are more pins than the album has room for?** The pins all stay, the album is larger than was asked, and the report says so.
-- **What if a child has several answers?** It's a yes only if all of them are. A later yes doesn't override an earlier no or a blank.
-- **What if nobody has listed who is in a picture?** It's left out, since it may show anyone.
-- **What is a shortfall?** The pictures that a player lacks of a fair share, which is the album's size divided among the players who have permission.
-- **When is there room for a player who is short?** When some album of this size, with the same pins, has more of them and takes nothing from anyone's share. Finding one can take very long, so the search has a limit. If it's reached, rule 4 may not hold, and the report says that there were too many choices to try.
-- **Which matters more, a fair share or avoiding a burst?** The share. A player whose only pictures are from one burst gets several of them.
-- **What if someone adds a file to the album by hand?** It's never removed, but nobody has said who is in it, so the album isn't finished until it's moved out.
-- **What if one picture has two rows, under different file names?** If the files have the same bytes, the command stops when both are chosen, or when one is and the other's row names a child without permission. It could instead pick a row itself. A resized or edited version counts as another picture.
-- **Should a no that matches no picture stop a fill?** It doesn't. If the pictures say Cy, and the answers are "Cy, yes" and "Cyrus, no", Cy stays in. The report shows Cyrus with no pictures listed.
-- **What if something is changed by hand while a fill is running?** It isn't noticed until the next run. An answer saved then isn't applied, a file added then isn't counted, and a file saved over a copy may be removed, against rules 1, 3 and 6. Looking again before each removal and at the end would shorten that time, but not end it.
+- **Should the last copy of a picture be set aside when it loses permission?** If its original is missing or empty, an unedited copy may be all that's left of it. It's removed all the same, since it's the command's own file, and only edited copies are set aside.
+- **Should a file that a row leads to be named when a typo stops the same fill?** It isn't until the typo is mended, since a fill gives one reason for stopping. The fill does say not to share the album.
 
 ## Rules that must always hold
 1. My child is in no picture of the album unless I said yes. If I didn't answer, that's a no, and if I change my mind, the next fill takes the pictures out, edited or not, or says that it couldn't.
@@ -22,7 +12,20 @@ The spec is short, so these were decided without the owner.
 5. The album has as many pictures as I asked for, if there are enough, and none of them twice.
 6. My originals are never changed, and no bytes of mine are lost, even if a fill is cut off. A file that the command didn't put in the album stays there, except that an edited copy without permission moves to set-aside. Nothing else in the season's folder is written to, apart from an album that's inside it. A preview changes nothing at all.
 
+Two limits apply to them:
+- The search for room for a player who is short has a limit. If it's reached, rule 4 may not hold, and the report says that there were too many choices to try.
+- What's changed by hand while a fill is running isn't noticed until the next run. An answer saved then isn't applied, a file added then isn't counted, and a file saved over a copy may be removed, against rules 1, 3 and 6.
+
 ## Other rules
+- If there are more pins than the album has room for, they all stay, the album is larger than was asked, and the report says so.
+- A child with several answers has permission only if all of them are yes. A later yes doesn't override an earlier no or a blank.
+- A picture whose children nobody has listed is left out, since it may show anyone.
+- A shortfall is the pictures that a player lacks of a fair share, which is the album's size divided among the players who have permission.
+- There's room for a player who is short if some album of this size, with the same pins, has more of them and takes nothing from anyone's share.
+- A fair share matters more than avoiding a burst. A player whose only pictures are from one burst gets several of them.
+- A file that's added to the album by hand is never removed. Nobody has said who is in it, so the album isn't finished until it's moved out.
+- If two rows' files have the same bytes, the command stops when both are chosen, or when one is and the other's row names a child without permission. A resized or edited version counts as another picture.
+- A no that matches no picture doesn't stop a fill. If the pictures say Cy, and the answers are "Cy, yes" and "Cyrus, no", Cy stays in, and the report shows Cyrus with no pictures listed.
 - A bad rating, pinned, taken or guest cell stops a fill after its withdrawals. Any other mistake in either list stops it before it changes anything, and is the one that's reported if there are both kinds. An odd answer, such as "maybe", isn't a mistake but a no.
 - A fill that withdraws pictures and then stops says "took out" and each name, in the names' order, on standard error before the reason. One that's killed, even by Ctrl-C, says nothing.
 - A list is refused if a cell has no column heading, if an answer has no child's name, or if two rows' pictures would have the same name in the album, ignoring case.

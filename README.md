@@ -73,20 +73,24 @@ The proofs start from the two lists as they were read, and end at the calls that
 - Each child's count is the number of chosen pictures that they're in, and each shortfall is what a player lacks of the share. A successful `fill` reports on the same album that it wrote.
 
 **Proved of the folder,** as it was when `fill` looked at it:
-- A file is taken for a copy only if its name and its bytes' fingerprint are in the record, and no row was found to lead to it. Only those, and files named like an unfinished save, are ever removed. Any other file that a person would see keeps the album from being finished.
-- A withdrawal removes every copy whose row lacks permission or is gone, and no other copy. It comes before the plan. Only a wrong folder, a list or a record that's refused, or a failure to open, lock, read or remove can keep it from finishing.
+- A file is taken for a copy only if its name and its bytes' fingerprint are in the record, and no row was found to lead to it. Only those, and files named like an unfinished save, are ever removed without being set aside. A file is set aside only if its name is in the record, its picture lacks permission or a row, and no row was found to lead to it. Any other file that a person would see keeps the album from being finished.
+- A withdrawal covers every recorded file whose row lacks permission or is gone, edited or not, unless a row leads to it, and no other copy. Each is removed, set aside or noted as stuck, and the album isn't finished while one is stuck. It comes before the plan. Only a wrong folder, a list or a record that's refused, or a failure to open, lock or read can keep it from starting.
+- A file is set aside by a rename or a copy that replaces nothing, and is removed only after that copy has succeeded.
 - A picture is saved only under its own name, with the bytes that were read from its original, never with none, and by a call that replaces nothing. The record has its fingerprint first. All else that's saved is the record.
-- In a successful `fill`, each chosen picture was saved, or else its copy matched the original's fingerprint and wasn't removed. Every other copy was removed.
+- In a successful `fill`, each chosen picture was saved, or else its copy matched the original's fingerprint and wasn't removed. Every other copy was removed. Each copy that it saved again is on its list of updates.
 - A preview only reads and takes a lock.
 
 **Only tested:**
-- Reading the lists, matching names, making a copy's name, telling which files are hidden, finding missing files and bursts, and printing the report.
+- That a file without permission is stuck only if it can't be read, removed or moved, that the next fill tries it again, and what a fill that stops says about each.
+- The names in set-aside, that it isn't the album, and that a preview lists the same changes as a fill.
+- Which mistakes in a list hold up a withdrawal.
+- Reading the lists, matching names, making a copy's name, telling which files are hidden, finding missing or empty files and bursts, and printing the report.
 - That no other choice of pictures has room for a player who is short. That's compared with every possible album, on generated seasons of 14 pictures, from the lists' text to the printed report. It may be false if the report says that there were too many choices to try.
 - Finding which of the album's files a row leads to, and that a picture with two file names doesn't go in twice or against either row's permission.
 - The spread across games and bursts, and that a revision with nothing new changes nothing.
 - That different bytes have different fingerprints. They're 64-bit xxHash, which guards against accidents and not forgery.
 - Reading the record back, dropping withdrawn pictures from it, and reading an older one that has no fingerprints.
-- What the file calls do, and so that the files on the disk match the report. That's tested through generated revisions, kills, power cuts, a failing disk and two runs at once, and on a real folder of 2,000 pictures.
+- What the file calls do, and so that the files on the disk match the report, and that no edit is lost. That's tested through generated revisions, kills, power cuts, a failing disk and two runs at once, and on a real folder of 2,000 pictures.
 
 **Checked at run time:** the program reads only the season's and the album's folders, and writes only in the album's and in set-aside. An original is checked against the record as it's copied, and `fill` stops if it has changed.
 
