@@ -1,5 +1,4 @@
 // These tests run the real main on a simulated machine.
-import arrays
 import file_details
 import system
 import server/scenarios {
@@ -998,9 +997,8 @@ fn write_lists(said: [Said; 3], typos: [Typo], mistyped: Kid, blunder: Blunder?)
   lists["pictures.csv"] = "file,game,children,rating,pinned,taken\n"
   lists["permissions.csv"] = "child,permission,guest\n"
   for kid in Kid.all {
-    cells = arrays.map(
-      [Typo.rating, Typo.pinned, Typo.taken, Typo.guest],
-      typo => if kid == mistyped and typos.has(typo) { typo.cell } else { "" },
+    cells = [Typo.rating, Typo.pinned, Typo.taken, Typo.guest].map(
+      typo => if kid == mistyped and typos.has(typo) { typo.cell } else { "" }
     )
     lists["pictures.csv"].add("{kid.file()},,{kid.text},{cells[..3].join(",")}\n")
     lists["permissions.csv"].add("{kid.text},{said[Int(kid)].text},{cells[3]}\n")
