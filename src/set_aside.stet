@@ -30,6 +30,7 @@ pub fn SetAside.foresee(edit self, name: Str) -> Fate {
 // Moves the album's file here.
 pub fn SetAside.keep(edit self, name: Str) -> Fate {
   claim never uses files except [files.read, io.make_folders, move_new]
+  claim before move_new(from, _) { from == file_in(old @album, name) }
   claim if succeeds {
     result is :stuck(_) or (result is :kept_as(_) and move_new returned _)
   }
@@ -40,7 +41,10 @@ pub fn SetAside.keep(edit self, name: Str) -> Fate {
     new_name = @reserve(name)
 
     // A fill of another album may have just taken the name.
-    move_new("{@album}/{name}", "{@path}/{new_name}") catch io.Error { reason: :exists, .. } {
+    move_new(
+      file_in(@album, name),
+      file_in(@path, new_name),
+    ) catch io.Error { reason: :exists, .. } {
       continue
     }
 
@@ -63,10 +67,12 @@ fn SetAside.reserve(edit self, name: Str) -> Text {
   loop {
     candidate = numbered(name, number)
     is_new = @taken.add(unicode.name_key("{folder_name}/{candidate}"))
-    if is_new and not io.exists("{@path}/{candidate}") { return candidate }
+    if is_new and not io.exists(file_in(@path, candidate)) { return candidate }
     number += 1
   }
 }
+
+fn file_in(folder: Path, name: Str) -> Path { "{folder}/{name}" }
 
 fn numbered(name: Str, number: Int) -> Text {
   if number == 1 { return name }
