@@ -19,13 +19,13 @@ pub type Album {
   pub readonly gave_up: Bool,  // a player is short, and not every way to make room was tried
 }
   // A picture appears only if every child in it has permission.
-  claim every picture in @pictures { is_permitted(@season.replies, picture) }
+  claim every picture in @pictures { is_permitted(@season, picture) }
 
   // Each is a listed picture, and will be a file of its own.
   claim every picture in @pictures { @season.pictures.has(picture) }
   claim have_own_names(@pictures)
 
-spec fn Album.players(self) -> [Child] { permissions.players(@season.replies) }
+spec fn Album.players(self) -> [Child] { permissions.players(@season.replies, @season.audience) }
 
 pub spec fn Album.share(self) -> Int { shares.share_of(@size, @players()) }
 
@@ -37,7 +37,7 @@ spec fn Album.leaves_anyone_short(self) -> Bool {
 // copies in the album that is being revised.
 pub fn plan(season: Season, missing: Set<Text>, size: AlbumSize, earlier: [Text] = []) -> Album {
   claim fails == any picture in season.pictures {
-    picture.is_pinned and is_permitted(season.replies, picture) and missing.has(picture.file)
+    picture.is_pinned and is_permitted(season, picture) and missing.has(picture.file)
   }
 
   claim if succeeds { result.season == season and result.size == size }
@@ -45,9 +45,7 @@ pub fn plan(season: Season, missing: Set<Text>, size: AlbumSize, earlier: [Text]
   // Pinned pictures stay unless permission forbids them.
   claim if succeeds {
     every picture in season.pictures {
-      if picture.is_pinned and is_permitted(season.replies, picture) {
-        result.pictures.has(picture)
-      }
+      if picture.is_pinned and is_permitted(season, picture) { result.pictures.has(picture) }
     }
   }
 
@@ -61,9 +59,8 @@ pub fn plan(season: Season, missing: Set<Text>, size: AlbumSize, earlier: [Text]
 
   // The album has the size that was asked for, unless there are too few pictures or too many pins.
   claim if succeeds {
-    result.usable == season.pictures.filter(
-      each => is_permitted(season.replies, each) and not missing.has(each.file)
-    )
+    result.usable
+      == season.pictures.filter(each => is_permitted(season, each) and not missing.has(each.file))
   }
 
   claim if succeeds {
@@ -106,7 +103,7 @@ pub fn plan(season: Season, missing: Set<Text>, size: AlbumSize, earlier: [Text]
     )
   }
 
-  players = permissions.players(season.replies)
+  players = permissions.players(season.replies, season.audience)
   candidates = describe(usable, players, Set.of(earlier))
   choice = search.choose(candidates, players.size, min(size, usable.size))
   chosen = keep_picked(usable, choice.picks)

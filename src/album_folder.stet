@@ -207,7 +207,7 @@ fn add_lacking_fingerprints(edit record: Record, season: Season, originals: Path
 
 spec fn is_of_permitted(season: Season, name: Str) -> Bool {
   any picture in season.pictures {
-    picture.copy_name() == name and is_permitted(season.replies, picture)
+    picture.copy_name() == name and is_permitted(season, picture)
   }
 }
 
@@ -289,7 +289,7 @@ pub fn withdraw(
 
   // No picture in which any child lacks permission is overlooked.
   claim every picture in season.pictures {
-    if contents.may_show(picture.copy_name()) and not is_permitted(season.replies, picture) {
+    if contents.may_show(picture.copy_name()) and not is_permitted(season, picture) {
       withdrawals.any(each => each.name == picture.copy_name())
     }
   }
@@ -484,7 +484,7 @@ fn record_of(album: Album, originals: Path) -> Record {
 }
 
 fn copy_in(folder: io.Folder, season: Season, picture: Picture, originals: Path, record: Record) {
-  proved require is_permitted(season.replies, picture)
+  proved require is_permitted(season, picture)
 
   name = picture.copy_name()
   original = season_folder.read_original(originals, picture)

@@ -1,4 +1,5 @@
 // What each family has said about sharing pictures of their child.
+import ./audience { Audience, says_team }
 import ./sheet
 import ./spelling
 
@@ -13,40 +14,46 @@ pub data Child { name: Text, key: Text }
 
 pub fn Child.new(name: Str) -> Child { Child { name, key: spelling.key(name) } }
 
-pub type Answer = yes | no | unclear | missing
+pub type Answer = yes | team_only | no | unclear | missing
 
 // A guest, such as a sibling or an opponent, needs permission but is owed no share of the album.
 pub data Reply { child: Child, answer: Answer, is_guest: Bool = false }
 
-// The family has answered, and has said nothing but yes.
-pub spec fn has_said_yes(replies: [Reply], child: Child) -> Bool {
+// The family has answered, and has said nothing but yes for this audience.
+pub spec fn has_said_yes(replies: [Reply], child: Child, audience: Audience) -> Bool {
   (any reply in replies { reply.child.key == child.key }) and every reply in replies {
-    if reply.child.key == child.key { reply.answer == :yes }
+    if reply.child.key == child.key {
+      reply.answer == :yes or (reply.answer == :team_only and audience == :team)
+    }
   }
 }
 
-pub fn answer_for(replies: [Reply], child: Child) -> Answer {
-  claim (result == :yes) == has_said_yes(replies, child)
+// Returns the family's strictest answer. For the team, "team only" is just a yes.
+pub fn answer_for(replies: [Reply], child: Child, audience: Audience) -> Answer {
+  claim (result == :yes) == has_said_yes(replies, child, audience)
 
   var answer = Answer.missing
   for reply in replies {
     if reply.child.key != child.key { continue }
-    if reply.answer != :yes { return reply.answer }
-    answer = :yes
+    match reply.answer {
+      :yes => if answer == :missing { answer = :yes }
+      :team_only => answer = if audience == :team { :yes } else { :team_only }
+      :no | :unclear | :missing => return reply.answer
+    }
   }
 
   answer
 }
 
-pub spec fn is_player(replies: [Reply], child: Child) -> Bool {
-  has_said_yes(replies, child)
+pub spec fn is_player(replies: [Reply], child: Child, audience: Audience) -> Bool {
+  has_said_yes(replies, child, audience)
     and any reply in replies { reply.child.key == child.key and not reply.is_guest }
 }
 
 // Returns the children who are owed a share of the album, each once, in the order of the list.
-pub fn players(replies: [Reply]) -> List<Child> {
+pub fn players(replies: [Reply], audience: Audience) -> List<Child> {
   claim every child: Child {
-    result.count(each => each.key == child.key) == Int(is_player(replies, child))
+    result.count(each => each.key == child.key) == Int(is_player(replies, child, audience))
   }
 
   var seen = Set<Text>(), found = List<Child>()
@@ -54,11 +61,11 @@ pub fn players(replies: [Reply]) -> List<Child> {
     invariant every child: Child {
       found.count(each => each.key == child.key) == Int(seen.has(child.key))
         and seen.has(child.key)
-          == (has_said_yes(replies, child)
+          == (has_said_yes(replies, child, audience)
             and replies[..at].any(each => each.child.key == child.key and not each.is_guest))
     }
 
-    if reply.is_guest or answer_for(replies, reply.child) != :yes { continue }
+    if reply.is_guest or answer_for(replies, reply.child, audience) != :yes { continue }
     if seen.add(reply.child.key) { found.push(reply.child) }
   }
 
@@ -69,7 +76,8 @@ pub fn read_replies(rows: [sheet.Row]) -> List<Reply> {
   rows.map(row => {
     child = Child(row.cell("child"))
     if child.key.is_empty() { fail row.problem("the child's name is blank") }
-    answer = read_answer(row.cell("permission").lower_ascii())
+    said = row.cell("permission")
+    answer = if says_team(said) { Answer.team_only } else { read_answer(said.lower_ascii()) }
     Reply { child, answer, is_guest: row.flag("guest") }
   })
 }

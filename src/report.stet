@@ -69,9 +69,9 @@ fn summary(album: Album, rows: [Standing]) -> Text {
   asked = album.size.with_commas()
   usable = album.usable.size.with_commas()
   listed = album.season.pictures.size.with_commas()
-  var texts: List<Text> = [
-    "Album: {count_pictures(count)}, from {usable} usable of {listed} listed.",
-  ]
+  var texts = List<Text>()
+  if album.season.audience == :team { texts.push("For the team only.") }
+  texts.push("Album: {count_pictures(count)}, from {usable} usable of {listed} listed.")
   if count < album.size {
     texts.push("That's {(album.size - count).with_commas()} short of the {asked} asked for.")
   }
@@ -108,6 +108,7 @@ fn children_table(album: Album, rows: [Standing]) -> Text {
 
 fn remark(row: Standing, gave_up: Bool) -> Text {
   match row.answer {
+    :team_only => "team only"
     :no => "family said no"
     :unclear => "unclear answer, taken as no"
     :missing => "no answer, taken as no"

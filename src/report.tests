@@ -87,3 +87,31 @@ test "hidden names are in the order of their bytes, and can't control the termin
   expect notes(albums.plan(season, Set(), 1), [".\u{e9}", latin1, ".\n"])
     == "Hidden in the album, and not checked: .\u{fffd}, .\u{fffd}x, .\u{e9}\n"
 }
+
+test "players, shares and notes follow the audience" {
+  season = Season.parse(
+    "file,game,children,rating\na,,Ann,3\nb,,Ann;Bo,3\nc,,Sis,3",
+    "child,permission,guest\nAnn,yes,\nBo,team,\nSis,team,yes",
+  )
+  expect describe(albums.plan(season, Set(), 4)).lines()[..8] == [
+    "Album: 1 picture, from 1 usable of 3 listed.",
+    "That's 3 short of the 4 asked for.",
+    "Fair share: 4 pictures each. 1 player is short.",
+    "",
+    "Child  In album  Short by  Usable  Listed  Note",
+    "Ann           1         3       1       2  their other pictures can't be used",
+    "Bo            0         -       0       1  team only",
+    "Sis           0         -       0       1  team only",
+  ]
+  expect describe(albums.plan(season.for_audience(:team), Set(), 4)).lines()[..9] == [
+    "For the team only.",
+    "Album: 3 pictures, from 3 usable of 3 listed.",
+    "That's 1 short of the 4 asked for.",
+    "Fair share: 2 pictures each. 1 player is short.",
+    "",
+    "Child  In album  Short by  Usable  Listed  Note",
+    "Ann           2         0       2       2",
+    "Bo            1         1       1       1  needs more pictures",
+    "Sis           1         -       1       1  guest",
+  ]
+}

@@ -16,7 +16,10 @@ pub data Standing {
 }
 
 pub fn fair_share(album: Album) -> Int {
-  balance.fair_share(album.size, permissions.players(album.season.replies).size)
+  balance.fair_share(
+    album.size,
+    permissions.players(album.season.replies, album.season.audience).size,
+  )
 }
 
 // Has a row for each child in either list, so that a misspelled name shows up as unanswered.
@@ -29,7 +32,7 @@ pub fn of_album(album: Album) -> List<Standing> {
   // A shortfall is what a player lacks of the share.
   claim every standing in result {
     standing.shortfall
-      == if permissions.is_player(album.season.replies, standing.child) {
+      == if permissions.is_player(album.season.replies, standing.child, album.season.audience) {
         max(album.share() - standing.in_album, 0)
       } else {
         0
@@ -41,14 +44,14 @@ pub fn of_album(album: Album) -> List<Standing> {
     any standing in result { standing.child.key == reply.child.key }
   }
 
-  players = permissions.players(album.season.replies)
+  players = permissions.players(album.season.replies, album.season.audience)
   share = fair_share(album)
   everyone(album.season).map(child => {
     is_player = players.any(player => player.key == child.key)
     in_album = count_showing(child, album.pictures)
     Standing {
       child,
-      answer: permissions.answer_for(album.season.replies, child),
+      answer: permissions.answer_for(album.season.replies, child, album.season.audience),
       is_player,
       in_album,
       usable: count_showing(child, album.usable),
