@@ -5,6 +5,7 @@ import json { Json }
 import unicode
 import xxh
 import ./album { Album, AlbumSize }
+import ./audience { Audience }
 import ./pictures { Picture }
 import ./problem { Problem }
 import ./season { Season, is_permitted }
@@ -19,8 +20,14 @@ const pictureless: List<Text> = [record_name, ".DS_Store", "desktop.ini"]
 
 // The album's picks, and what their copies hold. A name alone doesn't show whose a file is, since
 // its copy may have been removed or never made. The record goes wherever the album is shared, so it
-// says nothing about children or their answers.
-pub data Record { size: AlbumSize, names: List<Text>, fingerprints: Map<Text, u64> = Map() }
+// says nothing about children, their answers or vetoes.
+pub data Record {
+  size: AlbumSize,
+  names: List<Text>,
+  fingerprints: Map<Text, u64> = Map(),
+  audience: Audience = :public,  // Earlier versions wrote none, and made only public albums.
+}
+
 pub Record is Json { is_saved = true }
 
 fn fingerprint(bytes: [u8]) -> u64 { xxh.xxh64(bytes) }
@@ -79,8 +86,15 @@ spec fn Contents.is_due_if_forbidden(self, season: Season, entry: io.Entry) -> B
     or pictures.is_housekeeping(entry.name)  // No copy has such a name.
 }
 
-// `path` is where `folder` is, and `originals` is the season's folder.
-pub fn inspect(folder: io.Folder, path: Path, season: Season, originals: Path) -> Contents {
+// `record` is the folder's own, `path` is where the folder is, and `originals` is the season's
+// folder.
+pub fn inspect(
+  folder: io.Folder,
+  take record: Record?,
+  path: Path,
+  season: Season,
+  originals: Path,
+) -> Contents {
   // A file that a row leads to is an original, whoever made it. Only such a file is spared as one.
   claim if succeeds {
     last season_folder.find_originals_in returned listed
@@ -126,7 +140,6 @@ pub fn inspect(folder: io.Folder, path: Path, season: Season, originals: Path) -
       and every entry in entries { result.accounts_for(entry.name) }
   }
 
-  var record = read_record(folder)
   if edit record is some(saved) { add_lacking_fingerprints(edit saved, season, originals) }
 
   listed = season_folder.find_originals_in(path, originals, season)
@@ -184,7 +197,7 @@ fn is_copy(folder: io.Folder, record: Record?, entry: io.Entry) -> Bool {
     and saved.fingerprints.get(entry.name) == fingerprint(folder.read(entry.name))
 }
 
-fn read_record(folder: io.Folder) -> Record? {
+pub fn read_record(folder: io.Folder) -> Record? {
   saved = folder.read(record_name) catch io.Error { reason: :missing, .. } { return none }
   json.decode_saved<Record>(saved) catch _ {
     fail Problem {
@@ -473,7 +486,7 @@ fn record_of(album: Album, originals: Path) -> Record {
     }
   }
 
-  var record = Record { size: album.size, names: [] }
+  var record = Record { size: album.size, names: [], audience: album.season.audience }
   for picture in album.pictures {
     name = picture.copy_name()
     record.names.push(name)

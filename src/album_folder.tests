@@ -17,11 +17,12 @@ fn album_of_one() -> Album {
 test "a file that arrives during a fill isn't replaced, then or later" {
   planned = album_of_one()
   folder = io.Folder.open_or_create("album")
-  contents = inspect(folder, "album", planned.season, "season")
+  contents = inspect(folder, read_record(folder), "album", planned.season, "season")
   folder.save("a.jpg", "mine")
   expect fill(folder, contents, planned, "season") fails io.Error { reason: :exists, .. }
   expect folder.read_text("a.jpg") == "mine"
-  expect inspect(folder, "album", planned.season, "season").strangers == ["a.jpg"]
+  expect inspect(folder, read_record(folder), "album", planned.season, "season").strangers
+    == ["a.jpg"]
 }
 
 test "an original that changes after it's recorded isn't copied" {

@@ -1,7 +1,8 @@
 // The commands. Each returns its report.
 import io
 import ./album { Album, AlbumSize }
-import ./album_folder { Contents }
+import ./album_folder { Contents, Record }
+import ./audience { Audience }
 import ./problem { Problem }
 import ./report { name_some }
 import ./season { Season }
@@ -10,19 +11,32 @@ import ./set_aside { SetAside }
 import ./twins
 import ./withdrawal { Withdrawal }
 
-pub data Request { season: Path, album: Path, size: AlbumSize?, is_fresh: Bool }
+pub data Request {
+  season: Path,
+  album: Path,
+  size: AlbumSize?,
+  is_fresh: Bool,
+  audience: Audience?,
+}
+
+// An album never changes its audience, so the one that's asked for only applies to a new album.
+fn Request.audience_for(self, record: Record?) -> Audience {
+  record?.audience else @audience else :public
+}
 
 // `withdrawals` is set to those that would be stuck, since a preview takes nothing out.
 pub fn preview(request: Request, edit withdrawals: List<Withdrawal>) -> Text {
   claim never uses files except [files.read, io.Folder.lock]
 
   check_folders(request)
-  season = season_folder.load(request.season)
+  var season = season_folder.load(request.season).for_audience(request.audience_for(none))
   var contents = Contents.empty()
   if io.exists(request.album) {
     folder = io.Folder.open_to_read(request.album)
     _lock = folder.lock(shared: true)
-    contents = album_folder.inspect(folder, request.album, season, request.season)
+    record = album_folder.read_record(folder)
+    season = season.for_audience(request.audience_for(record))
+    contents = album_folder.inspect(folder, record, request.album, season, request.season)
   }
 
   aside = SetAside(request.season, request.album, season)
@@ -66,7 +80,10 @@ pub fn fill(request: Request, edit withdrawals: List<Withdrawal>) -> Text {
 fn revise(request: Request, folder: io.Folder, edit withdrawals: List<Withdrawal>) -> Text {
   // A family's no takes effect even if the album can't be finished. Only a failure to read the
   // lists or the folder comes before it.
-  claim album_folder.withdraw called or season_folder.load failed _ or album_folder.inspect failed _
+  claim album_folder.withdraw called
+    or season_folder.load failed _
+    or album_folder.read_record failed _
+    or album_folder.inspect failed _
   claim before plan(_, _, _, _) { album_folder.withdraw returned _ }
   claim before album_folder.forget_withdrawn(_, _, _, _) { album_folder.withdraw returned _ }
 
@@ -88,8 +105,10 @@ fn revise(request: Request, folder: io.Folder, edit withdrawals: List<Withdrawal
     last plan(asked, _, _, _) returned made and asked == request and identical(made, chosen)
   }
 
-  season = season_folder.load(request.season)
-  contents = album_folder.inspect(folder, request.album, season, request.season)
+  lists = season_folder.load(request.season)
+  record = album_folder.read_record(folder)
+  season = lists.for_audience(request.audience_for(record))
+  contents = album_folder.inspect(folder, record, request.album, season, request.season)
   aside = SetAside(request.season, request.album, season)
   album_folder.withdraw(folder, contents, season, aside, edit withdrawals)
   album_folder.forget_withdrawn(folder, contents, season, withdrawals)
@@ -100,7 +119,7 @@ fn revise(request: Request, folder: io.Folder, edit withdrawals: List<Withdrawal
 
 spec fn is_as_read(contents: Contents, season: Season) -> Bool {
   last season_folder.load returned loaded
-    and loaded == season
+    and loaded.for_audience(season.audience) == season
     and last album_folder.inspect returned found
     and identical(found, contents)
 }
@@ -132,6 +151,12 @@ fn plan(request: Request, season: Season, contents: Contents, withdrawals: [With
   claim if succeeds { result.size == (request.size else contents.record?.size) }
 
   if season.mistake is some(mistake) { fail mistake }
+  if request.audience is some(asked) and asked != season.audience {
+    fail Problem {
+      message: "this album's audience is {season.audience.name}, so use a new folder for {asked.name}",
+    }
+  }
+
   if contents.read_errors.values().last() is some(error) { fail error }
   if not contents.originals.is_empty() {
     fail Problem {

@@ -3,6 +3,7 @@ import io
 import system
 import ./album { AlbumSize }
 import ./album_folder
+import ./audience { Audience }
 import ./commands { Request }
 import ./problem { Problem }
 import ./withdrawal { Withdrawal }
@@ -28,9 +29,12 @@ type Command =
 data Options {
   size: AlbumSize?,  // how many pictures to choose. A revision keeps its size unless you say
   fresh: Bool,       // choose again from scratch, with no preference for the earlier picks
+  // who it's shared with. A new album is public unless you say, and a revision keeps its audience
+  audience: Audience?,
 }
 
 Command is cli.Cli
+Options is cli.Cli { audience as "--audience" }
 
 fn run(command: Command, edit withdrawals: List<Withdrawal>) -> Text {
   match command {
@@ -47,6 +51,7 @@ fn request(season: cli.File, album: cli.File, options: Options) -> Request {
     album: album.path(),
     size: options.size,
     is_fresh: options.fresh,
+    audience: options.audience,
   }
 }
 
