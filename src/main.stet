@@ -19,7 +19,7 @@ claim never uses files except [
 ]
 
 // Makes a season album that gives every player a fair showing, and honors each family's choice.
-// SEASON is a folder with the pictures, pictures.csv and permissions.csv.
+// SEASON is a folder with the pictures, pictures.csv, permissions.csv and perhaps vetoes.csv.
 type Command =
   // show what fill would do, and change nothing
   | preview(season: cli.File, album: cli.File, Options)

@@ -1468,3 +1468,142 @@ test "first runs for both audiences at once act as if one ran after the other" w
     )
   })
 }
+
+fn set_vetoes(text: Str) { write_file("season/vetoes.csv", text) }
+
+test "a veto takes a picture out of each album, and its burst doesn't replace it" with scenarios {
+  with_team_season(() => {
+    _ = fill("--size 3 --audience team")
+    expect run_command("fill season public --size 2").exit_code == 0
+    set_vetoes("file\nOWLS-1.JPG\n")
+    expect fill("") == """
+      remove  owls-1.jpg  no longer permitted or listed
+      add     cubs-2.jpg  1/5  Ann
+
+      For the team only.
+      Album: 3 pictures, from 3 usable of 5 listed.
+      Fair share: 1 picture each. Nobody is short.
+
+      Child  In album  Short by  Usable  Listed  Note
+      Ann           1         0       1       3
+      Bo            1         0       1       1
+      Cy            1         0       1       1
+
+      Game  In album
+      Owls         1
+      Cubs         2
+
+      Left out 2 pictures because of vetoes.
+
+      The album is finished.
+
+      """
+    expect_fill_to_stop(public_message, "season public --audience team --fresh", took_out: [
+      "owls-1.jpg",
+    ])
+  })
+}
+
+test "a vetoed copy that was edited is set aside, and its child keeps a share" with scenarios {
+  with_filled_album(() => {
+    write_file("album/c.jpg", "CCC, cropped")
+    set_answers("Ann,yes\nBo,Team Only\nCy,yes")
+    set_vetoes("file,allow\nb.jpg,\nc.jpg,team\n")
+    expect fill("") == """
+      remove  b.jpg  no longer permitted or listed
+      remove  c.jpg  no longer permitted or listed; edited, so kept as set-aside/c.jpg
+      add     d.jpg  2/5  Ann
+
+      Album: 2 pictures, from 2 usable of 4 listed.
+      That's 1 short of the 3 asked for.
+      Fair share: 1 picture each. 1 player is short.
+
+      Child  In album  Short by  Usable  Listed  Note
+      Ann           2         0       2       2
+      Bo            0         -       0       1  team only
+      Cy            0         1       0       1  their other pictures can't be used
+
+      Game  In album
+      Owls         1
+      Cubs         1
+
+      Left out 1 picture because of vetoes.
+
+      The album is finished.
+
+      """
+    expect read_file("season/set-aside/c.jpg") == "CCC, cropped"
+  })
+}
+
+test "a veto that allows the team grants nothing, and a pin is no defense" with scenarios {
+  with_team_season(() => {
+    set_answers("Ann,yes\nAnn,team\nBo,yes\nCy,team\nCy,no")
+    set_vetoes("file,allow\nowls/1.jpg,team\nowls/3.jpg,team\nowls-3.jpg,yes\ncubs/1.jpg,team\n")
+    expect run_command("preview season team --size 4 --audience team") == CommandResult {
+      stdout: """
+        add  owls-1.jpg  5/5  Ann
+        add  owls-2.jpg  4/5  Ann
+        add  cubs-2.jpg  1/5  Ann
+
+        For the team only.
+        Album: 3 pictures, from 3 usable of 5 listed.
+        That's 1 short of the 4 asked for.
+        Fair share: 2 pictures each. 1 player is short.
+
+        Child  In album  Short by  Usable  Listed  Note
+        Ann           3         0       3       3
+        Bo            0         2       0       1  their other pictures can't be used
+        Cy            0         -       0       1  family said no
+
+        Game  In album
+        Owls         2
+        Cubs         1
+
+        Left out owls/3.jpg, which is pinned but lacks permission.
+        Left out 1 picture because of vetoes.
+        Used 1 picture from the same burst as another.
+
+        This is a preview, so nothing has changed.
+
+        """,
+    }
+  })
+}
+
+table BadVetoes   | message: Str {
+  empty           | `vetoes.csv needs a column headed "file"`
+  spilled         | `vetoes.csv, line 2: "c.jpg" has no column heading`
+  not_utf8        | `vetoes.csv isn't UTF-8 text. Save it as "CSV UTF-8"`
+  unreadable      | "season/vetoes.csv: access is denied"
+  folder          | "season/vetoes.csv: it's a folder"
+  link_to_nothing | "season/vetoes.csv: no such file or folder"
+}
+
+test "a vetoes.csv that can't be read stops a fill before any change" with scenarios {
+  with_filled_album(() => {
+    set_answers("Ann,yes\nBo,no\nCy,yes")
+    if each(false, true) {
+      write_file("season/pictures.csv", short_list.replace("Ann,2", "Ann,4.5"))
+    }
+
+    bad = each(BadVetoes.all)
+    match bad {
+      :empty => set_vetoes("")
+      :spilled => set_vetoes("file,\na.jpg,c.jpg")
+      :not_utf8 => write_file("season/vetoes.csv", concat(["file\n", [0xe9]]))
+      :unreadable => {
+        set_vetoes("file\na.jpg")
+        set_mode("season/vetoes.csv", 0)
+      }
+      :folder => write_file("season/vetoes.csv/list.csv", "file\na.jpg")
+      :link_to_nothing => make_link("moved.csv", "season/vetoes.csv")
+    }
+
+    before = files_on_disk()
+    expect run_command("preview season album")
+      == CommandResult { exit_code: 1, stderr: "fair-album: {bad.message}\n" }
+    expect_fill_to_stop(bad.message)
+    expect files_on_disk() == before
+  })
+}

@@ -151,6 +151,13 @@ fn notes(album: Album, hidden: [Text]) -> Text {
     texts.push("Left out {count_pictures(unlisted)} with a blank list of children.")
   }
 
+  vetoed = album.season.pictures.count(
+    picture => album.season.is_vetoed(picture) and album.season.has_every_yes(picture)
+  )
+  if vetoed > 0 {
+    texts.push("Left out {count_pictures(vetoed)} because of vetoes.")
+  }
+
   repeats = album.pictures.size - Set.of(album.pictures.map(picture => picture.burst)).size
   if repeats > 0 {
     texts.push("Used {count_pictures(repeats)} from the same burst as another.")

@@ -115,3 +115,22 @@ test "players, shares and notes follow the audience" {
     "Sis           1         -       1       1  guest",
   ]
 }
+
+test "the note on vetoes counts what would otherwise have permission, missing or not" {
+  pictures = """
+    file,game,children,rating,pinned,burst
+    a,,Ann,3,yes,x
+    gone,,Ann,3,,x
+    b,,Cy,3,,x
+    c,,,3,,x
+    d,,Ann,3,,y
+    e,,Ann,3,,y
+    """
+  season = Season.parse(pictures, "child,permission\nAnn,y", "file\nb\nc".bytes)
+  expect notes(albums.plan(season, Set.of(["gone"]), 2), []).lines() == [
+    "Left out a, which is pinned but lacks permission.",
+    "Left out 1 picture with a blank list of children.",
+    "Left out 2 pictures because of vetoes.",
+    "Used 1 picture from the same burst as another.",
+  ]
+}

@@ -1,14 +1,17 @@
-// The two lists together, and the rule about which pictures may be shared.
+// The lists together, and the rule about which pictures may be shared.
 import ./audience { Audience }
 import ./permissions { Reply }
 import ./pictures { Picture }
 import ./problem { Problem }
 import ./sheet { Sheet }
+import ./vetoes { Veto }
 
 pub type Season {
   pub readonly pictures: List<Picture>,
   pub readonly replies: List<Reply>,
+  pub readonly vetoes: List<Veto>,
   pub readonly audience: Audience,          // of the album that's being made
+  vetoed_bursts: Set<Int>,                  // for that audience
   pub readonly unused_columns: List<Text>,  // reported, in case one is a misspelled heading
 
   // A bad cell that says nothing about permission. With one, the lists were read without the
@@ -16,42 +19,71 @@ pub type Season {
   pub readonly mistake: Problem?,
 }
   claim pictures.have_own_names(@pictures)
+  claim every burst: Int {
+    @vetoed_bursts.has(burst) == vetoes.is_covered(burst, @vetoes, @pictures, @audience)
+  }
 
 // The result is for the public, which is the stricter audience.
-pub fn Season.parse(pictures_csv: [u8], permissions_csv: [u8]) -> Season {
+pub fn Season.parse(pictures_csv: [u8], permissions_csv: [u8], vetoes_csv: [u8]? = none) -> Season {
   picture_sheet = sheet.parse(pictures.layout, pictures_csv)
   reply_sheet = sheet.parse(permissions.layout, permissions_csv)
-  read(picture_sheet, reply_sheet, mistake: none) catch mistake {
+  veto_sheet = if vetoes_csv is some(csv) { sheet.parse(vetoes.layout, csv) } else { Sheet.empty() }
+  read(picture_sheet, reply_sheet, veto_sheet, mistake: none) catch mistake {
     read(
       picture_sheet.without(["rating", "pinned", "taken"]),
       reply_sheet.without(["guest"]),
+      veto_sheet,
       mistake,
     )
   }
 }
 
-fn read(picture_sheet: Sheet, reply_sheet: Sheet, take mistake: Problem?) -> Season {
+fn read(
+  picture_sheet: Sheet,
+  reply_sheet: Sheet,
+  veto_sheet: Sheet,
+  take mistake: Problem?,
+) -> Season {
+  listed = pictures.read_pictures(picture_sheet.rows)
+  asked = vetoes.read_vetoes(veto_sheet.rows)
+  vetoed_bursts = vetoes.covered_bursts(asked, listed, :public)
   Season {
-    pictures: pictures.read_pictures(picture_sheet.rows),
+    pictures: listed,
     replies: permissions.read_replies(reply_sheet.rows),
+    vetoes: asked,
     audience: :public,
-    unused_columns: picture_sheet.unused_columns + reply_sheet.unused_columns,
+    vetoed_bursts,
+    unused_columns: picture_sheet.unused_columns
+      + reply_sheet.unused_columns
+      + veto_sheet.unused_columns,
     mistake,
   }
 }
 
-pub fn Season.for_audience(take self, audience: Audience) -> Season { Season { ..self, audience } }
+pub fn Season.for_audience(take self, audience: Audience) -> Season {
+  vetoed_bursts = vetoes.covered_bursts(@vetoes, @pictures, audience)
+  Season { ..self, audience, vetoed_bursts }
+}
 
-// We know who is in the picture, and each of their families has said yes.
+// We know who is in the picture, each of their families has said yes, and no veto covers it.
 pub spec fn is_permitted(season: Season, picture: Picture) -> Bool {
-  picture.children is some(children) and every child in children {
-    permissions.has_said_yes(season.replies, child, season.audience)
-  }
+  picture.children is some(children)
+    and every child in children {
+      permissions.has_said_yes(season.replies, child, season.audience)
+    }
+    and not vetoes.is_covered(picture.burst, season.vetoes, season.pictures, season.audience)
 }
 
 pub fn Season.may_share(self, picture: Picture) -> Bool {
   claim result == is_permitted(self, picture)
 
+  @has_every_yes(picture) and not @is_vetoed(picture)
+}
+
+pub fn Season.is_vetoed(self, picture: Picture) -> Bool { @vetoed_bursts.has(picture.burst) }
+
+// Whether the picture has permission, vetoes aside.
+pub fn Season.has_every_yes(self, picture: Picture) -> Bool {
   children = picture.children else return false
   children.all(child => permissions.answer_for(@replies, child, @audience) == :yes)
 }

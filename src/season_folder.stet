@@ -1,16 +1,23 @@
-// Reads the folder that has the two lists and the original pictures. Nothing here writes to it.
+// Reads the folder that has the lists and the original pictures. Nothing here writes to it.
 import file_details
 import io
 import unicode
 import ./permissions
 import ./pictures { Picture }
 import ./season { Season }
+import ./vetoes
 
 pub fn load(folder: Path) -> Season {
   Season.parse(
     io.read("{folder}/{pictures.layout.file}"),
     io.read("{folder}/{permissions.layout.file}"),
+    read_if_present("{folder}/{vetoes.layout.file}"),
   )
+}
+
+// A link to nothing is a failure, since the list that it led to may have vetoes.
+fn read_if_present(path: Path) -> List<u8>? {
+  if io.exists(path) { io.read(path) } else { none }
 }
 
 // Returns the files of the pictures that may be shared, but are missing or empty.

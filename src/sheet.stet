@@ -47,6 +47,8 @@ fn parse_text(layout: Layout, text: Str) -> Sheet {
   Sheet { rows, unused_columns }
 }
 
+pub fn Sheet.empty() -> Sheet { Sheet { rows: [], unused_columns: [] } }
+
 // Returns the same rows, as if these columns had been left blank.
 pub fn Sheet.without(self, columns: [Text]) -> Sheet {
   var rows = @rows
