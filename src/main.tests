@@ -1607,3 +1607,24 @@ test "a vetoes.csv that can't be read stops a fill before any change" with scena
     expect files_on_disk() == before
   })
 }
+
+test "a vetoed picture can't go in under another name, even with its children blank"
+    with scenarios {
+  with_season(() => {
+    write_file("season/best/1.jpg", "cubs/1.jpg")
+    write_file("season/pictures.csv", "{picture_list}\nbest/1.jpg,Cubs,{each("Bo", "")},4,")
+    set_vetoes("file,allow\nbest/1.jpg,{each("", "team")}")
+    expect_fill_to_stop(twins_message)
+    expect read_file("album/cubs-1.jpg") is none
+  })
+}
+
+test "nor can a team-only child's picture, in a public album" with scenarios {
+  with_season(() => {
+    write_file("season/best/1.jpg", "cubs/1.jpg")
+    write_file("season/pictures.csv", "{picture_list}\nbest/1.jpg,Cubs,Bo;Cy,4,")
+    set_answers("Ann,yes\nBo,yes\nCy,team")
+    expect_fill_to_stop(twins_message)
+    expect read_file("album/cubs-1.jpg") is none
+  })
+}

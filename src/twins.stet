@@ -5,11 +5,12 @@ import ./pictures { Picture }
 import ./season_folder
 
 // Returns pairs of files with the same bytes. The first is in the album. The second is in it too,
-// or else its row names a child who lacks permission.
+// or else its row names a child who lacks permission, or a veto covers it.
 pub fn find(album: Album, originals: Path) -> List<(Text, Text)> {
-  refused = album.season.pictures.filter(
-    picture => picture.children is not none and not album.season.may_share(picture)
-  )
+  refused = album.season.pictures.filter(picture => {
+    album.season.is_vetoed(picture)
+      or (picture.children is not none and not album.season.has_every_yes(picture))
+  })
 
   // A season can be many gigabytes, so a file is read only if another has its size.
   var chosen_by_size = Map<Int, List<Picture>>(), refused_by_size = Map<Int, List<Picture>>()
