@@ -1628,3 +1628,38 @@ test "nor can a team-only child's picture, in a public album" with scenarios {
     expect read_file("album/cubs-1.jpg") is none
   })
 }
+
+const unmatched_message = `vetoes.csv, line 2: no listed picture is called "x.jpg"`
+
+test "a veto that names no picture stops the album, but not a withdrawal" with scenarios {
+  with_filled_album(() => {
+    set_vetoes("file\nx.jpg\nb.jpg\n")
+    expect_fill_to_stop(unmatched_message, "season album --audience team", took_out: ["b.jpg"])
+    expect in_album() == "a.jpg c.jpg"
+    expect_fill_to_stop(unmatched_message, "season new --size 3")
+    expect not main_host().edit_disk(disk => disk.is_folder("new"))
+  })
+}
+
+test "a bad cell is reported first, then a veto, then the audience, then the rest" with scenarios {
+  with_filled_album(() => {
+    first = each(0..4)
+    if first <= 0 {
+      write_file("season/pictures.csv", short_list.replace("Ann,2", "Ann,4.5"))
+    }
+
+    set_vetoes("file\n{if first <= 1 { "x.jpg" } else { "" }}\nb.jpg")
+    arguments = "season album {if first <= 2 { "--audience team" } else { "" }}"
+    write_file("album/z.jpg", "mine")
+
+    reasons: List<Text> = [
+      rating_message,
+      unmatched_message,
+      public_message,
+      "{stranger_message}: z.jpg",
+    ]
+    expect run_command("preview {arguments}")
+      == CommandResult { exit_code: 1, stderr: "fair-album: {reasons[first]}\n" }
+    expect_fill_to_stop(reasons[first], arguments, took_out: ["b.jpg"])
+  })
+}

@@ -14,8 +14,8 @@ pub type Season {
   vetoed_bursts: Set<Int>,                  // for that audience
   pub readonly unused_columns: List<Text>,  // reported, in case one is a misspelled heading
 
-  // A bad cell that says nothing about permission. With one, the lists were read without the
-  // columns of that kind, so they'll do for a withdrawal, but not for choosing an album.
+  // A bad cell that says nothing about permission, or else a veto that names no picture. With
+  // either, the lists will do for a withdrawal, but not for choosing an album.
   pub readonly mistake: Problem?,
 }
   claim pictures.have_own_names(@pictures)
@@ -28,12 +28,12 @@ pub fn Season.parse(pictures_csv: [u8], permissions_csv: [u8], vetoes_csv: [u8]?
   picture_sheet = sheet.parse(pictures.layout, pictures_csv)
   reply_sheet = sheet.parse(permissions.layout, permissions_csv)
   veto_sheet = if vetoes_csv is some(csv) { sheet.parse(vetoes.layout, csv) } else { Sheet.empty() }
-  read(picture_sheet, reply_sheet, veto_sheet, mistake: none) catch mistake {
+  read(picture_sheet, reply_sheet, veto_sheet, bad_cell: none) catch bad_cell {
     read(
       picture_sheet.without(["rating", "pinned", "taken"]),
       reply_sheet.without(["guest"]),
       veto_sheet,
-      mistake,
+      bad_cell,
     )
   }
 }
@@ -42,11 +42,12 @@ fn read(
   picture_sheet: Sheet,
   reply_sheet: Sheet,
   veto_sheet: Sheet,
-  take mistake: Problem?,
+  take bad_cell: Problem?,
 ) -> Season {
   listed = pictures.read_pictures(picture_sheet.rows)
   asked = vetoes.read_vetoes(veto_sheet.rows)
   vetoed_bursts = vetoes.covered_bursts(asked, listed, :public)
+  unmatched = vetoes.first_unmatched(veto_sheet.rows, listed)
   Season {
     pictures: listed,
     replies: permissions.read_replies(reply_sheet.rows),
@@ -56,7 +57,7 @@ fn read(
     unused_columns: picture_sheet.unused_columns
       + reply_sheet.unused_columns
       + veto_sheet.unused_columns,
-    mistake,
+    mistake: bad_cell else unmatched,
   }
 }
 

@@ -2,6 +2,7 @@
 import unicode
 import ./audience { Audience, says_team }
 import ./pictures { Picture }
+import ./problem { Problem }
 import ./sheet
 
 pub const layout = sheet.Layout { file: "vetoes.csv", required: ["file"], optional: ["allow"] }
@@ -41,6 +42,13 @@ pub fn covered_bursts(vetoes: [Veto], listed: [Picture], audience: Audience) -> 
   keys = Set.of(in_force.map(veto => veto.key))
   named = listed.filter(picture => keys_of(picture).any(key => keys.has(key)))
   Set.of(named.map(picture => picture.burst))
+}
+
+// A veto that names no picture may be a typo for one that's in the album.
+pub fn first_unmatched(rows: [sheet.Row], listed: [Picture]) -> Problem? {
+  keys = Set.of(listed.flat_map(picture => keys_of(picture)))
+  row = try rows.first_where(each => not keys.has(read_veto(each).key))
+  row.problem("no listed picture is called \"{row.cell("file")}\"")
 }
 
 fn keys_of(picture: Picture) -> List<Text> {

@@ -54,3 +54,16 @@ test "the list is read as the others are" {
     message: `vetoes.csv needs a column headed "file"`,
   }
 }
+
+test "the first veto that names no picture is a mistake, and the others still count" {
+  file = each("x.jpg", "1.jpg", "owls", "owls/1", "owls\\1.jpg", "../owls/1.jpg", "Zoe.jpg", "")
+  rows = "cubs/1.jpg,\n,\n{file},{each("team", "no")}\ny.jpg,\nowls/5.jpg,"
+  expect season_with(rows).for_audience(each(Audience.all)).mistake
+    == Problem { message: "vetoes.csv, line 4: no listed picture is called \"{file}\"" }
+  expect refused(rows) == "owls/4.jpg owls/5.jpg cubs/1.jpg"
+}
+
+test "a path isn't taken for a copy's name that it would share" {
+  list = "file,game,children,rating\na-b/c.jpg,,Ann,3"
+  expect Season.parse(list, "child,permission", "file\na/b-c.jpg".bytes).mistake is not none
+}
