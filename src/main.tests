@@ -1663,3 +1663,31 @@ test "a bad cell is reported first, then a veto, then the audience, then the res
     expect_fill_to_stop(reasons[first], arguments, took_out: ["b.jpg"])
   })
 }
+
+test "a typo doesn't hold up the withdrawal of a vetoed burst" with scenarios {
+  with_filled_album(() => {
+    typo = each(Typo.all)
+    [rating, pinned, taken, guest] = [Typo.rating, Typo.pinned, Typo.taken, Typo.guest].map(
+      other => if other == typo { typo.cell } else { "" }
+    ) else panic("there are four")
+    write_file(
+      "season/pictures.csv",
+      """
+        file,game,children,rating,pinned,taken
+        a.jpg,Owls,Ann,5,,2026-05-02 10:15:03
+        b.jpg,Owls,Bo,4,,2026-05-02 10:15:05
+        c.jpg,Cubs,Cy,3,,
+        d.jpg,Cubs,Ann,{rating},{pinned},{taken}
+        """,
+    )
+    write_file(
+      "season/permissions.csv",
+      "child,permission,guest\nAnn,yes,\nBo,yes,\nCy,yes,\nDi,yes,{guest}",
+    )
+    set_vetoes("file\nb.jpg\n")
+    file = if typo == :guest { "permissions.csv" } else { "pictures.csv" }
+    expect_fill_to_stop("{file}, line 5: {typo.message}", "season album", took_out: [
+      "a.jpg", "b.jpg",
+    ])
+  })
+}

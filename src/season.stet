@@ -1,5 +1,6 @@
 // The lists together, and the rule about which pictures may be shared.
 import ./audience { Audience }
+import ./bursts
 import ./permissions { Reply }
 import ./pictures { Picture }
 import ./problem { Problem }
@@ -30,12 +31,17 @@ pub fn Season.parse(pictures_csv: [u8], permissions_csv: [u8], vetoes_csv: [u8]?
   veto_sheet = if vetoes_csv is some(csv) { sheet.parse(vetoes.layout, csv) } else { Sheet.empty() }
   read(picture_sheet, reply_sheet, veto_sheet, bad_cell: none) catch bad_cell {
     read(
-      picture_sheet.without(["rating", "pinned", "taken"]),
-      reply_sheet.without(["guest"]),
+      picture_sheet.without((column, text) => is_left_out_after_typo(column, text)),
+      reply_sheet.without((column, _) => column == "guest"),
       veto_sheet,
       bad_cell,
     )
   }
+}
+
+// The good times stay, since a veto has to find the rest of its burst.
+fn is_left_out_after_typo(column: Str, text: Str) -> Bool {
+  column is "rating" | "pinned" or (column == "taken" and bursts.read_time(text) is none)
 }
 
 fn read(

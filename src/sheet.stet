@@ -49,10 +49,14 @@ fn parse_text(layout: Layout, text: Str) -> Sheet {
 
 pub fn Sheet.empty() -> Sheet { Sheet { rows: [], unused_columns: [] } }
 
-// Returns the same rows, as if these columns had been left blank.
-pub fn Sheet.without(self, columns: [Text]) -> Sheet {
+// Returns the same rows, as if some cells had been left blank. `is_dropped` is given a cell's
+// column and its text.
+pub fn Sheet.without(self, is_dropped: fn(Str, Str) -> Bool) -> Sheet {
   var rows = @rows
-  for edit row in rows { row.cells.retain((column, _) => not columns.has(column)) }
+  for edit row in rows {
+    row.cells.retain((column, text) => not is_dropped(column, text))
+  }
+
   Sheet { rows, unused_columns: @unused_columns }
 }
 

@@ -67,3 +67,10 @@ test "a path isn't taken for a copy's name that it would share" {
   list = "file,game,children,rating\na-b/c.jpg,,Ann,3"
   expect Season.parse(list, "child,permission", "file\na/b-c.jpg".bytes).mistake is not none
 }
+
+test "a bad time counts as blank, and changes no other shot's" {
+  list = picture_list.replace("10:15:07", "10:15")
+  season = Season.parse(list, "child,permission\nAnn,yes", "file\nowls/1.jpg".bytes)
+  expect season.pictures.filter(each => season.is_vetoed(each)).map(each => each.file)
+    == ["owls/1.jpg", "owls/2.jpg"]
+}
