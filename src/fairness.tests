@@ -2,14 +2,30 @@
 // tries every album and uses none of the program's code.
 import random
 import ./album
+import ./audience { Audience }
 import ./report
 import ./season { Season }
 
 const kids: List<Text> = ["Ann", "Bo", "Cy", "Di", "Ed", "Flo", "Gus", "Hal"]
 
 type Family = player | player_listed_twice | guest | refusing | silent
-data Shot { file: Text, kids: List<Text>, is_pinned: Bool, is_missing: Bool, was_picked: Bool }
-data World { families: Map<Text, Family>, shots: List<Shot>, size: album.AlbumSize }
+
+data Shot {
+  file: Text,
+  kids: List<Text>,
+  is_pinned: Bool,
+  is_missing: Bool,
+  was_picked: Bool,
+  is_vetoed: Bool = false,
+}
+
+data World {
+  families: Map<Text, Family>,
+  shots: List<Shot>,
+  size: album.AlbumSize,
+  audience: Audience = :public,
+  team_only: List<Text> = [],
+}
 
 // Drawn values are mostly small or empty, and this needs crowded seasons with tight albums.
 fn World.draw(edit rng: random.Rng) -> World {
@@ -39,7 +55,8 @@ fn World.season(self, edit rng: random.Rng) -> Season {
     names = shot.kids.map(kid => [kid, kid.upper_ascii(), "{kid}; {kid}"][rng.below(3)])
     children = if names.is_empty() { "nobody" } else { names.join(";") }
     (game, stars, burst) = (rng.below(2), rng.below(6), rng.below(4))
-    pictures.add("{shot.file},{game},{children},{stars},{shot.is_pinned},{burst}\n")
+    (game_cell, label) = if shot.is_vetoed { ("0", "vetoed") } else { ("{game}", "{burst}") }
+    pictures.add("{shot.file},{game_cell},{children},{stars},{shot.is_pinned},{label}\n")
   }
 
   for kid, family in @families {
@@ -52,11 +69,21 @@ fn World.season(self, edit rng: random.Rng) -> Season {
     })
   }
 
-  Season.parse(pictures, answers)
+  for kid in @team_only { answers.add("{kid},team,\n") }
+
+  // The vetoed shots are one burst, so it's enough to name the first.
+  vetoes = "file\n{@shots.first_where(shot => shot.is_vetoed)?.file else ""}"
+  Season.parse(pictures, answers, vetoes.bytes).for_audience(@audience)
+}
+
+fn World.family_of(self, kid: Str) -> Family? {
+  family = @families.get(kid)
+  if not @team_only.has(kid) { return family }
+  if @audience == :team and family != :refusing { Family.player } else { Family.refusing }
 }
 
 fn World.players(self) -> List<Text> {
-  kids.filter(kid => @families.get(kid) is some(:player | :player_listed_twice))
+  kids.filter(kid => @family_of(kid) is some(:player | :player_listed_twice))
 }
 
 fn World.share(self) -> Int { max(@size / max(@players().size, 1), 1) }
@@ -64,7 +91,8 @@ fn World.share(self) -> Int { max(@size / max(@players().size, 1), 1) }
 fn World.usable(self) -> List<Shot> {
   @shots.filter(shot => {
     not shot.is_missing
-      and shot.kids.all(kid => @families.get(kid) is not some(:refusing | :silent))
+      and not shot.is_vetoed
+      and shot.kids.all(kid => @family_of(kid) is not some(:refusing | :silent))
   })
 }
 
@@ -119,4 +147,13 @@ test "nobody is short of a share that some other album had room for" {
 test "nor in any other drawn season" (seed: u64) {
   var rng = random.new(seed)
   expect_fairness(World.draw(edit rng), edit rng)
+}
+
+test "nor with team-only children and vetoes" (seed: u64, audience: Audience) {
+  var rng = random.new(seed)
+  var world = World.draw(edit rng)
+  world.audience = audience
+  world.team_only = kids.filter(_ => rng.below(5) == 0)
+  for edit shot in world.shots { shot.is_vetoed = rng.below(5) == 0 }
+  expect_fairness(world, edit rng)
 }

@@ -525,12 +525,32 @@ table Kid | text: Str {
 table Said | text: Str {
   yes      | "yes"
   also_yes | "Y"
+  team     | "Team only"
   no       | "no"
   blank    | ""
 }
 
-data DrawnPicture { kids: List<Kid>, is_pinned: Bool, is_home_game: Bool }
-data DrawnRun { said: [Said; 3], also_said: (Kid, Said)?, unlisted: Kid?, size: SmallSize }
+// Within a game, the shots with one of the last three are a burst.
+table Grouping | label: Str | taken: Str {
+  alone        | ""         | ""
+  labeled      | "slide"    | "2026-05-02 10:15:03"
+  early        | ""         | "2026-05-02 10:15:03"
+  late         | ""         | "2026-05-02 10:15:06"
+}
+
+data DrawnPicture { kids: List<Kid>, is_pinned: Bool, is_home_game: Bool, grouping: Grouping }
+data DrawnVeto { at: PictureId, allows_team: Bool }
+
+data DrawnRun {
+  said: [Said; 3],
+  also_said: (Kid, Said)?,
+  unlisted: Kid?,
+  vetoes: [DrawnVeto?; 2],
+  size: SmallSize,
+  audience: Audience?,
+  is_fresh: Bool,
+}
+
 type SmallSize = Int where 1 <= it <= 6
 
 // Most children get one row, since random rows would leave few pictures that may be shared.
@@ -540,17 +560,37 @@ fn DrawnRun.answers(self) -> List<(Kid, Said)> {
   rows
 }
 
+fn DrawnRun.vetoes_of(self, drawn: [DrawnPicture]) -> List<DrawnVeto> {
+  @vetoes.filter_map(veto => veto).filter(veto => veto.at < drawn.size)
+}
+
+fn DrawnRun.families_agree(self, picture: DrawnPicture, is_for_team: Bool) -> Bool {
+  not picture.kids.is_empty() and picture.kids.all(kid => {
+    said = @answers().filter(answer => answer.0 == kid).map(answer => answer.1)
+    not said.is_empty()
+      and not said.has(:no)
+      and not said.has(:blank)
+      and (is_for_team or not said.has(:team))
+  })
+}
+
+fn DrawnRun.allows(self, drawn: [DrawnPicture], at: Int, is_for_team: Bool) -> Bool {
+  picture = drawn[at]
+  @families_agree(picture, is_for_team) and @vetoes_of(drawn).all(veto => {
+    named = drawn[veto.at]
+    is_same_burst = named.grouping != :alone
+      and named.grouping == picture.grouping
+      and named.is_home_game == picture.is_home_game
+    (is_for_team and veto.allows_team) or (veto.at != at and not is_same_burst)
+  })
+}
+
 // The spec's rules, checked on what is printed and what is on the disk, with none of the code's
 // help.
-fn expect_rules_to_hold(drawn: [DrawnPicture], run: DrawnRun, report: Str) {
-  agreed = Kid.all.filter(kid => {
-    said = run.answers().filter(answer => answer.0 == kid).map(answer => answer.1)
-    not said.is_empty() and not said.has(:no) and not said.has(:blank)
-  })
-
+fn expect_rules_to_hold(drawn: [DrawnPicture], run: DrawnRun, is_for_team: Bool, report: Str) {
   var album = List<DrawnPicture>(), allowed = 0, pins = 0
   for at, picture in drawn {
-    is_allowed = not picture.kids.is_empty() and picture.kids.all(kid => agreed.has(kid))
+    is_allowed = run.allows(drawn, at, is_for_team)
     contents = read_file("album/{at}.jpg")
     if contents is some(text) {
       expect is_allowed and text == "picture {at}"
@@ -564,6 +604,12 @@ fn expect_rules_to_hold(drawn: [DrawnPicture], run: DrawnRun, report: Str) {
     }
   }
 
+  vetoed = drawn.count(picture => run.families_agree(picture, is_for_team)) - allowed
+  expect report.lines()
+      .filter(line => line.ends_with("vetoes."))
+      .map(line => line.words().get(2)?.to_int())
+    == if vetoed > 0 { [some(vetoed)] } else { [] }
+  expect report.contains("For the team only.") == is_for_team
   expect in_album().words().count() == album.size == max(min(run.size, allowed), pins)
   for kid in Kid.all {
     row = report.lines().first_where(line => line.starts_with("{kid.text} "))
@@ -578,17 +624,37 @@ test "the rules hold through any revision" (
   second: DrawnRun,
 ) with scenarios {
   scenarios.run(main, autostart: false, () => {
-    var list = "file,game,children,rating,pinned\n"
+    var list = "file,game,children,rating,pinned,burst,taken\n"
     for at, picture in drawn {
       kids = picture.kids.map(kid => kid.text).join(";")
-      list.add("{at}.jpg,{picture.is_home_game},{kids},{at % 6},{picture.is_pinned}\n")
+      list.add("{at}.jpg,{picture.is_home_game},{kids},{at % 6},{picture.is_pinned},")
+      list.add("{picture.grouping.label},{picture.grouping.taken}\n")
       write_file("season/{at}.jpg", "picture {at}")
     }
 
     write_file("season/pictures.csv", list)
+    own = first.audience else :public
     for run in [first, second] {
       set_answers(run.answers().map(((kid, said)) => "{kid.text},{said.text}").join("\n"))
-      expect_rules_to_hold(drawn, run, fill("--size {run.size}"))
+      rows = run.vetoes_of(drawn)
+        .map(veto => "{veto.at}.JPG,{if veto.allows_team { "team" } else { "" }}\n")
+      set_vetoes("file,allow\n{rows.join("")}")
+
+      var options = "--size {run.size}{if run.is_fresh { " --fresh" } else { "" }}"
+      if run.audience == own {
+        options.add(" --audience {own.name}")
+      } else if run.audience is some(other) {
+        due = List
+          .filled_by(drawn.size, at => Int(at))
+          .filter(at => not run.allows(drawn, at, own == :team))
+        took_out =
+          due.map(at => "{at}.jpg").filter(name => read_file("album/{name}") is not none).sorted()
+        message = if own == :team { team_message } else { public_message }
+        expect_fill_to_stop(message, "season album {options} --audience {other.name}", took_out)
+        expect took_out.all(name => read_file("album/{name}") is none)
+      }
+
+      expect_rules_to_hold(drawn, run, own == :team, fill(options))
     }
   })
 }
@@ -643,7 +709,7 @@ test "whatever a row leads to, it's still there after a fill" (
       its_copy = read_file("season/album/{kid.name}.jpg")
       if routes[Int(kid)] == :as_before {
         // Sparing one file is no excuse for keeping another.
-        if said[Int(kid)] is :no | :blank { expect its_copy is none }
+        if kid.has_refused(said) { expect its_copy is none }
         expect read_file("season/{kid.name}.jpg") == kid.name
       } else {
         expect its_copy == kid.name
@@ -1013,7 +1079,8 @@ fn write_lists(said: [Said; 3], typos: [Typo], mistyped: Kid, blunder: Blunder?)
 
 fn Kid.file(self) -> Text { ["a.jpg", "b.jpg", "c.jpg"][Int(self)] }
 
-fn Kid.has_refused(self, said: [Said; 3]) -> Bool { said[Int(self)] is :no | :blank }
+// This is for a public album.
+fn Kid.has_refused(self, said: [Said; 3]) -> Bool { said[Int(self)] is :team | :no | :blank }
 
 test "a mistake holds up a withdrawal only if it may be about permission" (
   said: [Said; 3],
