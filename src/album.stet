@@ -2,12 +2,13 @@
 part proofs/album
 
 import ./balance { Candidate }
-import ./permissions { Child }
+import ./permissions { Child, Reply }
 import ./pictures { Picture, have_own_names, is_in }
 import ./problem { Problem }
 import ./search
 import ./season { Season, is_permitted }
 import ./shares { count_in }
+import ./vetoes { Veto }
 
 pub type AlbumSize = Int where it >= 1
 
@@ -24,6 +25,20 @@ pub type Album {
   // Each is a listed picture, and will be a file of its own.
   claim every picture in @pictures { @season.pictures.has(picture) }
   claim have_own_names(@pictures)
+
+// A child who is for the team only is never shown to the public, whatever else the family said.
+pub proof fn team_only_stays_in_team(album: Album, picture: Picture, reply: Reply) {
+  require album.pictures.has(picture), album.season.replies.has(reply)
+  claim if reply.answer == :team_only and is_in(reply.child, picture) {
+    album.season.audience == :team
+  }
+}
+
+// A vetoed burst is only ever shown to the team, and only if each of its vetoes allows that.
+pub proof fn vetoed_stays_out(album: Album, picture: Picture, veto: Veto) {
+  require album.pictures.has(picture), album.season.vetoes.has(veto)
+  claim if veto.burst == picture.burst { veto.allows_team and album.season.audience == :team }
+}
 
 spec fn Album.players(self) -> [Child] { permissions.players(@season.replies, @season.audience) }
 

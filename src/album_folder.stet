@@ -95,6 +95,8 @@ pub fn inspect(
   season: Season,
   originals: Path,
 ) -> Contents {
+  claim if succeeds { result.record?.audience == (old record)?.audience }
+
   // A file that a row leads to is an original, whoever made it. Only such a file is spared as one.
   claim if succeeds {
     last season_folder.find_originals_in returned listed
@@ -208,6 +210,8 @@ pub fn read_record(folder: io.Folder) -> Record? {
 
 // The first version's records have only names, so their copies are known by matching the originals.
 fn add_lacking_fingerprints(edit record: Record, season: Season, originals: Path) {
+  claim record.audience == old record.audience
+
   lacking = Set.of(record.names.filter(name => not record.fingerprints.has(name)))
   for picture in season.pictures {
     if not lacking.has(picture.copy_name()) { continue }
@@ -339,6 +343,11 @@ pub fn forget_withdrawn(
 ) {
   claim never uses files except [io.Folder.save]
   claim before io.Folder.save(_, name, _, _, _) { name == record_name }
+  claim before io.Folder.save(_, _, bytes, _, _) {
+    last Record.keeping returned saved
+      and bytes == json.encode(saved).bytes
+      and saved.audience == contents.record?.audience
+  }
 
   found = contents.record else return
 
@@ -346,11 +355,14 @@ pub fn forget_withdrawn(
   stuck = withdrawals.filter(each => each.is_stuck()).map(each => each.name)
   staying = Set.of(permitted_names(season) + stuck)
   if found.names.all(name => staying.has(name)) { return }
+  folder.save(record_name, json.encode(found.keeping(staying)))
+}
 
-  var record = found
-  record.names.retain(name => staying.has(name))
-  record.fingerprints.retain((name, _) => staying.has(name))
-  folder.save(record_name, json.encode(record))
+fn Record.keeping(self, names: Set<Text>) -> Record {
+  var record = self
+  record.names.retain(name => names.has(name))
+  record.fingerprints.retain((name, _) => names.has(name))
+  record
 }
 
 // The picture's copy was found to match its original, as that was read in this call.
@@ -384,6 +396,7 @@ pub fn foresee_updates(contents: Contents, album: Album, originals: Path) -> Lis
 // revised, by the next.
 pub fn fill(folder: io.Folder, contents: Contents, album: Album, originals: Path) -> List<Text> {
   proved require contents.strangers.is_empty()
+  proved require contents.record is none or contents.record?.audience == album.season.audience
   claim never uses files except [files.read, io.Folder.remove, io.Folder.save, io.Folder.save_new]
   claim before io.Folder.remove(_, name, _) { contents.is_ours(name) }
 
@@ -408,6 +421,11 @@ pub fn fill(folder: io.Folder, contents: Contents, album: Album, originals: Path
     io.Folder.save returned _
       and last record_of returned saved
       and saved.fingerprints.get(name) == fingerprint(bytes)
+  }
+
+  // The record gives the audience that the pictures were chosen for.
+  claim before io.Folder.save(_, _, _, _, _) {
+    last record_of returned saved and saved.audience == album.season.audience
   }
 
   // Each of the album's pictures is saved, unless its copy is up to date, and then that stays.
@@ -468,6 +486,7 @@ pub fn fill(folder: io.Folder, contents: Contents, album: Album, originals: Path
 }
 
 fn record_of(album: Album, originals: Path) -> Record {
+  claim if succeeds { result.audience == album.season.audience }
   claim if succeeds {
     result.size == album.size and result.names == album.pictures.map(picture => picture.copy_name())
   }

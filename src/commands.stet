@@ -100,6 +100,14 @@ fn revise(request: Request, folder: io.Folder, edit withdrawals: List<Withdrawal
     is_as_read(found, chosen.season) and originals == request.season
   }
 
+  // Withdrawals are for the album's own audience, whatever was asked. So is a finished album, and
+  // that's never another audience than the one that was asked for.
+  claim before album_folder.withdraw(_, _, lists, _, _) { is_own_audience(lists.audience, request) }
+  claim before album_folder.fill(_, _, chosen, _) {
+    is_own_audience(chosen.season.audience, request)
+      and (request.audience is none or request.audience == chosen.season.audience)
+  }
+
   // What's written is the album that was planned for this request.
   claim before album_folder.fill(_, _, chosen, _) {
     last plan(asked, _, _, _) returned made and asked == request and identical(made, chosen)
@@ -124,6 +132,15 @@ spec fn is_as_read(contents: Contents, season: Season) -> Bool {
     and identical(found, contents)
 }
 
+spec fn is_own_audience(audience: Audience, request: Request) -> Bool {
+  last album_folder.read_record returned found
+    and if found is some(record) {
+      audience == record.audience
+    } else {
+      (audience == :team) == (request.audience == :team)
+    }
+}
+
 fn write_up(
   planned: Album,
   contents: Contents,
@@ -145,6 +162,10 @@ fn plan(request: Request, season: Season, contents: Contents, withdrawals: [With
   claim if succeeds { contents.strangers.is_empty() and result.season == season }
   claim if succeeds {
     season.mistake is none and not withdrawals.any(each => each.is_stuck())
+  }
+
+  claim if succeeds {
+    request.audience is none or request.audience == season.audience
   }
 
   // The size is the one on the command line, or else the earlier album's.

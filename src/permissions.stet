@@ -31,9 +31,16 @@ pub spec fn has_said_yes(replies: [Reply], child: Child, audience: Audience) -> 
 // Returns the family's strictest answer. For the team, "team only" is just a yes.
 pub fn answer_for(replies: [Reply], child: Child, audience: Audience) -> Answer {
   claim (result == :yes) == has_said_yes(replies, child, audience)
+  claim (result == :team_only)
+    == (has_said_yes(replies, child, :team) and not has_said_yes(replies, child, audience))
 
   var answer = Answer.missing
-  for reply in replies {
+  for at, reply in replies {
+    invariant answer is :missing | :yes | :team_only
+    invariant (answer == :missing) == replies[..at].all(each => each.child.key != child.key)
+    invariant (answer == :yes) == has_said_yes(replies[..at], child, audience)
+    invariant (answer != :missing) == has_said_yes(replies[..at], child, :team)
+
     if reply.child.key != child.key { continue }
     match reply.answer {
       :yes => if answer == :missing { answer = :yes }

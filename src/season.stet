@@ -12,7 +12,6 @@ pub type Season {
   pub readonly replies: List<Reply>,
   pub readonly vetoes: List<Veto>,
   pub readonly audience: Audience,          // of the album that's being made
-  vetoed_bursts: Set<Int>,                  // for that audience
   pub readonly unused_columns: List<Text>,  // reported, in case one is a misspelled heading
 
   // A bad cell that says nothing about permission, or else a veto that names no picture. With
@@ -20,9 +19,9 @@ pub type Season {
   pub readonly mistake: Problem?,
 }
   claim pictures.have_own_names(@pictures)
-  claim every burst: Int {
-    @vetoed_bursts.has(burst) == vetoes.is_covered(burst, @vetoes, @pictures, @audience)
-  }
+
+  // A veto that names no picture never goes unnoticed.
+  claim @mistake is not none or every veto in @vetoes { veto.burst is not none }
 
 // The result is for the public, which is the stricter audience.
 pub fn Season.parse(pictures_csv: [u8], permissions_csv: [u8], vetoes_csv: [u8]? = none) -> Season {
@@ -51,15 +50,13 @@ fn read(
   take bad_cell: Problem?,
 ) -> Season {
   listed = pictures.read_pictures(picture_sheet.rows)
-  asked = vetoes.read_vetoes(veto_sheet.rows)
-  vetoed_bursts = vetoes.covered_bursts(asked, listed, :public)
-  unmatched = vetoes.first_unmatched(veto_sheet.rows, listed)
+  asked = vetoes.read_vetoes(veto_sheet.rows, listed)
+  unmatched = vetoes.first_unmatched(veto_sheet.rows, asked)
   Season {
     pictures: listed,
     replies: permissions.read_replies(reply_sheet.rows),
     vetoes: asked,
     audience: :public,
-    vetoed_bursts,
     unused_columns: picture_sheet.unused_columns
       + reply_sheet.unused_columns
       + veto_sheet.unused_columns,
@@ -67,10 +64,7 @@ fn read(
   }
 }
 
-pub fn Season.for_audience(take self, audience: Audience) -> Season {
-  vetoed_bursts = vetoes.covered_bursts(@vetoes, @pictures, audience)
-  Season { ..self, audience, vetoed_bursts }
-}
+pub fn Season.for_audience(take self, audience: Audience) -> Season { Season { ..self, audience } }
 
 // We know who is in the picture, each of their families has said yes, and no veto covers it.
 pub spec fn is_permitted(season: Season, picture: Picture) -> Bool {
@@ -78,7 +72,9 @@ pub spec fn is_permitted(season: Season, picture: Picture) -> Bool {
     and every child in children {
       permissions.has_said_yes(season.replies, child, season.audience)
     }
-    and not vetoes.is_covered(picture.burst, season.vetoes, season.pictures, season.audience)
+    and every veto in season.vetoes {
+      if veto.burst == picture.burst { veto.allows_team and season.audience == :team }
+    }
 }
 
 pub fn Season.may_share(self, picture: Picture) -> Bool {
@@ -87,7 +83,9 @@ pub fn Season.may_share(self, picture: Picture) -> Bool {
   @has_every_yes(picture) and not @is_vetoed(picture)
 }
 
-pub fn Season.is_vetoed(self, picture: Picture) -> Bool { @vetoed_bursts.has(picture.burst) }
+pub fn Season.is_vetoed(self, picture: Picture) -> Bool {
+  @vetoes.any(veto => veto.covers(picture, @audience))
+}
 
 // Whether the picture has permission, vetoes aside.
 pub fn Season.has_every_yes(self, picture: Picture) -> Bool {

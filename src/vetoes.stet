@@ -7,50 +7,55 @@ import ./sheet
 
 pub const layout = sheet.Layout { file: "vetoes.csv", required: ["file"], optional: ["allow"] }
 
-// `key` is a picture's path or its copy's name, by `unicode.name_key`.
-pub data Veto { key: Text, allows_team: Bool }
+// `burst` is that of the picture that the veto names, or none if it names no listed picture. A shot
+// that's alone is a burst of one.
+pub data Veto { burst: Int?, allows_team: Bool }
 
-pub fn read_vetoes(rows: [sheet.Row]) -> List<Veto> { rows.map(row => read_veto(row)) }
-
-fn read_veto(row: sheet.Row) -> Veto {
-  Veto {
-    key: unicode.name_key(row.cell("file").trim_prefix("./")),
-    allows_team: says_team(row.cell("allow")),
-  }
+pub fn Veto.covers(self, picture: Picture, audience: Audience) -> Bool {
+  @burst == picture.burst and not (@allows_team and audience == :team)
 }
 
-pub spec fn Veto.names(self, picture: Picture) -> Bool {
-  @key == unicode.name_key(picture.file) or @key == unicode.name_key(picture.copy_name())
-}
+// Returns a veto for each row.
+pub fn read_vetoes(rows: [sheet.Row], listed: [Picture]) -> List<Veto> {
+  claim result.size == rows.size
 
-// A veto for this audience names one of the burst's shots.
-pub spec fn is_covered(burst: Int, vetoes: [Veto], listed: [Picture], audience: Audience) -> Bool {
-  any picture in listed {
-    picture.burst == burst and any veto in vetoes {
-      veto.names(picture) and (audience == :public or not veto.allows_team)
+  // A veto has the burst of a picture whose path or copy's name it gives, if there is one.
+  claim every at in 0..rows.size {
+    if result[at].burst is some(burst) {
+      any picture in listed {
+        picture.burst == burst and is_called(picture, key_of(rows[at]))
+      }
+    } else {
+      every picture in listed { not is_called(picture, key_of(rows[at])) }
     }
   }
-}
 
-// A picture that's in no burst has a number of its own, so this covers those too.
-pub fn covered_bursts(vetoes: [Veto], listed: [Picture], audience: Audience) -> Set<Int> {
-  claim every burst: Int {
-    result.has(burst) == is_covered(burst, vetoes, listed, audience)
+  var bursts = Map<Text, Int>()
+  for at, picture in listed {
+    invariant every key, burst in bursts {
+      any done in listed[..at] { done.burst == burst and is_called(done, key) }
+    }
+
+    bursts[unicode.name_key(picture.file)] = picture.burst
+    bursts[unicode.name_key(picture.copy_name())] = picture.burst
   }
 
-  in_force = vetoes.filter(veto => not (veto.allows_team and audience == :team))
-  keys = Set.of(in_force.map(veto => veto.key))
-  named = listed.filter(picture => keys_of(picture).any(key => keys.has(key)))
-  Set.of(named.map(picture => picture.burst))
+  rows.map(row => Veto {
+    burst: bursts.get(key_of(row)),
+    allows_team: says_team(row.cell("allow")),
+  })
+}
+
+fn key_of(row: sheet.Row) -> Text { unicode.name_key(row.cell("file").trim_prefix("./")) }
+
+spec fn is_called(picture: Picture, key: Str) -> Bool {
+  key == unicode.name_key(picture.file) or key == unicode.name_key(picture.copy_name())
 }
 
 // A veto that names no picture may be a typo for one that's in the album.
-pub fn first_unmatched(rows: [sheet.Row], listed: [Picture]) -> Problem? {
-  keys = Set.of(listed.flat_map(picture => keys_of(picture)))
-  row = try rows.first_where(each => not keys.has(read_veto(each).key))
-  row.problem("no listed picture is called \"{row.cell("file")}\"")
-}
+pub fn first_unmatched(rows: [sheet.Row], vetoes: [Veto]) -> Problem? {
+  require vetoes.size == rows.size
 
-fn keys_of(picture: Picture) -> List<Text> {
-  [unicode.name_key(picture.file), unicode.name_key(picture.copy_name())]
+  row = rows[try vetoes.find_where(veto => veto.burst is none)]
+  row.problem("no listed picture is called \"{row.cell("file")}\"")
 }
