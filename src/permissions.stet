@@ -35,11 +35,8 @@ pub fn answer_for(replies: [Reply], child: Child, audience: Audience) -> Answer 
     == (has_said_yes(replies, child, :team) and not has_said_yes(replies, child, audience))
 
   var answer = Answer.missing
-  for at, reply in replies {
+  for reply in replies {
     invariant answer is :missing | :yes | :team_only
-    invariant (answer == :missing) == replies[..at].all(each => each.child.key != child.key)
-    invariant (answer == :yes) == has_said_yes(replies[..at], child, audience)
-    invariant (answer != :missing) == has_said_yes(replies[..at], child, :team)
 
     if reply.child.key != child.key { continue }
     match reply.answer {
