@@ -64,7 +64,15 @@ fn read(
   }
 }
 
-pub fn Season.for_audience(take self, audience: Audience) -> Season { Season { ..self, audience } }
+pub fn Season.for_audience(take self, audience: Audience) -> Season {
+  // The claims on a fill call this too, so they wouldn't notice if it lost something.
+  claim result.audience == audience and result.mistake == old @mistake
+  claim result.pictures == old @pictures
+    and result.replies == old @replies
+    and result.vetoes == old @vetoes
+
+  Season { ..self, audience }
+}
 
 // We know who is in the picture, each of their families has said yes, and no veto covers it.
 pub spec fn is_permitted(season: Season, picture: Picture) -> Bool {
