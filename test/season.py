@@ -106,6 +106,32 @@ assert least < len(PLAYERS)
 names = fill(pictures, set(), least)
 assert {who for name in names for who in pictures[name].children} == set(PLAYERS)
 
+# Two albums follow one set of lists, with up to a veto for each picture.
+rows = [f"{name},{'team only' if name == 'Max' else 'yes'}\n" for name in PLAYERS]
+(season / "permissions.csv").write_text("child,permission\n" + "".join(rows))
+vetoes = season / "vetoes.csv"
+for audience in ["team", "public"]:
+    assert run("fill", season, audience, "--size=5000", "--audience", audience).returncode == 0
+for step in [7, 1]:
+    allows = {name: "team" if at % 3 else "" for at, name in enumerate(list(pictures)[::step])}
+    vetoes.write_text("file,allow\n" + "".join(f"{n.upper()},{a}\n" for n, a in allows.items()))
+    for audience in ["team", "public"]:
+        bursts = {pictures[name].burst for name, allow in allows.items() if allow != audience}
+        agreed = {n for n, p in pictures.items() if audience == "team" or "Max" not in p.children}
+        allowed = {name for name in agreed if pictures[name].burst not in bursts}
+        filled = run("fill", season, audience)
+        assert filled.returncode == 0, filled.stderr
+        assert set(os.listdir(audience)) - {".fair-album"} == allowed
+        assert f"Left out {len(agreed - allowed):,} pictures because of vetoes." in filled.stdout
+
+# A list that the program's limits keep it from reading isn't taken for an absent one.
+vetoes.rename("elsewhere.csv")
+vetoes.symlink_to("../elsewhere.csv")
+stopped = run("fill", season, "public")
+assert stopped.returncode == 1 and "vetoes.csv" in stopped.stderr
+assert os.listdir("public") == [".fair-album"]
+vetoes.unlink()
+
 # A link in the season can't bring a file from elsewhere into the album.
 pathlib.Path("private.txt").write_text("private")
 (season / "link.jpg").symlink_to("../private.txt")
