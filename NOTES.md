@@ -19,7 +19,7 @@ Two limits apply to them:
 
 ## Other rules
 - If there are more pins than the album has room for, they all stay, the album is larger than was asked, and the report says so.
-- Of a child's several answers the strictest counts, whatever their order. Team is stricter than yes, and a no, a blank or an odd answer is stricter than team. The child's note is for the first of those three.
+- Of a child's several answers the strictest counts, whatever their order. Team is stricter than yes, and a no, a blank or an odd answer is stricter than team. Among those last three, the child's note is for the earliest row.
 - An album's audience is fixed once a fill has saved its record, even if that fill is cut off or the album is later emptied. A record that gives no audience is public. The record says nothing about children, answers or vetoes.
 - A picture that a veto covers lacks permission, wherever these notes use those words. Its children keep their shares. Of several vetoes the strictest counts, and none grants permission.
 - A veto's file is a whole path, which may begin with `./`, or a whole copy's name. It's matched as file names are, ignoring case, and not as children's names are.
@@ -31,7 +31,7 @@ Two limits apply to them:
 - There's room for a player who is short if some album of this size, with the same pins, has more of them and takes nothing from anyone's share.
 - A fair share matters more than avoiding a burst. A player whose only pictures are from one burst gets several of them.
 - A file that's added to the album by hand is never removed. Nobody has said who is in it, so the album isn't finished until it's moved out.
-- If two rows' files have the same bytes, the command stops when both are chosen, or when one is and the other's row names a child without permission or is covered by a veto, even with its children blank. A resized or edited version counts as another picture.
+- If two rows' files have the same bytes, the command stops when both are chosen, or when one is and the other's row names a child without permission or is covered by a veto, even with its children blank. A resized or edited version counts as another picture, and a row whose original is missing has no bytes to compare.
 - A no that matches no picture doesn't stop a fill. If the pictures say Cy, and the answers are "Cy, yes" and "Cyrus, no", Cy stays in, and the report shows Cyrus with no pictures listed.
 - A bad rating, pinned, taken or guest cell stops a fill after its withdrawals. For those, a bad taken cell counts as blank, and the other times still make bursts. Any other mistake in a list, apart from a veto that names no picture, stops it before it changes anything, and is the one that's reported if there are both kinds. An odd answer, such as "maybe", isn't a mistake but a no.
 - A fill gives one reason for stopping. After its withdrawals, a bad cell comes first, then a veto that names no picture, then the wrong audience, then the rest. So a file that a row leads to isn't named until those are mended, though the fill does say not to share the album.

@@ -12,7 +12,7 @@ Build it with `stet build`, which writes the program to tmp/main. The examples c
 It exits with 0 if it finished, even with a shortfall, with 1 if it couldn't, and with 2 for a wrong command line. **Share the album only after `fill` says that it's finished.**
 
 ## The season's folder
-It holds the pictures, in subfolders if you like, and two lists, saved from a spreadsheet as "CSV UTF-8".
+It holds the pictures, in subfolders if you like, and two or three lists, saved from a spreadsheet as "CSV UTF-8".
 
 **pictures.csv** has a row for each picture. The last three columns are optional.
 
@@ -36,11 +36,37 @@ cubs/003.jpg,Cubs,nobody,2,,,
 child,permission,guest
 Ann,yes,
 Bo,yes,
-Cy,no,
+Cy,team only,
+Di,no,
 Little Sis,yes,yes
 ```
 
-Only `yes`, `y` or `true` gives permission. Anything else, a blank or a missing row means no. Names are matched as they read, whatever their case, their invisible marks or their kind of space, apostrophe or hyphen. So give two children with the same name different spellings, such as Sam B and Sam T.
+`yes`, `y` or `true` gives permission for every album, so **a yes includes the public.** `team` or `team only` is a yes for a team album and a no for a public one. Anything else, a blank or a missing row means no, and of several answers the strictest counts. Names are matched as they read, whatever their case, their invisible marks or their kind of space, apostrophe or hyphen. So give two children with the same name different spellings, such as Sam B and Sam T.
+
+**vetoes.csv** is optional, and has the pictures that a family wants left out. `file` is a picture's path or its copy's name, in any case. `allow` is optional too. If it says `team` or `team only`, the veto is just for public albums, and with anything else it's for every album.
+
+```csv
+file,allow
+owls/001.jpg,
+cubs-002.jpg,team
+```
+
+A veto covers that picture and every other shot of its burst. They all lack permission, even if they're pinned, and their children keep their shares. To free a shot from its neighbor's veto, give it a `burst` label of its own. Keep a vetoed picture's row in pictures.csv, since a veto that names no listed picture stops `fill`.
+
+## A team album and a public one
+Give each its own folder.
+
+    fair-album fill season team --size 60 --audience team
+    fair-album fill season public --size 40
+
+With the lists above, Cy's picture and cubs/002.jpg can only be in the team's. Neither has owls/001.jpg, or owls/002.jpg from the same burst.
+
+A new album is public unless you say `--audience team`, and so is any that was filled before there were audiences. An album remembers its audience and never changes it, even with `--fresh`. If you give the other one, `fill` makes the album's own withdrawals and then stops. A team album's summary begins with "For the team only."
+
+**After a change to a list, each album needs its own fill.** Filling one takes nothing out of the other.
+
+    fair-album fill season team
+    fair-album fill season public
 
 ## How it chooses
 Pins go in first. Each player's *fair share* is the album's size divided by the number of players with permission, rounded down, and at least 1. The other picks aim, in this order, to:
@@ -52,20 +78,22 @@ Pins go in first. Each player's *fair share* is the album's size divided by the 
 
 It swaps pictures until no single swap helps, so the album is a good one, and not always the best possible. If a player is still short, it then tries every other choice of pictures for one that gives them more, and takes nothing from anyone's share. That search has a limit, and a player's note says if it was reached. A revision starts from the earlier picks, and replaces one only for permission, size, fairness, bursts or games, and never just for a better rating.
 
-The report lists what's removed, updated and added, each child's count and shortfall, the picks from each game, and what was left out. Its last note names what's hidden in the album, such as a photo editor's backups, which you have to check yourself. A child's *usable* pictures are those that have everyone's permission and whose files were found and aren't empty.
+The report lists what's removed, updated and added, each child's count and shortfall, the picks from each game, and what was left out. Its last note names what's hidden in the album, such as a photo editor's backups, which you have to check yourself. A child's *usable* pictures are those that have everyone's permission for this album and no veto, and whose files were found and aren't empty.
 
 ## The album's folder
-It holds the copies, named like owls-001.jpg, and a hidden record of them, .fair-album. A file is `fill`'s own only if the record has its name and a fingerprint of its bytes. So a copy that you edit becomes your file, which you'll have to move out, and one that you delete is made again. To change a picture, edit its original, and to drop it, delete its row.
+It holds the copies, named like owls-001.jpg, and a hidden record of them, .fair-album. A file is `fill`'s own only if the record has its name and a fingerprint of its bytes. So a copy that you edit becomes your file, which you'll have to move out, and one that you delete is made again. To change a picture, edit its original, and to drop it, veto it. Deleting its row drops it too, but another shot of its burst may take its place.
 
 If an edited copy's picture loses its permission or its row, `fill` moves it to the folder set-aside in the season's folder. It replaces nothing there, so a second b.jpg becomes b-2.jpg. If a file without permission can't be taken out, `fill` names it and stops, and tries again the next time.
 
-`fill` takes out pictures that have lost permission before it does anything else to the album, so they go even if it then has to stop, and it says which it took out. It stops if a rating, pinned, taken or guest cell is wrong, if the folder has a file that it didn't put there, one that a row names as an original or a copy that it can't read, or if the original of a pin or of a picture in the album is missing or empty. It also stops if two rows' files have the same bytes, and the album would have both, or would have one while the other names a child without permission. Any other mistake in a list stops it before it changes anything. If it's interrupted, run it again.
+`fill` takes out pictures that have lost permission before it does anything else to the album, so they go even if it then has to stop, and it says which it took out. It stops if a rating, pinned, taken or guest cell is wrong, if a veto names no listed picture, if you give the wrong audience, if the folder has a file that it didn't put there, one that a row names as an original or a copy that it can't read, or if the original of a pin or of a picture in the album is missing or empty. It also stops if two rows' files have the same bytes, and the album would have both, or would have one while the other names a child without permission or is vetoed. Any other mistake in a list stops it before it changes anything. If it's interrupted, run it again.
 
 ## What's proved, and what's only tested
-The proofs start from the two lists as they were read, and end at the calls that read, save and remove files. None says that a run ends.
+The proofs start from the lists as they were read, and end at the calls that read, save and remove files. None says that a run ends.
 
 **Proved of the choice:**
-- A picture is chosen only if its children are listed, and each of them has an answer and no answer but yes.
+- A picture is chosen only if its children are listed, and each of them has an answer and no answer but yes, or team only if the album is the team's.
+- No chosen picture is in the burst of one that a veto names, unless the album is the team's and each such veto allows that. Finding the bursts is only tested.
+- Each veto is matched to a listed picture with that path or copy's name, if there is one.
 - Every pinned picture with permission is chosen. Choosing fails only if the file of one is missing.
 - The album has the size that was asked for, unless there are too few usable pictures or too many pins. No row is used twice, and no two pictures have the same name in the album.
 - Every player gets their share, or all their usable pictures, if the album has a place for each pin and for each picture that a player needs besides. Without pins, a place for each player is enough.
@@ -78,18 +106,21 @@ The proofs start from the two lists as they were read, and end at the calls that
 - A file is set aside by a rename or a copy that replaces nothing, and is removed only after that copy has succeeded.
 - A picture is saved only under its own name, with the bytes that were read from its original, never with none, and by a call that replaces nothing. The record has its fingerprint first. All else that's saved is the record.
 - In a successful `fill`, each chosen picture was saved, or else its copy matched the original's fingerprint and wasn't removed. Every other copy was removed. Each copy that it saved again is on its list of updates.
+- Withdrawals and picks are for the audience in the album's record. Without a record, they're for the team only if that was asked for. Each record that's saved has that same audience.
+- An album isn't written if another audience was asked for, or if a veto was matched to no picture.
 - A preview only reads and takes a lock.
 
 **Only tested:**
 - That a file without permission is stuck only if it can't be read, removed or moved, that the next fill tries it again, and what a fill that stops says about each.
 - The names in set-aside, that it isn't the album, and that a preview lists the same changes as a fill.
-- Which mistakes in a list hold up a withdrawal.
-- Reading the lists, matching names, making a copy's name, telling which files are hidden, finding missing or empty files and bursts, and printing the report.
+- Which mistakes in a list hold up a withdrawal, that a vetoed burst is still found after a typo, and which reason for stopping comes first.
+- That a preview uses the same audience as a fill, and that a vetoes.csv that can't be read isn't taken for an absent one.
+- Reading the lists, including which cells say team, matching names, making a copy's name, telling which files are hidden, finding missing or empty files and bursts, and printing the report.
 - That no other choice of pictures has room for a player who is short. That's compared with every possible album, on generated seasons of 14 pictures, from the lists' text to the printed report. It may be false if the report says that there were too many choices to try.
-- Finding which of the album's files a row leads to, and that a picture with two file names doesn't go in twice or against either row's permission.
+- Finding which of the album's files a row leads to, and that a picture with two file names doesn't go in twice or against either row's permission or veto.
 - The spread across games and bursts, and that a revision with nothing new changes nothing.
 - That different bytes have different fingerprints. They're 64-bit xxHash, which guards against accidents and not forgery.
-- Reading the record back, dropping withdrawn pictures from it, and reading an older one that has no fingerprints.
+- Reading the record back, dropping withdrawn pictures from it, and reading an older one that has no fingerprints or no audience.
 - What the file calls do, and so that the files on the disk match the report, and that no edit is lost. That's tested through generated revisions, kills, power cuts, a failing disk and two runs at once, and on a real folder of 2,000 pictures.
 
 **Checked at run time:** the program reads only the season's and the album's folders, and writes only in the album's and in set-aside. An original is checked against the record as it's copied, and `fill` stops if it has changed.
