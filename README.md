@@ -92,7 +92,7 @@ The proofs start from the lists as they were read, and end at the calls that rea
 
 **Proved of the choice:**
 - A picture is chosen only if its children are listed, and each of them has an answer and no answer but yes, or team only if the album is the team's.
-- No chosen picture is in the burst of one that a veto names, unless the album is the team's and each such veto allows that. Finding the bursts is only tested.
+- No chosen picture is in the burst of one that a veto was matched to, unless the album is the team's and each such veto allows that. Finding the bursts is only tested.
 - Each veto is matched to a listed picture with that path or copy's name, if there is one.
 - Every pinned picture with permission is chosen. Choosing fails only if the file of one is missing.
 - The album has the size that was asked for, unless there are too few usable pictures or too many pins. No row is used twice, and no two pictures have the same name in the album.
