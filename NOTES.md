@@ -1,7 +1,7 @@
 # Notes
 
 ## Open questions
-None.
+- **Should a pin that's rated below the minimum stay in?** It does. The request for `--min-rating` says that such a picture isn't usable, and doesn't mention pins. But SPEC.md and rule 2 say that a pin stays unless permission forbids it, a low rating isn't a family's no, and a pin is the volunteer's pick and not the command's. So it counts as usable, and isn't among the pictures that the report says were left out. To drop it, unpin it.
 
 ## Rules that must always hold
 1. My child is in no picture of the album unless I said yes for its audience. If I didn't answer, that's a no, and if I change my mind, the next fill takes the pictures out, edited or not, or says that it couldn't.
@@ -12,6 +12,8 @@ None.
 6. My originals are never changed, and no bytes of mine are lost, even if a fill is cut off. A file that the command didn't put in the album stays there, except that an edited copy without permission moves to set-aside. Nothing else in the season's folder is written to, apart from an album that's inside it. A preview changes nothing at all.
 7. A child or picture that's for the team only is never in a finished public album, whichever options I give or forget.
 8. No finished album has a picture that a veto for that album covers.
+9. The command never picks a picture for me that's rated below the album's minimum, even if that leaves a player or the album short. Such a picture isn't one to use under rules 4 and 5. A pin is my own pick.
+10. With a minimum of 0, every album and report is as if there were no minimum.
 
 Two limits apply to them:
 - The search for room for a player who is short has a limit. If it's reached, rule 4 may not hold, and the report says that there were too many choices to try.
@@ -21,6 +23,9 @@ Two limits apply to them:
 - If there are more pins than the album has room for, they all stay, the album is larger than was asked, and the report says so.
 - Of a child's several answers the strictest counts, whatever their order. Team is stricter than yes, and a no, a blank or an odd answer is stricter than team. Among those last three, the child's note is for the earliest row.
 - An album's audience is fixed once a fill has saved its record, even if that fill is cut off or the album is later emptied. A record that gives no audience is public. The record says nothing about children, answers or vetoes.
+- An album's minimum changes when a fill saves its new picks in the record, as its size does. That's after the removals and before the copying, so a fill that's cut off or fails while copying has the new one. A record that gives no minimum has 0, and a minimum of 0 isn't written.
+- A picture that's rated below the minimum still has permission. So its edited copy stops a fill and isn't set aside, and so does its copy if the original is missing or empty. Its rating says nothing about the rest of its burst, or about the same bytes under another name.
+- A picture that's rated below the minimum, and whose file is missing, gets the note on missing files and isn't counted in the one on ratings.
 - A picture that a veto covers lacks permission, wherever these notes use those words. Its children keep their shares. Of several vetoes the strictest counts, and none grants permission.
 - A veto's file is a whole path, which may begin with `./`, or a whole copy's name. It's matched as file names are, ignoring case, and not as children's names are.
 - A veto that names no listed picture stops a fill after its withdrawals, even if it's only for the other audience. So does a blank file in a row that has any other cell. A wholly blank row is skipped.
