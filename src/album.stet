@@ -3,7 +3,7 @@ part proofs/album
 
 import ./balance { Candidate }
 import ./permissions { Child, Reply }
-import ./pictures { Picture, have_own_names, is_in }
+import ./pictures { Picture, Stars, have_own_names, is_in }
 import ./problem { Problem }
 import ./search
 import ./season { Season, is_permitted }
@@ -15,12 +15,17 @@ pub type AlbumSize = Int where it >= 1
 pub type Album {
   pub readonly season: Season,
   pub readonly size: AlbumSize,  // as asked for. There may be too few pictures, or too many pins.
+  pub readonly min_rating: Stars,
   pub readonly usable: List<Picture>,
+  pub readonly rated_too_low: List<Picture>,  // would be usable but for the minimum
   pub readonly pictures: List<Picture>,
   pub readonly gave_up: Bool,  // a player is short, and not every way to make room was tried
 }
   // A picture appears only if every child in it has permission.
   claim every picture in @pictures { is_permitted(@season, picture) }
+
+  // Only a pin may be rated below the minimum.
+  claim every picture in @pictures { picture.stars >= @min_rating or picture.is_pinned }
 
   // Each is a listed picture, and will be a file of its own.
   claim every picture in @pictures { @season.pictures.has(picture) }
@@ -50,12 +55,20 @@ spec fn Album.leaves_anyone_short(self) -> Bool {
 
 // `missing` has the files that are listed but are missing or empty. `earlier` has the names of the
 // copies in the album that is being revised.
-pub fn plan(season: Season, missing: Set<Text>, size: AlbumSize, earlier: [Text] = []) -> Album {
+pub fn plan(
+  season: Season,
+  missing: Set<Text>,
+  size: AlbumSize,
+  earlier: [Text] = [],
+  min_rating: Stars = 0,
+) -> Album {
   claim fails == any picture in season.pictures {
     picture.is_pinned and is_permitted(season, picture) and missing.has(picture.file)
   }
 
-  claim if succeeds { result.season == season and result.size == size }
+  claim if succeeds {
+    result.season == season and result.size == size and result.min_rating == min_rating
+  }
 
   // Pinned pictures stay unless permission forbids them.
   claim if succeeds {
@@ -72,12 +85,22 @@ pub fn plan(season: Season, missing: Set<Text>, size: AlbumSize, earlier: [Text]
     }
   }
 
-  // The album has the size that was asked for, unless there are too few pictures or too many pins.
+  // A picture with permission and a file is usable, unless it's below the minimum and not pinned.
   claim if succeeds {
     result.usable
-      == season.pictures.filter(each => is_permitted(season, each) and not missing.has(each.file))
+      == season.pictures
+        .filter(each => is_permitted(season, each) and not missing.has(each.file))
+        .filter(each => each.stars >= min_rating or each.is_pinned)
   }
 
+  claim if succeeds {
+    result.rated_too_low
+      == season.pictures
+        .filter(each => is_permitted(season, each) and not missing.has(each.file))
+        .filter(each => each.stars < min_rating and not each.is_pinned)
+  }
+
+  // The album has the size that was asked for, unless there are too few pictures or too many pins.
   claim if succeeds {
     result.pictures.size
       == max(min(size, result.usable.size), result.usable.count(each => each.is_pinned))
@@ -108,7 +131,9 @@ pub fn plan(season: Season, missing: Set<Text>, size: AlbumSize, earlier: [Text]
     }
   }
 
-  usable = season.pictures.filter(each => season.may_share(each) and not missing.has(each.file))
+  available = season.pictures.filter(each => season.may_share(each) and not missing.has(each.file))
+  usable = available.filter(each => not is_rated_too_low(each, min_rating))
+  rated_too_low = available.filter(each => is_rated_too_low(each, min_rating))
 
   // Without this step, the proof about names only just passes.
   prove have_own_names(usable) by {
@@ -116,6 +141,7 @@ pub fn plan(season: Season, missing: Set<Text>, size: AlbumSize, earlier: [Text]
       season.pictures,
       each => season.may_share(each) and not missing.has(each.file),
     )
+    filter_keeps_own_names(available, each => not is_rated_too_low(each, min_rating))
   }
 
   players = permissions.players(season.replies, season.audience)
@@ -124,7 +150,20 @@ pub fn plan(season: Season, missing: Set<Text>, size: AlbumSize, earlier: [Text]
   chosen = keep_picked(usable, choice.picks)
   proof shares.shares_fit_without_pins(usable, players, size)
   proof search_is_fair(usable, players, candidates, choice.picks, chosen, size)
-  Album { season, size, pictures: chosen, usable, gave_up: choice.gave_up }
+  Album {
+    season,
+    size,
+    min_rating,
+    pictures: chosen,
+    usable,
+    rated_too_low,
+    gave_up: choice.gave_up,
+  }
+}
+
+// A pin is the volunteer's own pick, which only permission can overrule.
+fn is_rated_too_low(picture: Picture, min_rating: Stars) -> Bool {
+  picture.stars < min_rating and not picture.is_pinned
 }
 
 spec fn stand_for(candidates: [Candidate], usable: [Picture], players: [Child]) -> Bool {

@@ -2,8 +2,10 @@ fn season_of(pictures: Str, answers: Str = "Ann,yes\nBo,yes\nCy,no\nDi,") -> Sea
   Season.parse("file,game,children,rating,pinned\n{pictures}", "child,permission\n{answers}")
 }
 
-fn files(season: Season, size: AlbumSize, missing: [Text] = []) -> Text {
-  plan(season, Set.of(missing), size).pictures.map(picture => picture.file).join(" ")
+fn files(season: Season, size: AlbumSize, missing: [Text] = [], min_rating: Stars = 0) -> Text {
+  plan(season, Set.of(missing), size, [], min_rating).pictures
+    .map(picture => picture.file)
+    .join(" ")
 }
 
 test "one child without permission keeps a picture out, pinned or not" {
@@ -36,4 +38,20 @@ test "a missing file is passed over, unless it's a pin that may be shared" {
 test "an album with fewer places than players shows them all, if any choice does" {
   pictures = "a,,Ann;Bo,5,\nb,,Ann;Cy,1,\nc,,Bo;Di,1,\nd,,Cy,5,"
   expect files(season_of(pictures, "Ann,yes\nBo,yes\nCy,yes\nDi,yes"), 2) == "b c"
+}
+
+test "a picture below the minimum fills neither a share nor the album, and a blank is 0" {
+  season = season_of("a,,Ann,3,\nb,,Bo,2,\nc,,nobody,1,\nd,,Ann,,")
+  expect files(season, 4, min_rating: 0) == "a b c d"
+  expect files(season, 4, min_rating: 1) == "a b c"
+  expect files(season, 4, min_rating: 3) == "a"
+  expect files(season, 4, min_rating: 5) == ""
+}
+
+test "a pin stays below the minimum, but still needs permission and a file" {
+  season = season_of("a,,Ann,5,\nb,,Bo,,yes\nc,,Cy,1,yes\nd,,Bo,2,")
+  expect files(season, 4, min_rating: 3) == "a b"
+  expect files(season, 4, missing: ["b"], min_rating: 3) fails Problem {
+    message: "b is pinned, but its file is missing or empty",
+  }
 }

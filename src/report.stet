@@ -26,6 +26,11 @@ pub fn changes(album: Album, copies: [Text], withdrawals: [Withdrawal], updates:
     if not names.has(name) { reasons[name] = "to make room" }
   }
 
+  for picture in album.rated_too_low {
+    name = picture.copy_name()
+    if reasons.has(name) { reasons[name] = "rated below {album.min_rating}" }
+  }
+
   for each in withdrawals {
     keeping = if each.fate is :kept_as(path) { "; edited, so kept as {path}" } else { "" }
     reasons[each.name] = "no longer permitted or listed{keeping}"
@@ -116,6 +121,7 @@ fn remark(row: Standing, gave_up: Bool) -> Text {
     :yes if row.shortfall == 0 => ""
     :yes if row.in_album < row.usable and gave_up => "no room found, with too many choices to try"
     :yes if row.in_album < row.usable => "needs a larger album or fewer pins"
+    :yes if row.rated_too_low > 0 => "needs a lower --min-rating"
     :yes if row.usable < row.listed => "their other pictures can't be used"
     :yes => "needs more pictures"
   }
@@ -136,9 +142,10 @@ fn games_table(album: Album) -> Text {
 
 fn notes(album: Album, hidden: [Text]) -> Text {
   var texts = List<Text>()
-  usable_files = Set.of(album.usable.map(picture => picture.file))
+  var available = Set.of(album.usable.map(picture => picture.file))
+  available.extend(album.rated_too_low.map(picture => picture.file))
   for picture in album.season.pictures {
-    if usable_files.has(picture.file) { continue }
+    if available.has(picture.file) { continue }
     if album.season.may_share(picture) {
       texts.push("Left out {picture.file}, whose file is missing or empty.")
     } else if picture.is_pinned {
@@ -156,6 +163,12 @@ fn notes(album: Album, hidden: [Text]) -> Text {
   )
   if vetoed > 0 {
     texts.push("Left out {count_pictures(vetoed)} because of vetoes.")
+  }
+
+  if not album.rated_too_low.is_empty() {
+    texts.push(
+      "Left out {count_pictures(album.rated_too_low.size)} rated below {album.min_rating}."
+    )
   }
 
   repeats = album.pictures.size - Set.of(album.pictures.map(picture => picture.burst)).size

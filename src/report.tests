@@ -134,3 +134,64 @@ test "the note on vetoes counts what would otherwise have permission, missing or
     "Used 1 picture from the same burst as another.",
   ]
 }
+
+test "the note on ratings counts just what would be usable but for the minimum" {
+  pictures = """
+    file,game,children,rating,pinned,burst
+    low,,Ann,2,,
+    blank,,nobody,,,
+    pinned,,Ann,1,yes,x
+    good,,Ann,3,,x
+    gone,,Ann,1,,
+    refused,,Ann;Cy,1,,
+    vetoed,,Ann,1,,
+    unlisted,,,1,,
+    """
+  season = Season.parse(pictures, "child,permission\nAnn,y", "file\nvetoed".bytes)
+  expect notes(albums.plan(season, Set.of(["gone"]), 8, min_rating: 3), []).lines() == [
+    "Left out gone, whose file is missing or empty.",
+    "Left out 1 picture with a blank list of children.",
+    "Left out 1 picture because of vetoes.",
+    "Left out 2 pictures rated below 3.",
+    "Used 1 picture from the same burst as another.",
+  ]
+}
+
+test "a lower minimum is called for once a short player's usable pictures are all in" {
+  pictures = """
+    file,game,children,rating,pinned
+    a,,Ann,1,yes
+    b,,Ann;Bo;Cy;Sis,2,
+    c,,Bo,3,
+    d,,Cy;Flo,5,
+    e,,Di;Flo,1,
+    gone,,Ed,1,
+    """
+  answers = "child,permission,guest\nAnn,y,\nBo,y,\nCy,y,\nDi,y,\nEd,y,\nFlo,n,\nSis,y,y"
+  planned = albums.plan(Season.parse(pictures, answers), Set.of(["gone"]), 1, min_rating: 3)
+  expect children_table(planned, standings.of_album(planned)).lines() == [
+    "Child  In album  Short by  Usable  Listed  Note",
+    "Ann           1         0       1       2",
+    "Bo            0         1       1       2  needs a larger album or fewer pins",
+    "Cy            0         1       0       2  needs a lower --min-rating",
+    "Di            0         1       0       1  their other pictures can't be used",
+    "Ed            0         1       0       1  their other pictures can't be used",
+    "Flo           0         -       0       2  family said no",
+    "Sis           0         -       0       1  guest",
+  ]
+}
+
+test "a copy goes for its rating only if it has permission, and is below the minimum" {
+  season = Season.parse(
+    "file,game,children,rating\na,,Ann,5\nb,,Ann,3\nowls/c,,Ann,2\nd,,Cy,2\ne,,Ann,2",
+    "child,permission\nAnn,y",
+  )
+  planned = albums.plan(season, Set(), 1, min_rating: 3)
+  withdrawn = Withdrawal { name: "d", fate: :removed }
+  expect changes(planned, ["a", "b", "owls-c", "d"], [withdrawn], []).lines()[..4] == [
+    "remove  b       to make room",
+    "remove  d       no longer permitted or listed",
+    "remove  owls-c  rated below 3",
+    "",
+  ]
+}

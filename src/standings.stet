@@ -11,6 +11,7 @@ pub data Standing {
   is_player: Bool,
   in_album: Size,
   usable: Size,
+  rated_too_low: Size,
   listed: Size,
   shortfall: Int,
 }
@@ -55,6 +56,7 @@ pub fn of_album(album: Album) -> List<Standing> {
       is_player,
       in_album,
       usable: count_showing(child, album.usable),
+      rated_too_low: count_showing(child, album.rated_too_low),
       listed: count_showing(child, album.season.pictures),
       shortfall: if is_player { max(share - in_album, 0) } else { 0 },
     }
