@@ -6,7 +6,7 @@ import unicode
 import xxh
 import ./album { Album, AlbumSize }
 import ./audience { Audience }
-import ./pictures { Picture }
+import ./pictures { Picture, Stars }
 import ./problem { Problem }
 import ./season { Season, is_permitted }
 import ./season_folder
@@ -26,6 +26,7 @@ pub data Record {
   names: List<Text>,
   fingerprints: Map<Text, u64> = Map(),
   audience: Audience = :public,  // Earlier versions wrote none, and made only public albums.
+  min_rating: Stars? = none,  // none for 0, so that such a record is as earlier versions wrote it
 }
 
 pub Record is Json { is_saved = true }
@@ -506,6 +507,7 @@ fn record_of(album: Album, originals: Path) -> Record {
   }
 
   var record = Record { size: album.size, names: [], audience: album.season.audience }
+  if album.min_rating > 0 { record.min_rating = album.min_rating }
   for picture in album.pictures {
     name = picture.copy_name()
     record.names.push(name)

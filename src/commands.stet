@@ -3,6 +3,7 @@ import io
 import ./album { Album, AlbumSize }
 import ./album_folder { Contents, Record }
 import ./audience { Audience }
+import ./pictures { Stars }
 import ./problem { Problem }
 import ./report { name_some }
 import ./season { Season }
@@ -17,6 +18,7 @@ pub data Request {
   size: AlbumSize?,
   is_fresh: Bool,
   audience: Audience?,
+  min_rating: Stars?,
 }
 
 // An album never changes its audience, so the one that's asked for only applies to a new album.
@@ -210,10 +212,11 @@ fn plan(request: Request, season: Season, contents: Contents, withdrawals: [With
   size = request.size
     else contents.record?.size
     else fail Problem { message: "a new album needs a --size" }
+  min_rating = request.min_rating else contents.record?.min_rating else 0
   planned = if contents.record is some(record) and not request.is_fresh {
-    album.plan(season, missing, size, earlier: record.names)
+    album.plan(season, missing, size, earlier: record.names, min_rating: min_rating)
   } else {
-    album.plan(season, missing, size)
+    album.plan(season, missing, size, min_rating: min_rating)
   }
 
   pairs =

@@ -5,6 +5,7 @@ import ./album { AlbumSize }
 import ./album_folder
 import ./audience { Audience }
 import ./commands { Request }
+import ./pictures { Stars }
 import ./problem { Problem }
 import ./withdrawal { Withdrawal }
 
@@ -31,6 +32,9 @@ data Options {
   fresh: Bool,       // choose again from scratch, with no preference for the earlier picks
   // who it's shared with. A new album is public unless you say, and a revision keeps its audience
   audience: Audience?,
+  // pick nothing with fewer stars. It's 0 for a new album unless you say, and a revision keeps its
+  // own
+  min_rating: Stars?,
 }
 
 Command is cli.Cli
@@ -52,6 +56,7 @@ fn request(season: cli.File, album: cli.File, options: Options) -> Request {
     size: options.size,
     is_fresh: options.fresh,
     audience: options.audience,
+    min_rating: options.min_rating,
   }
 }
 

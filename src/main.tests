@@ -119,6 +119,7 @@ test "a wrong command line exits with 2, and a wrong list with 1" with scenarios
       "preview season album --size 3 --audience family",
       "fill season album --size 3 --audience Team",
       "fill season album --size 3 --audience",
+      "fill season album --size 3 --min-rating",
     ] {
       expect run_command(arguments).exit_code == 2
     }
@@ -1756,5 +1757,204 @@ test "a typo doesn't hold up the withdrawal of a vetoed burst" with scenarios {
     expect_fill_to_stop("{file}, line 5: {typo.message}", "season album", took_out: [
       "a.jpg", "b.jpg",
     ])
+  })
+}
+
+const rated_list = """
+  file,game,children,rating
+  a.jpg,Owls,Ann,5
+  b.jpg,Owls,Bo,3
+  c.jpg,Cubs,Cy,2
+  d.jpg,Cubs,Ann,4
+  e.jpg,Cubs,Bo,
+  """
+
+// The album has a.jpg, b.jpg and c.jpg, and no minimum.
+fn with_rated_album(scene: fn()) {
+  with_short_season(() => {
+    write_file("season/e.jpg", "EEEEE")
+    write_file("season/pictures.csv", rated_list)
+    expect fill() == """
+      add  a.jpg  5/5  Ann
+      add  b.jpg  3/5  Bo
+      add  c.jpg  2/5  Cy
+
+      Album: 3 pictures, from 5 usable of 5 listed.
+      Fair share: 1 picture each. Nobody is short.
+
+      Child  In album  Short by  Usable  Listed  Note
+      Ann           1         0       2       2
+      Bo            1         0       2       2
+      Cy            1         0       1       1
+
+      Game  In album
+      Owls         2
+      Cubs         1
+
+      The album is finished.
+
+      """
+    scene()
+  })
+}
+
+const summary_from_3_stars = """
+  Album: 3 pictures, from 3 usable of 5 listed.
+  Fair share: 1 picture each. 1 player is short.
+
+  Child  In album  Short by  Usable  Listed  Note
+  Ann           2         0       2       2
+  Bo            1         0       1       2
+  Cy            0         1       0       1  needs a lower --min-rating
+
+  Game  In album
+  Owls         2
+  Cubs         1
+
+  Left out 2 pictures rated below 3.
+
+  """
+
+test "a minimum takes out a poor picture, and is remembered until I give another" with scenarios {
+  with_rated_album(() => {
+    changes = "remove  c.jpg  rated below 3\nadd     d.jpg  4/5  Ann\n"
+    expect fill("--min-rating 3") == "{changes}\n{summary_from_3_stars}\nThe album is finished.\n"
+    expect in_album() == "a.jpg b.jpg d.jpg"
+
+    write_file("season/pictures.csv", rated_list.replace("Bo,3", "Bo,2"))
+    expect run_command("preview season album --fresh") == CommandResult {
+      stdout: """
+        remove  b.jpg  rated below 3
+
+        Album: 2 pictures, from 2 usable of 5 listed.
+        That's 1 short of the 3 asked for.
+        Fair share: 1 picture each. 2 players are short.
+
+        Child  In album  Short by  Usable  Listed  Note
+        Ann           2         0       2       2
+        Bo            0         1       0       2  needs a lower --min-rating
+        Cy            0         1       0       1  needs a lower --min-rating
+
+        Game  In album
+        Owls         1
+        Cubs         1
+
+        Left out 3 pictures rated below 3.
+
+        This is a preview, so nothing has changed.
+
+        """,
+    }
+
+    write_file("season/pictures.csv", rated_list + "4.5")
+    expect_fill_to_stop(rating_message.replace("line 5", "line 6"), "season album --min-rating 5")
+    write_file("season/pictures.csv", rated_list)
+    expect fill("")
+      == "No pictures to add or remove.\n\n{summary_from_3_stars}\nThe album is finished.\n"
+
+    expect fill("--min-rating 0 --size 5") == """
+      add  c.jpg  2/5  Cy
+      add  e.jpg  0/5  Bo
+
+      Album: 5 pictures, from 5 usable of 5 listed.
+      Fair share: 1 picture each. Nobody is short.
+
+      Child  In album  Short by  Usable  Listed  Note
+      Ann           2         0       2       2
+      Bo            2         0       2       2
+      Cy            1         0       1       1
+
+      Game  In album
+      Owls         2
+      Cubs         3
+
+      The album is finished.
+
+      """
+    expect fill("").starts_with("No pictures to add or remove.\n\nAlbum: 5 pictures")
+  })
+}
+
+test "a poor picture that also lacks permission goes for that reason" with scenarios {
+  with_rated_album(() => {
+    _ = fill("--size 5")
+    write_file("season/f.jpg", "FFFFFF")
+    write_file(
+      "season/pictures.csv",
+      """
+        file,game,children,rating,burst
+        a.jpg,Owls,Ann,5,swing
+        b.jpg,Owls,Bo,3,
+        c.jpg,Cubs,Cy,2,
+        d.jpg,Cubs,Ann,4,
+        e.jpg,Cubs,Di,1,
+        f.jpg,Owls,Ann,4,swing
+        """,
+    )
+    set_answers("Ann,yes\nBo,yes\nCy,yes\nDi,no")
+    set_vetoes("file\nc.jpg\n")
+    expect fill("--min-rating 4") == """
+      remove  b.jpg  rated below 4
+      remove  c.jpg  no longer permitted or listed
+      remove  e.jpg  no longer permitted or listed
+      add     f.jpg  4/5  Ann
+
+      Album: 3 pictures, from 3 usable of 6 listed.
+      That's 2 short of the 5 asked for.
+      Fair share: 1 picture each. 2 players are short.
+
+      Child  In album  Short by  Usable  Listed  Note
+      Ann           3         0       3       3
+      Bo            0         1       0       1  needs a lower --min-rating
+      Cy            0         1       0       1  their other pictures can't be used
+      Di            0         -       0       1  family said no
+
+      Game  In album
+      Owls         2
+      Cubs         1
+
+      Left out 1 picture because of vetoes.
+      Left out 1 picture rated below 4.
+      Used 1 picture from the same burst as another.
+
+      The album is finished.
+
+      """
+  })
+}
+
+test "a minimum is a whole number from 0 to 5" with scenarios {
+  with_short_season(() => {
+    command = each("preview", "fill")
+    minimum = each("6", "-1", "2.5", "3.0", "three", "99999999999999999999")
+    outcome = run_command("{command} season album --size 3 --min-rating {minimum}")
+    expect outcome.exit_code == 2
+      and outcome.stdout == ""
+      and outcome.stderr.contains("--min-rating")
+  })
+}
+
+test "an earlier version's album has no minimum, and 0 leaves no trace" with scenarios {
+  with_filled_album(() => {
+    write_file("season/pictures.csv", short_list.replace("Cy,3", "Cy,"))
+    expect run_command("preview season album --min-rating 1").stdout
+      .starts_with("remove  c.jpg  rated below 1\n")
+    report = fill("")
+    expect report.starts_with("No pictures to add or remove.")
+    before = files_on_disk()
+    expect fill("--min-rating 0") == report and files_on_disk() == before
+    expect read_file("album/.fair-album")?.ends_with(`},"audience":"public"}`) == true
+  })
+}
+
+test "a poor pin stays until it's unpinned" with scenarios {
+  with_filled_album(() => {
+    list = "file,game,children,rating,pinned\na.jpg,,Ann,5,\nb.jpg,,Bo,4,\nc.jpg,,Cy,1,"
+    write_file("season/pictures.csv", list + "yes")
+    report = fill("--min-rating 3 {each("", "--fresh")}")
+    expect in_album() == "a.jpg b.jpg c.jpg" and not report.contains("rated below")
+    write_file("season/pictures.csv", list)
+    expect fill("").starts_with("remove  c.jpg  rated below 3\n\n")
+    expect in_album() == "a.jpg b.jpg"
   })
 }
