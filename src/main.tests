@@ -1958,3 +1958,78 @@ test "a poor pin stays until it's unpinned" with scenarios {
     expect in_album() == "a.jpg b.jpg"
   })
 }
+
+// Each of these stops a fill after its withdrawals. The last two are about c.jpg, which has 3
+// stars.
+type Obstacle =
+  | bad_rating
+  | unmatched_veto
+  | wrong_audience
+  | stranger
+  | twins
+  | edited_copy
+  | lost_original
+
+test "a fill that stops takes nothing out for its rating, and keeps its minimum" with scenarios {
+  with_short_season(() => {
+    _ = fill("--size 3 --min-rating 1")
+    set_answers("Ann,yes\nBo,no\nCy,yes")
+    var arguments = "season album --min-rating 4"
+    reason: Text = match each(Obstacle.all) {
+      :bad_rating => {
+        write_file("season/pictures.csv", short_list.replace("Ann,2", "Ann,4.5"))
+        rating_message
+      }
+      :unmatched_veto => {
+        set_vetoes("file\nx.jpg")
+        unmatched_message
+      }
+      :wrong_audience => {
+        arguments.add(" --audience team")
+        public_message
+      }
+      :stranger => {
+        write_file("album/z.jpg", "mine")
+        "{stranger_message}: z.jpg"
+      }
+      :twins => {
+        write_file("season/e.jpg", "A")
+        write_file("season/pictures.csv", "{short_list}\ne.jpg,Owls,Bo,1")
+        "a picture needs just one row, with all its children, but a.jpg is the same as e.jpg"
+      }
+      :edited_copy => {
+        write_file("album/c.jpg", "CCC, sharpened")
+        "{stranger_message}: c.jpg"
+      }
+      :lost_original => {
+        remove_file("season/c.jpg")
+        "c.jpg is in the album, but its original is missing or empty. Put it back, or delete its row"
+      }
+    }
+
+    expect_fill_to_stop(reason, arguments, took_out: ["b.jpg"])
+    expect read_file("album/c.jpg") is not none and not has_set_aside()
+    expect read_file("album/.fair-album")?.ends_with(`"min_rating":1}`) == true
+  })
+}
+
+test "wherever a fill with a new minimum is cut off, the next has it or the old one"
+    with scenarios {
+  with_short_season(() => {
+    _ = fill("--size 4 --min-rating 3")
+    outcome = simulate(() => run_command("fill season album --min-rating 4"))
+    power_loss()
+    is_raised = fill("").contains(" rated below 4.")
+    expect is_raised or outcome.exit_code != 0
+    expect in_album() == if is_raised { "a.jpg b.jpg" } else { "a.jpg b.jpg c.jpg" }
+  })
+}
+
+test "two fills with different minimums at once act as if one ran after the other" with scenarios {
+  with_filled_album(() => {
+    check_concurrent(
+      "fill season album --min-rating 4",
+      "fill season album {each("--size 4", "--min-rating 3")}",
+    )
+  })
+}
