@@ -3,6 +3,7 @@
 import random
 import ./album
 import ./audience { Audience }
+import ./pictures { Stars }
 import ./report
 import ./season { Season }
 
@@ -17,6 +18,7 @@ data Shot {
   is_missing: Bool,
   was_picked: Bool,
   is_vetoed: Bool = false,
+  is_poor: Bool = false,  // It's rated below the minimum.
 }
 
 data World {
@@ -25,6 +27,7 @@ data World {
   size: album.AlbumSize,
   audience: Audience = :public,
   team_only: List<Text> = [],
+  min_rating: Stars = 0,
 }
 
 // Drawn values are mostly small or empty, and this needs crowded seasons with tight albums.
@@ -54,7 +57,14 @@ fn World.season(self, edit rng: random.Rng) -> Season {
   for shot in @shots {
     names = shot.kids.map(kid => [kid, kid.upper_ascii(), "{kid}; {kid}"][rng.below(3)])
     children = if names.is_empty() { "nobody" } else { names.join(";") }
-    (game, stars, burst) = (rng.below(2), rng.below(6), rng.below(4))
+    game = rng.below(2)
+    stars = if shot.is_poor {
+      rng.below(@min_rating)
+    } else {
+      @min_rating + rng.below(6 - @min_rating)
+    }
+
+    burst = rng.below(4)
     (game_cell, label) = if shot.is_vetoed { ("0", "vetoed") } else { ("{game}", "{burst}") }
     pictures.add("{shot.file},{game_cell},{children},{stars},{shot.is_pinned},{label}\n")
   }
@@ -88,12 +98,16 @@ fn World.players(self) -> List<Text> {
 
 fn World.share(self) -> Int { max(@size / max(@players().size, 1), 1) }
 
-fn World.usable(self) -> List<Shot> {
+fn World.usable_at_any_rating(self) -> List<Shot> {
   @shots.filter(shot => {
     not shot.is_missing
       and not shot.is_vetoed
       and shot.kids.all(kid => @family_of(kid) is not some(:refusing | :silent))
   })
+}
+
+fn World.usable(self) -> List<Shot> {
+  @usable_at_any_rating().filter(shot => shot.is_pinned or not shot.is_poor)
 }
 
 fn World.shortfalls(self, shots: [Shot]) -> List<Int> {
@@ -115,9 +129,10 @@ fn expect_fairness(world: World, edit rng: random.Rng) {
   season = world.season(edit rng)
   missing = Set.of(world.shots.filter(shot => shot.is_missing).map(shot => shot.file))
   earlier = world.shots.filter(shot => shot.was_picked).map(shot => shot.file)
-  planned = album.plan(season, missing, world.size, earlier)
+  planned = album.plan(season, missing, world.size, earlier, world.min_rating)
   files = planned.pictures.map(picture => picture.file)
   shortfalls = world.shortfalls(world.shots.filter(shot => files.has(shot.file)))
+  expect files.all(file => world.usable().any(shot => shot.file == file))
 
   // No album leaves one player less short without leaving another more so.
   for shots in world.possible_albums() {
@@ -126,16 +141,23 @@ fn expect_fairness(world: World, edit rng: random.Rng) {
   }
 
   // The report gives each shortfall, and blames the album's size just if a picture went unused.
+  // Otherwise it blames the minimum, just if that kept one out.
   lines = report.describe(planned).lines().map(line => "{line}")
   unused = world.usable().filter(shot => not files.has(shot.file))
+  left_out = world.usable_at_any_rating().filter(shot => not files.has(shot.file))
   for at, kid in world.players() {
     row = lines.first_where(line => line.starts_with("{kid} ")) else panic("{kid} has no row")
     expect row.words().get(2) == "{shortfalls[at]}"
     expect row.ends_with("needs a larger album or fewer pins")
       == (shortfalls[at] > 0 and unused.any(shot => shot.kids.has(kid)))
+    expect row.ends_with("needs a lower --min-rating")
+      == (shortfalls[at] > 0
+        and not unused.any(shot => shot.kids.has(kid))
+        and left_out.any(shot => shot.kids.has(kid)))
   }
 
-  expect album.plan(season, missing, world.size, earlier: files).pictures == planned.pictures
+  expect album.plan(season, missing, world.size, files, world.min_rating).pictures
+    == planned.pictures
 }
 
 // A season that single swaps can't settle is rare, so these seeds run even in a quick test.
@@ -155,5 +177,17 @@ test "nor with team-only children and vetoes" (seed: u64, audience: Audience) {
   world.audience = audience
   world.team_only = kids.filter(_ => rng.below(5) == 0)
   for edit shot in world.shots { shot.is_vetoed = rng.below(5) == 0 }
+  expect_fairness(world, edit rng)
+}
+
+test "nor with a minimum rating" (seed: u64, min_rating: Stars) {
+  var rng = random.new(seed)
+  var world = World.draw(edit rng)
+  world.min_rating = min_rating
+  for edit shot in world.shots {
+    shot.is_poor = rng.below(8) < min_rating
+    shot.is_vetoed = rng.below(10) == 0
+  }
+
   expect_fairness(world, edit rng)
 }

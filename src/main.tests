@@ -549,6 +549,7 @@ data DrawnRun {
   vetoes: [DrawnVeto?; 2],
   size: SmallSize,
   audience: Audience?,
+  min_rating: Stars?,
   is_fresh: Bool,
 }
 
@@ -586,19 +587,29 @@ fn DrawnRun.allows(self, drawn: [DrawnPicture], at: Int, is_for_team: Bool) -> B
   })
 }
 
+fn stars_of(at: Int) -> Int { at % 6 }
+
 // The spec's rules, checked on what is printed and what is on the disk, with none of the code's
 // help.
-fn expect_rules_to_hold(drawn: [DrawnPicture], run: DrawnRun, is_for_team: Bool, report: Str) {
-  var album = List<DrawnPicture>(), allowed = 0, pins = 0
+fn expect_rules_to_hold(
+  drawn: [DrawnPicture],
+  run: DrawnRun,
+  is_for_team: Bool,
+  min_rating: Int,
+  report: Str,
+) {
+  var album = List<DrawnPicture>(), allowed = 0, poor = 0, pins = 0
   for at, picture in drawn {
     is_allowed = run.allows(drawn, at, is_for_team)
+    is_poor = stars_of(at) < min_rating and not picture.is_pinned
     contents = read_file("album/{at}.jpg")
     if contents is some(text) {
-      expect is_allowed and text == "picture {at}"
+      expect is_allowed and not is_poor and text == "picture {at}"
       album.push(picture)
     }
 
     if is_allowed { allowed += 1 }
+    if is_allowed and is_poor { poor += 1 }
     if is_allowed and picture.is_pinned {
       expect contents is not none
       pins += 1
@@ -610,8 +621,12 @@ fn expect_rules_to_hold(drawn: [DrawnPicture], run: DrawnRun, is_for_team: Bool,
       .filter(line => line.ends_with("vetoes."))
       .map(line => line.words().get(2)?.to_int())
     == if vetoed > 0 { [some(vetoed)] } else { [] }
+  expect report.lines()
+      .filter(line => line.ends_with(" rated below {min_rating}."))
+      .map(line => line.words().get(2)?.to_int())
+    == if poor > 0 { [some(poor)] } else { [] }
   expect report.contains("For the team only.") == is_for_team
-  expect in_album().words().count() == album.size == max(min(run.size, allowed), pins)
+  expect in_album().words().count() == album.size == max(min(run.size, allowed - poor), pins)
   for kid in Kid.all {
     row = report.lines().first_where(line => line.starts_with("{kid.text} "))
     reported = if row is some(line) { line.words().get(1) } else { "0" }
@@ -628,13 +643,14 @@ test "the rules hold through any revision" (
     var list = "file,game,children,rating,pinned,burst,taken\n"
     for at, picture in drawn {
       kids = picture.kids.map(kid => kid.text).join(";")
-      list.add("{at}.jpg,{picture.is_home_game},{kids},{at % 6},{picture.is_pinned},")
+      list.add("{at}.jpg,{picture.is_home_game},{kids},{stars_of(at)},{picture.is_pinned},")
       list.add("{picture.grouping.label},{picture.grouping.taken}\n")
       write_file("season/{at}.jpg", "picture {at}")
     }
 
     write_file("season/pictures.csv", list)
     own = first.audience else :public
+    var min_rating = 0
     for run in [first, second] {
       set_answers(run.answers().map(((kid, said)) => "{kid.text},{said.text}").join("\n"))
       rows = run.vetoes_of(drawn)
@@ -642,6 +658,11 @@ test "the rules hold through any revision" (
       set_vetoes("file,allow\n{rows.join("")}")
 
       var options = "--size {run.size}{if run.is_fresh { " --fresh" } else { "" }}"
+      if run.min_rating is some(stars) {
+        options.add(" --min-rating {stars}")
+        min_rating = stars
+      }
+
       if run.audience == own {
         options.add(" --audience {own.name}")
       } else if run.audience is some(other) {
@@ -655,7 +676,7 @@ test "the rules hold through any revision" (
         expect took_out.all(name => read_file("album/{name}") is none)
       }
 
-      expect_rules_to_hold(drawn, run, own == :team, fill(options))
+      expect_rules_to_hold(drawn, run, own == :team, min_rating, fill(options))
     }
   })
 }
