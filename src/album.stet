@@ -144,10 +144,15 @@ pub fn plan(
     filter_keeps_own_names(available, each => not is_rated_too_low(each, min_rating))
   }
 
+  prove every picture in usable { available.has(picture) }
+  prove every picture in usable { is_permitted(season, picture) }
+
   players = permissions.players(season.replies, season.audience)
   candidates = describe(usable, players, Set.of(earlier))
   choice = search.choose(candidates, players.size, min(size, usable.size))
   chosen = keep_picked(usable, choice.picks)
+  prove every picture in chosen { usable.has(picture) }
+  prove every picture in chosen { not is_rated_too_low(picture, min_rating) }
   proof shares.shares_fit_without_pins(usable, players, size)
   proof search_is_fair(usable, players, candidates, choice.picks, chosen, size)
   Album {

@@ -97,6 +97,7 @@ pub fn inspect(
   originals: Path,
 ) -> Contents {
   claim if succeeds { result.record?.audience == (old record)?.audience }
+  claim if succeeds { result.record?.min_rating == (old record)?.min_rating }
 
   // A file that a row leads to is an original, whoever made it. Only such a file is spared as one.
   claim if succeeds {
@@ -211,7 +212,7 @@ pub fn read_record(folder: io.Folder) -> Record? {
 
 // The first version's records have only names, so their copies are known by matching the originals.
 fn add_lacking_fingerprints(edit record: Record, season: Season, originals: Path) {
-  claim record.audience == old record.audience
+  claim record.audience == old record.audience and record.min_rating == old record.min_rating
 
   lacking = Set.of(record.names.filter(name => not record.fingerprints.has(name)))
   for picture in season.pictures {
@@ -348,6 +349,7 @@ pub fn forget_withdrawn(
     last Record.keeping returned saved
       and bytes == json.encode(saved).bytes
       and saved.audience == contents.record?.audience
+      and saved.min_rating == contents.record?.min_rating
   }
 
   found = contents.record else return
@@ -424,9 +426,11 @@ pub fn fill(folder: io.Folder, contents: Contents, album: Album, originals: Path
       and saved.fingerprints.get(name) == fingerprint(bytes)
   }
 
-  // The record gives the audience that the pictures were chosen for.
+  // The record gives the audience and the minimum that the pictures were chosen for.
   claim before io.Folder.save(_, _, _, _, _) {
-    last record_of returned saved and saved.audience == album.season.audience
+    last record_of returned saved
+      and saved.audience == album.season.audience
+      and (saved.min_rating else 0) == album.min_rating
   }
 
   // Each of the album's pictures is saved, unless its copy is up to date, and then that stays.
@@ -488,6 +492,7 @@ pub fn fill(folder: io.Folder, contents: Contents, album: Album, originals: Path
 
 fn record_of(album: Album, originals: Path) -> Record {
   claim if succeeds { result.audience == album.season.audience }
+  claim if succeeds { (result.min_rating else 0) == album.min_rating }
   claim if succeeds {
     result.size == album.size and result.names == album.pictures.map(picture => picture.copy_name())
   }

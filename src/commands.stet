@@ -110,6 +110,12 @@ fn revise(request: Request, folder: io.Folder, edit withdrawals: List<Withdrawal
       and (request.audience is none or request.audience == chosen.season.audience)
   }
 
+  // The minimum is the one that was asked for, or else the one in the record as it was read.
+  claim before album_folder.fill(_, _, chosen, _) {
+    last album_folder.read_record returned found
+      and chosen.min_rating == (request.min_rating else found?.min_rating else 0)
+  }
+
   // What's written is the album that was planned for this request.
   claim before album_folder.fill(_, _, chosen, _) {
     last plan(asked, _, _, _) returned made and asked == request and identical(made, chosen)
@@ -172,6 +178,11 @@ fn plan(request: Request, season: Season, contents: Contents, withdrawals: [With
 
   // The size is the one on the command line, or else the earlier album's.
   claim if succeeds { result.size == (request.size else contents.record?.size) }
+
+  // So is the minimum, which is otherwise 0.
+  claim if succeeds {
+    result.min_rating == (request.min_rating else contents.record?.min_rating else 0)
+  }
 
   if season.mistake is some(mistake) { fail mistake }
   if request.audience is some(asked) and asked != season.audience {
