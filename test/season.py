@@ -106,6 +106,18 @@ assert least < len(PLAYERS)
 names = fill(pictures, set(), least)
 assert {who for name in names for who in pictures[name].children} == set(PLAYERS)
 
+# A minimum keeps out all but the pins that are below it, until another is given.
+for minimum in [3, 5, 2, 0]:
+    allowed = {name for name, p in pictures.items() if p.stars >= minimum or p.pinned}
+    before = set(os.listdir(album)) - {".fair-album"}
+    filled = run("fill", season, album, "--size=5000", f"--min-rating={minimum}")
+    assert filled.returncode == 0, filled.stderr
+    assert filled.stdout.count(f"  rated below {minimum}\n") == len(before - allowed)
+    note = f"Left out {len(pictures) - len(allowed):,} pictures rated below {minimum}."
+    assert (note in filled.stdout) == (minimum > 0)
+    assert set(os.listdir(album)) - {".fair-album"} == allowed
+    assert run("fill", season, album, "--fresh").stdout.startswith("No pictures to add or remove.")
+
 # Two albums follow one set of lists, with up to a veto for each picture.
 rows = [f"{name},{'team only' if name == 'Max' else 'yes'}\n" for name in PLAYERS]
 (season / "permissions.csv").write_text("child,permission\n" + "".join(rows))
