@@ -68,6 +68,18 @@ A new album is public unless you say `--audience team`, and so is any that was f
     fair-album fill season team
     fair-album fill season public
 
+## Keeping the blurry pictures out
+Both commands take `--min-rating`, from 0 to 5.
+
+    fair-album fill season album --min-rating 3   # pick nothing with fewer than 3 stars
+    fair-album fill season album --min-rating 0   # turn the minimum off
+
+An album remembers its minimum, even with `--fresh`, until you give another. It's 0 for a new album unless you say, and for any that was filled before there were minimums.
+
+A picture that's rated below the minimum isn't usable, even if that leaves a player or the album short, and a blank rating is 0. A revision removes its copy as `rated below 3`. The report counts the pictures that were left out for their rating, and says who `needs a lower --min-rating`. **A pin stays whatever its rating,** so unpin a picture if the minimum should apply to it.
+
+A low rating isn't a family's no, so a `fill` that stops on a mistake takes nothing out for it, and keeps the earlier minimum.
+
 ## How it chooses
 Pins go in first. Each player's *fair share* is the album's size divided by the number of players with permission, rounded down, and at least 1. The other picks aim, in this order, to:
 
@@ -76,9 +88,9 @@ Pins go in first. Each player's *fair share* is the album's size divided by the 
 3. show players, and not just guests or scenery;
 4. keep the players' counts close and the games even, weighed against the ratings.
 
-It swaps pictures until no single swap helps, so the album is a good one, and not always the best possible. If a player is still short, it then tries every other choice of pictures for one that gives them more, and takes nothing from anyone's share. That search has a limit, and a player's note says if it was reached. A revision starts from the earlier picks, and replaces one only for permission, size, fairness, bursts or games, and never just for a better rating.
+It swaps pictures until no single swap helps, so the album is a good one, and not always the best possible. If a player is still short, it then tries every other choice of pictures for one that gives them more, and takes nothing from anyone's share. That search has a limit, and a player's note says if it was reached. A revision starts from the earlier picks, and replaces one only for permission, the minimum rating, size, fairness, bursts or games, and never just for a better rating.
 
-The report lists what's removed, updated and added, each child's count and shortfall, the picks from each game, and what was left out. Its last note names what's hidden in the album, such as a photo editor's backups, which you have to check yourself. A child's *usable* pictures are those that have everyone's permission for this album and no veto, and whose files were found and aren't empty.
+The report lists what's removed, updated and added, each child's count and shortfall, the picks from each game, and what was left out. Its last note names what's hidden in the album, such as a photo editor's backups, which you have to check yourself. A child's *usable* pictures are those that have everyone's permission for this album and no veto, that meet the minimum rating or are pinned, and whose files were found and aren't empty.
 
 ## The album's folder
 It holds the copies, named like owls-001.jpg, and a hidden record of them, .fair-album. A file is `fill`'s own only if the record has its name and a fingerprint of its bytes. So a copy that you edit becomes your file, which you'll have to move out, and one that you delete is made again. To change a picture, edit its original, and to drop it, veto it. Deleting its row drops it too, but another shot of its burst may take its place.
@@ -94,7 +106,8 @@ The proofs start from the lists as they were read, and end at the calls that rea
 - A picture is chosen only if its children are listed, and each of them has an answer and no answer but yes, or team only if the album is the team's.
 - No chosen picture is in the burst of one that a veto was matched to, unless the album is the team's and each such veto allows that. Finding the bursts is only tested.
 - Each veto is matched to a listed picture with that path or copy's name, if there is one.
-- Every pinned picture with permission is chosen. Choosing fails only if the file of one is missing.
+- No chosen picture is rated below the minimum, unless it's pinned. The minimum makes no other picture unusable, and so none if it's 0.
+- Every pinned picture with permission is chosen, whatever its rating. Choosing fails only if the file of one is missing.
 - The album has the size that was asked for, unless there are too few usable pictures or too many pins. No row is used twice, and no two pictures have the same name in the album.
 - Every player gets their share, or all their usable pictures, if the album has a place for each pin and for each picture that a player needs besides. Without pins, a place for each player is enough.
 - In a tighter album, a player lacks a share that they have pictures for only if it's full, and each picture is a pin or part of someone's share.
@@ -107,6 +120,7 @@ The proofs start from the lists as they were read, and end at the calls that rea
 - A picture is saved only under its own name, with the bytes that were read from its original, never with none, and by a call that replaces nothing. The record has its fingerprint first. All else that's saved is the record.
 - In a successful `fill`, each chosen picture was saved, or else its copy matched the original's fingerprint and wasn't removed. Every other copy was removed. Each copy that it saved again is on its list of updates.
 - Withdrawals and picks are for the audience in the album's record. Without a record, they're for the team only if that was asked for. Each record that's saved has that same audience.
+- A `fill`'s picks are for the minimum that was asked for, or else the record's, or else 0, and the record that's saved with them has that minimum. A withdrawal takes nothing out for its rating, and leaves the record's minimum as it was.
 - An album isn't written if another audience was asked for, or if a veto was matched to no picture.
 - A preview only reads and takes a lock.
 
@@ -114,13 +128,14 @@ The proofs start from the lists as they were read, and end at the calls that rea
 - That a file without permission is stuck only if it can't be read, removed or moved, that the next fill tries it again, and what a fill that stops says about each.
 - The names in set-aside, that it isn't the album, and that a preview lists the same changes as a fill.
 - Which mistakes in a list hold up a withdrawal, that a vetoed burst is still found after a typo, and which reason for stopping comes first.
-- That a preview uses the same audience as a fill, and that a vetoes.csv that can't be read isn't taken for an absent one.
+- That a preview uses the same audience and minimum as a fill, and that a vetoes.csv that can't be read isn't taken for an absent one.
 - Reading the lists, including which cells say team, matching names, making a copy's name, telling which files are hidden, finding missing or empty files and bursts, and printing the report.
 - That no other choice of pictures has room for a player who is short. That's compared with every possible album, on generated seasons of 14 pictures, from the lists' text to the printed report. It may be false if the report says that there were too many choices to try.
 - Finding which of the album's files a row leads to, and that a picture with two file names doesn't go in twice or against either row's permission or veto.
+- What the report says about ratings, and that a minimum of 0 changes neither the picks nor the report.
 - The spread across games and bursts, and that a revision with nothing new changes nothing.
 - That different bytes have different fingerprints. They're 64-bit xxHash, which guards against accidents and not forgery.
-- Reading the record back, dropping withdrawn pictures from it, and reading an older one that has no fingerprints or no audience.
+- Reading the record back, dropping withdrawn pictures from it, and reading an older one that has no fingerprints, no audience or no minimum.
 - What the file calls do, and so that the files on the disk match the report, and that no edit is lost. That's tested through generated revisions, kills, power cuts, a failing disk and two runs at once, and on a real folder of 2,000 pictures.
 
 **Checked at run time:** the program reads only the season's and the album's folders, and writes only in the album's and in set-aside. An original is checked against the record as it's copied, and `fill` stops if it has changed.
