@@ -1,0 +1,53 @@
+# Reviews
+
+## 2027-01-07, at 2574b99
+All of this was seen in the built program.
+
+**Tried:** odd CSV, names, times and options; links of each kind; an album inside the season, inside another album and on another disk; files that were cut short or replaced; 24 killed fills, each followed by two at once; and 2,000 generated fills with audiences, vetoes, pins and minimums, checked against a separate model of the usable pictures, counts and notes on ratings. `--min-rating` did as its ticket says. No preview of 350 seasons of up to 2,000 pictures took half a second. Files that can't be read for lack of access rights weren't tried.
+
+### Bugs, worst first
+Below, pictures.csv is headed `file,game,children,rating`, and each picture has its own bytes unless it says otherwise.
+
+**1. A no is passed over if it has the same name in capitals, or with another apostrophe.**
+- Input: the picture `a.jpg,Owls,Emre Yılmaz,5` and the answer `Emre Yılmaz,yes`. Run `fill season album --size 1`. Add the answer `EMRE YILMAZ,no`, and run `fill season album`.
+- Right: a.jpg is taken out. README.md says that names match "whatever their case" and "their kind of space, apostrophe or hyphen", and that the strictest answer counts. See also rule 1 of NOTES.md.
+- Seen: a.jpg stays, with "The album is finished." and exit code 0. The only sign is a second row in the table, EMRE YILMAZ, with "family said no" and no pictures.
+- The same happens with `İpek` and `ipek`, and `Νίκος` and `ΝΙΚΟΣ`. It happens with `D'Andre` and ``D`Andre``, `D´Andre` (U+00B4), `D′Andre` (U+2032) or `D＇Andre` (U+FF07), with `Ka'iulani` and `Kaʻiulani` (U+02BB), and with `Mary-Jo` and `Mary－Jo` (U+FF0D).
+
+**2. A team album can be filled inside a finished public one.**
+- Input: the pictures `a.jpg,Owls,Ann,5` and `b.jpg,Owls,Bo,5`, and the answers `Ann,yes` and `Bo,team only`. Run `fill season album --size 2`, and then `fill season album/team --size 2 --audience team`.
+- Right: Bo's picture doesn't get into the public album's folder. Rule 7 says that it never does, "whichever options I give or forget".
+- Seen: both fills say "The album is finished.", with no warning, and album/team/b.jpg goes to whoever is given the public album. Only a later fill of the public album stops, to say that `team` has to be moved out.
+- Likewise, if one album's folder is season/set-aside, a fill of another album moves its edited copies without permission into that finished album.
+
+**3. A vetoed picture goes in under its other name, if the vetoed row is a link out of the season.**
+- Input: the pictures `a.jpg,Owls,Ann,5` and `fav.jpg,Owls,Ann,5`, the answer `Ann,yes`, and a veto of fav.jpg. That file is a link to ../camera/a.jpg, which has the same bytes as a.jpg. Run `fill season album --size 1`.
+- Right: the fill stops. NOTES.md says that it does when a chosen picture has a vetoed one's bytes, and that a path can't leave the season by a link. It does stop if the link stays inside, or if the row isn't vetoed.
+- Seen: a.jpg is copied, with "Left out 1 picture because of vetoes.", "The album is finished." and exit code 0. Standard error has a line about a denied link and package.stet, which names no picture. A link to ../season/a.jpg does the same.
+
+**4. A revision replaces a pick for a reason that README.md rules out.** This is minor, and it may be the sentence that's wrong.
+- Input: the pictures `a.jpg,Owls,Ann; Bo,5` and `b.jpg,Owls,nobody,5`, and a yes for both children. Run `fill season album --size 2`, which leaves nobody short. Add `c.jpg,Owls,Ann,0`, and run `fill season album`.
+- Right: no change. A revision replaces a pick "only for permission, the minimum rating, size, fairness, bursts or games", and none of those applies.
+- Seen: b.jpg is removed "to make room" for c.jpg, which has no stars. The counts go from 1 and 1 to 2 and 1.
+
+### For the owner to decide
+These follow the rules as they're written, but could hurt someone. Each ended with "The album is finished." unless it says otherwise.
+
+A picture is shared against a family's wish:
+- **A no under another name**, such as `Bo B,no` after `Bo,yes`, takes nothing out. It's only a row in the table. Should a no that matches no picture stop a fill?
+- **A list called Vetoes.csv** is ignored without a word, on a disk where case matters.
+- **Ditto marks typed in a text editor hide a row.** With the heading `file,note`, the lines `a.jpg,"` and `b.jpg,"` are one row of valid CSV, so b.jpg isn't vetoed. A no in permissions.csv can be lost in the same way.
+- **Freeing one shot from a veto can free others.** With shots at 10:15:01, :03 and :05 and the first vetoed, giving the second its own `burst` label lets in the third too.
+- **A veto of a duplicate**, such as one in a folder of favorites, doesn't cover the burst of the other row with those bytes, so the next shot can go in. And if that other row is in the album, the fill stops but leaves its copy there. Deleting the duplicate's file then lets the album finish with it.
+- **A no that's saved during a fill** isn't applied until the next one.
+- **A hidden backup** of a withdrawn picture stays in the album. The report names the hidden folder.
+
+A picture or a pick is lost:
+- **An original that's cut short** replaces its good copy, which may be the last. It's listed as an update.
+- **A veto or a no removes the last copy** of a picture whose original is missing, or is a link that leads out of the season to that copy.
+- **Giving the wrong season** for an album replaces all of its copies, and forgets its picks.
+
+The album isn't what was hoped for:
+- **A pin stays below the minimum rating.** This is the open question in NOTES.md.
+- **A fill that fails while copying**, as on a name that's too long for the disk, exits with 1 but has already removed the low-rated copies and saved the new minimum.
+- **The search for room gave up** in 50 of 200 seasons that were made very tight with pins. The report said so. Whether those had room wasn't checked.
