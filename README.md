@@ -100,28 +100,31 @@ If an edited copy's picture loses its permission or its row, `fill` moves it to 
 `fill` takes out pictures that have lost permission before it does anything else to the album, so they go even if it then has to stop, and it says which it took out. It stops if a rating, pinned, taken or guest cell is wrong, if a veto names no listed picture, if you give the wrong audience, if the folder has a file that it didn't put there, one that a row names as an original or a copy that it can't read, or if the original of a pin or of a picture in the album is missing or empty. It also stops if two rows' files have the same bytes, and the album would have both, or would have one while the other names a child without permission or is vetoed. Any other mistake in a list stops it before it changes anything. If it's interrupted, run it again.
 
 ## What's proved, and what's only tested
-The proofs start from the lists as they were read, and end at the calls that read, save and remove files. None says that a run ends.
+The proofs start from the command line, the lists and the album's record as they were read, and end at the calls that read, save and remove files. None says that a run ends.
+
+They also take three things as given, which are only tested: **which spellings are the same child, which shots are one burst, and which rows are the same picture.** So a no under a spelling that isn't matched takes nothing out, and shows in the report as another child's. REVIEWS.md has known cases.
 
 **Proved of the choice:**
-- A picture is chosen only if its children are listed, and each of them has an answer and no answer but yes, or team only if the album is the team's.
-- No chosen picture is in the burst of one that a veto was matched to, unless the album is the team's and each such veto allows that. Finding the bursts is only tested.
-- Each veto is matched to a listed picture with that path or copy's name, if there is one.
-- No chosen picture is rated below the minimum, unless it's pinned. The minimum makes no other picture unusable, and so none if it's 0.
-- Every pinned picture with permission is chosen, whatever its rating. Choosing fails only if the file of one is missing.
+- A picture is chosen only if its children are listed, and each one's family has answered and said nothing but yes. For a team album, team only counts as yes.
+- A veto is matched to a listed picture with that path or copy's name, if there is one. Neither that picture nor any shot of its burst is chosen, unless the album is the team's and the veto allows that.
+- No chosen picture is rated below the minimum, unless it's pinned. The minimum rules out no other picture.
+- Every pinned picture with permission is chosen, whatever its rating. If one's file is missing, no album is chosen.
 - The album has the size that was asked for, unless there are too few usable pictures or too many pins. No row is used twice, and no two pictures have the same name in the album.
-- Every player gets their share, or all their usable pictures, if the album has a place for each pin and for each picture that a player needs besides. Without pins, a place for each player is enough.
-- In a tighter album, a player lacks a share that they have pictures for only if it's full, and each picture is a pin or part of someone's share.
+- Every player gets their share, or all their usable pictures, if the album is large enough for the pins plus the rest of every player's full share. Without pins, it's enough that the size is at least the number of players.
+- In a smaller album, a player with pictures left to use is short only if the album is full, and each picture in it is a pin or part of someone's share.
 - Each child's count is the number of chosen pictures that they're in, and each shortfall is what a player lacks of the share. A successful `fill` reports on the same album that it wrote.
 
 **Proved of the folder,** as it was when `fill` looked at it:
-- A file is taken for a copy only if its name and its bytes' fingerprint are in the record, and no row was found to lead to it. Only those, and files named like an unfinished save, are ever removed without being set aside. A file is set aside only if its name is in the record, its picture lacks permission or a row, and no row was found to lead to it. Any other file that a person would see keeps the album from being finished.
-- A withdrawal covers every recorded file whose row lacks permission or is gone, edited or not, unless a row leads to it, and no other copy. Each is removed, set aside or noted as stuck, and the album isn't finished while one is stuck. It comes before the plan. Only a wrong folder, a list or a record that's refused, or a failure to open, lock or read can keep it from starting.
-- A file is set aside by a rename or a copy that replaces nothing, and is removed only after that copy has succeeded.
-- A picture is saved only under its own name, with the bytes that were read from its original, never with none, and by a call that replaces nothing. The record has its fingerprint first. All else that's saved is the record.
-- In a successful `fill`, each chosen picture was saved, or else its copy matched the original's fingerprint and wasn't removed. Every other copy was removed. Each copy that it saved again is on its list of updates.
-- Withdrawals and picks are for the audience in the album's record. Without a record, they're for the team only if that was asked for. Each record that's saved has that same audience.
-- A `fill`'s picks are for the minimum that was asked for, or else the record's, or else 0, and the record that's saved with them has that minimum. A withdrawal takes nothing out for its rating, and leaves the record's minimum as it was.
-- An album isn't written if another audience was asked for, or if a veto was matched to no picture.
+- `fill` deletes only its own copies and leftovers. A file is its copy only if the record has its name and the fingerprint of its bytes. A leftover is any file that's named like an unfinished save, such as .b.jpg.5e2e9db3f672e9bd.saving~.
+- A file is set aside only if the record has its name, and its picture has lost its permission or its row. It replaces nothing there, and leaves the album only by being moved, or after being copied.
+- A file that was found to be a row's original is neither deleted nor set aside. It keeps the album from being finished, as does any other file that isn't hidden and isn't `fill`'s to delete or set aside.
+- Apart from such originals, every recorded file whose picture has lost its permission or its row is *withdrawn*, edited or not, and no other copy is. Each is deleted, set aside or noted as stuck, and the album isn't finished while one is stuck.
+- Withdrawals come before any choosing. Only checking, opening and locking the folders, and reading the lists, the record and the album's files, can stop a fill sooner. Which problems stop it there is only tested.
+- A picture is saved only under its own name, with the bytes that were read from its original. It's never empty, it replaces nothing, and the record has its fingerprint first. The only other file that's saved is the record.
+- In a successful `fill`, each chosen picture was saved, or else its copy matched the original's fingerprint and was left in place. Every other copy was removed. Each copy that was saved again is on the list of updates.
+- Withdrawals and picks are for the audience in the album's record, and that audience never changes. An album with no record is for the team only if that was asked for.
+- A `fill`'s picks are for the minimum that was asked for, or else the record's, or else 0, and that minimum is saved with them. A withdrawal takes nothing out for its rating, and leaves the record's minimum as it was.
+- No picture is added, and the album isn't finished, if another audience was asked for or a veto was matched to no picture.
 - A preview only reads and takes a lock.
 
 **Only tested:**
@@ -129,9 +132,10 @@ The proofs start from the lists as they were read, and end at the calls that rea
 - The names in set-aside, that it isn't the album, and that a preview lists the same changes as a fill.
 - Which mistakes in a list hold up a withdrawal, that a vetoed burst is still found after a typo, and which reason for stopping comes first.
 - That a preview uses the same audience and minimum as a fill, and that a vetoes.csv that can't be read isn't taken for an absent one.
+- Reading the command line, and using the season's and the album's folders that it names.
 - Reading the lists, including which cells say team, matching names, making a copy's name, telling which files are hidden, finding missing or empty files and bursts, and printing the report.
 - That no other choice of pictures has room for a player who is short. That's compared with every possible album, on generated seasons of 14 pictures, from the lists' text to the printed report. It may be false if the report says that there were too many choices to try.
-- Finding which of the album's files a row leads to, and that a picture with two file names doesn't go in twice or against either row's permission or veto.
+- Finding which of the album's files a row leads to, and that a picture with two file names doesn't go in twice or against either row's permission or veto. It can if the forbidden row's file is missing, or is a link out of the season's folder.
 - What the report says about ratings, and that a minimum of 0 changes neither the picks nor the report.
 - The spread across games and bursts, and that a revision with nothing new changes nothing.
 - That different bytes have different fingerprints. They're 64-bit xxHash, which guards against accidents and not forgery.
@@ -140,4 +144,4 @@ The proofs start from the lists as they were read, and end at the calls that rea
 
 **Checked at run time:** the program reads only the season's and the album's folders, and writes only in the album's and in set-aside. An original is checked against the record as it's copied, and `fill` stops if it has changed.
 
-Nothing checks that pictures.csv is right about who is in a picture, or notices a list or a file in the album that's changed by hand while `fill` is running.
+Nothing checks that pictures.csv is right about who is in a picture, or notices a list or a file in the album that's changed by hand while `fill` is running. And each `fill` looks after just its own album, so **never put one album inside another, or use set-aside as an album.** Nothing keeps a team album's pictures out of a public album's folder if you do.
