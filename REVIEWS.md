@@ -51,3 +51,53 @@ The album isn't what was hoped for:
 - **A pin stays below the minimum rating.** This is the open question in NOTES.md.
 - **A fill that fails while copying**, as on a name that's too long for the disk, exits with 1 but has already removed the low-rated copies and saved the new minimum.
 - **The search for room gave up** in 50 of 200 seasons that were made very tight with pins. The report said so. Whether those had room wasn't checked.
+
+## 2027-01-07, at e7eb634
+A second look at the same code, where the review above didn't go. Its four bugs aren't repeated. All of this was seen in the built program.
+
+**Tried:** lists, originals, copies, the record and folders that can't be read or written; a write that fails partway; 35 odd file names; odd spellings of the two folders' paths; pipes, link loops and names that aren't UTF-8 in the album; repeated headings, other line endings and years from 1 to 9999; and a file of 2 GB. Also 10,000 small generated revisions, compared with every possible album, and about 4,000 of up to 2,000 pictures. None of the small ones broke rule 4, the large ones' counts were right, and filling again never changed a pick. A fill of 1,500 from 10,000 pictures with 700 pins was the slowest, at 4 seconds. A disk that ignores case wasn't tried.
+
+### Bugs, worst first
+Below, pictures.csv is headed `file,game,children,rating`, and each picture has its own bytes unless it says otherwise.
+
+**5. A child who was cropped out after a no stays in the album, unmentioned, if the fill stops.**
+- Input: the pictures `a.jpg,Owls,Ann,5` and `b.jpg,Owls,Ann; Bo,5`, and a yes for both children. Run `fill season album --size 2`. Change Bo to no, crop him out of season/b.jpg, and take his name off its row. Mistype a.jpg's rating as 4.5, and run `fill season album`.
+- Right: the old copy, which shows Bo, is taken out, or the fill says that it couldn't be. That's rule 1, and README.md says that such pictures "go even if it then has to stop". It also says that the way to change a picture is to edit its original.
+- Seen: album/b.jpg still has the uncropped bytes. The fill exits with 1, naming the rating and saying not to share the album, with no word about b.jpg. An album that's already shared goes on showing Bo until a later fill gets further.
+- The same happens with good ratings and a stray notes.txt in the album.
+
+**6. A picture of a child whose family said no goes in under its other name, if the forbidden file can't be read.**
+- Input: the pictures `a.jpg,Owls,Ann,5` and `fav/b.jpg,Owls,Ann; Bo,5`, with the same bytes, and the answers `Ann,yes` and `Bo,no`. Run `chmod 0 season/fav/b.jpg`, and then `fill season album --size 2`, without root's right to read every file.
+- Right: the fill stops, as it does while that file can be read. NOTES.md excuses only a row whose original is missing, and README.md adds only a link out of the season.
+- Seen: a.jpg is copied, with "The album is finished." and exit code 0. Nothing mentions fav/b.jpg, and unlike in bug 3, standard error is empty.
+- The same happens if the folder fav can't be read, or if the unreadable file's row is vetoed.
+
+**7. A revision can swap good picks for worse ones that show the very same players.** This is minor and rare.
+- Input: a yes for Ann, Bo, Cy, Di, Ed, Flo, Gus, Hal and Ivy, and the first eight of these pictures. Run `fill season album --size 4`, which picks c, e, g and h. Add the last two rows, and run `fill season album`.
+
+  ```csv
+  a.jpg,Owls,Cy; Ed,1
+  b.jpg,Owls,Flo,3
+  c.jpg,Owls,Gus,5
+  d.jpg,Owls,Cy,4
+  e.jpg,Owls,Bo,5
+  f.jpg,Owls,Ann; Bo; Di,0
+  g.jpg,Owls,Ann; Cy; Di,5
+  h.jpg,Owls,Ed; Hal,2
+  i.jpg,Owls,Gus; Hal,2
+  j.jpg,Owls,Ed; Ivy,3
+  ```
+- Right: i and j replace c and h, to show Ivy, and e and g stay. README.md says that a revision replaces a pick "only for permission, the minimum rating, size, fairness, bursts or games".
+- Seen: e and g, with 5 stars each, are also removed "to make room", for d and f, with 4 stars and none. Both pairs show Ann, Bo, Cy and Di once each, in the one game and with no bursts.
+- Such a swap was in 4 of the large revisions. One came of adding a single pin to an album of 120.
+
+### For the owner to decide
+These follow the rules as they're written, but could hurt someone.
+
+- **A no that's typed as `Bo,no` under the heading `child,permission,guest`** lacks a last comma, so the fill stops before it takes anything out. It names the line, but Bo stays in the album. A veto without its `allow` cell is refused too. Should a short row's missing cells count as blank?
+- **A child who is named in the next column isn't checked.** With `children` followed by `burst`, a Bo who is typed one cell too far becomes a burst's label, and the album is finished with him in it despite his no. Under a heading such as `children 2` he goes in too, with only "Ignored the column".
+- **One no for two siblings**, written `Ann; Bo,no` as in pictures.csv, doesn't undo their earlier yeses. It's taken for a third child's, and the album is finished.
+- **A list that's cut short is believed.** If `children` is the last column and `Ann; Bo` is cut to `Ann`, Bo stays in a finished album despite his no. A permissions.csv with only its heading empties the album.
+- **An album that has lost its hidden record**, as when only its visible files are moved, gets no withdrawals. The fill stops and says to move its files out, but not that any lacks permission.
+- **A guest's second answer makes them a player** if its `guest` cell is blank, and a player's picture can be removed to give them a share. Neither README.md nor NOTES.md says so.
+- **One new pin can replace most of a small album.** With 15 players and a size of 12, a pin took out 6 picks where 4 would have done. With 30 players it took out 11 of the 12.
