@@ -2054,3 +2054,77 @@ test "two fills with different minimums at once act as if one ran after the othe
     )
   })
 }
+
+fn set_pictures(rows: Str) {
+  write_file("season/pictures.csv", "file,game,children,rating\n{rows}")
+}
+
+test "a misnamed veto list stops the album, but not a withdrawal" with scenarios {
+  with_filled_album(() => {
+    set_pictures("a.jpg,Owls,Ann,5\nb.jpg,Owls,Bo,5\nc.jpg,Owls,Cy,4\nd.jpg,Owls,Bo,3\n")
+    set_answers("Ann,yes\nBo,yes\nCy,no")
+    write_file("season/Vetoes.csv", "file\nb.jpg\n")
+    write_file("season/vetoes.xlsx", "sheet")
+    expect_fill_to_stop("Vetoes.csv must be called vetoes.csv", "season album", took_out: ["c.jpg"])
+    expect in_album() == "a.jpg b.jpg"
+
+    set_vetoes("file\nb.jpg\n")
+    expect fill("") == """
+      remove  b.jpg  no longer permitted or listed
+      add     d.jpg  3/5  Bo
+
+      Album: 2 pictures, from 2 usable of 4 listed.
+      That's 1 short of the 3 asked for.
+      Fair share: 1 picture each. Nobody is short.
+
+      Child  In album  Short by  Usable  Listed  Note
+      Ann           1         0       1       1
+      Bo            1         0       1       2
+      Cy            0         -       0       1  family said no
+
+      Game  In album
+      Owls         2
+
+      Left out 1 picture because of vetoes.
+
+      The album is finished.
+
+      """
+  })
+}
+
+test "a misnamed veto list stops a first fill before it makes a folder" with scenarios {
+  with_short_season(() => {
+    write_file("season/vetoes.csv.csv", "file\na.jpg\n")
+    expect_fill_to_stop("vetoes.csv.csv must be called vetoes.csv", "season album --size 1")
+    expect not main_host().edit_disk(disk => disk.is_folder("album"))
+  })
+}
+
+test "neither a listed picture nor a folder is taken for a veto list" with scenarios {
+  with_short_season(() => {
+    write_file("season/Veto-at-bat.jpg", "A")
+    write_file("season/vetoed/b.jpg", "BB")
+    set_pictures("Veto-at-bat.jpg,Owls,Veto,5\nvetoed/b.jpg,Owls,Bo,4\n")
+    set_answers("Veto,yes\nBo,yes")
+    expect run_command("preview season album --size 2") == CommandResult {
+      stdout: """
+        add  Veto-at-bat.jpg  5/5  Veto
+        add  vetoed-b.jpg     4/5  Bo
+
+        Album: 2 pictures, from 2 usable of 2 listed.
+        Fair share: 1 picture each. Nobody is short.
+
+        Child  In album  Short by  Usable  Listed  Note
+        Veto          1         0       1       1
+        Bo            1         0       1       1
+
+        Game  In album
+        Owls         2
+
+        This is a preview, so nothing has changed.
+
+        """,
+    }
+  })
+}
