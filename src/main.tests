@@ -2128,3 +2128,83 @@ test "neither a listed picture nor a folder is taken for a veto list" with scena
     }
   })
 }
+
+// Names at the top of the season's folder, in byte order.
+table TopName | text: Str         | may_be_list: Bool {
+  lock_file   | ".~veto.csv"      | false
+  shouted     | "VETOES.CSV"      | true
+  picture     | "Veto-at-bat.jpg" | true
+  earlier     | "old vetoes.csv"  | false
+  too_short   | "vet.csv"         | false
+  bare        | "veto"            | true
+  spreadsheet | "vetoes.xlsx"     | true
+  misspelled  | "vetos.csv"       | true
+}
+
+type TopEntry = file | listed | folder | link_to_file | link_to_folder | link_to_nothing | link_out
+
+test "whatever may be a veto list is read, or else stops the album after its withdrawals" (
+  entries: [(TopName, TopEntry); 3],
+  has_real_list: Bool,
+  has_typo: Bool,
+  has_wrong_audience: Bool,
+  said: [Said; 3],
+) with scenarios {
+  with_filled_album(() => {
+    var list = if has_typo { short_list.replace("Ann,2", "Ann,4.5") } else { short_list }
+    var suspects = List<TopName>()
+    write_file("season/lists/mine.csv", "file\nd.jpg")
+    for name in TopName.all {
+      (_, entry) = entries.first_where(each => each.0 == name) else continue
+      path: Path = "season/{name.text}"
+      match entry {
+        :file | :listed => write_file("{path}", "file\nd.jpg")
+        :folder => write_file("{path}/vetoes.csv", "file\nd.jpg")
+        :link_to_file => make_link("lists/mine.csv", path)
+        :link_to_folder => make_link("lists", path)
+        :link_to_nothing => make_link("moved.csv", path)
+        :link_out => make_link("../elsewhere.csv", path)
+      }
+
+      if not name.may_be_list or entry is :folder | :link_to_folder { continue }
+      if entry == :listed { list.add("\n{name.text},Owls,,3") } else { suspects.push(name) }
+    }
+
+    write_file("season/pictures.csv", list)
+    set_answers(Kid.all.map(kid => "{kid.text},{said[Int(kid)].text}").join("\n"))
+    if has_real_list { set_vetoes("file\nd.jpg") }
+
+    var reasons = List<Text>()
+    if has_typo { reasons.push(rating_message) }
+    if not has_real_list and suspects.first() is some(first) {
+      reasons.push("{first.text} must be called vetoes.csv")
+    }
+
+    if has_wrong_audience { reasons.push(public_message) }
+    options = if has_wrong_audience { "--audience team" } else { "" }
+    preview = run_command("preview season album {options}")
+    withdrawn = Kid.all.filter(kid => kid.has_refused(said)).map(kid => kid.file())
+    if reasons.first() is some(reason) {
+      expect preview == CommandResult { exit_code: 1, stderr: "fair-album: {reason}\n" }
+      expect_fill_to_stop(reason, "season album {options}", took_out: withdrawn)
+    } else {
+      expect preview.exit_code == 0
+      _ = fill(options)
+    }
+
+    expect withdrawn.all(name => read_file("album/{name}") is none)
+  })
+}
+
+test "a season that can't be searched for a veto list stops the album, but not a withdrawal"
+    with scenarios {
+  with_filled_album(() => {
+    set_answers("Ann,yes\nBo,no\nCy,yes")
+    write_file("season/Vetoes.csv", "file\na.jpg")
+    set_mode("season", 0o311)
+    expect_fill_to_stop("season: access is denied", "season album", took_out: ["b.jpg"])
+    set_vetoes("file\na.jpg")
+    _ = fill("")
+    expect in_album() == "c.jpg d.jpg"
+  })
+}
