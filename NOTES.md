@@ -30,6 +30,7 @@ Two limits apply to them:
 - A veto's file is a whole path, which may begin with `./`, or a whole copy's name. It's matched as file names are, ignoring case, and not as children's names are.
 - A veto that names no listed picture stops a fill after its withdrawals, even if it's only for the other audience. So does a blank file in a row that has any other cell. A wholly blank row is skipped.
 - A vetoes.csv that has no heading, is a folder or is a link to nothing stops a fill before it changes anything.
+- In the search for a misnamed veto list, a link to a folder is a folder, and a link to nothing or out of the season is a file. A listed picture is known by its name, ignoring case. If there's no vetoes.csv and the season's folder can't be listed, that stops both commands at the same point.
 - The note on vetoes counts the listed pictures that would otherwise have permission for this album, whether or not their files are there.
 - A picture whose children nobody has listed is left out, since it may show anyone.
 - A shortfall is the pictures that a player lacks of a fair share, which is the album's size divided among the players who have permission.
@@ -39,7 +40,7 @@ Two limits apply to them:
 - If two rows' files have the same bytes, the command stops when both are chosen, or when one is and the other's row names a child without permission or is covered by a veto, even with its children blank. A resized or edited version counts as another picture, and a row whose original is missing has no bytes to compare.
 - A no that matches no picture doesn't stop a fill. If the pictures say Cy, and the answers are "Cy, yes" and "Cyrus, no", Cy stays in, and the report shows Cyrus with no pictures listed.
 - A bad rating, pinned, taken or guest cell stops a fill after its withdrawals. For those, a bad taken cell counts as blank, and the other times still make bursts. Any other mistake in a list, apart from a veto that names no picture, stops it before it changes anything, and is the one that's reported if there are both kinds. An odd answer, such as "maybe", isn't a mistake but a no.
-- A fill gives one reason for stopping. After its withdrawals, a bad cell comes first, then a veto that names no picture, then the wrong audience, then the rest. So a file that a row leads to isn't named until those are mended, though the fill does say not to share the album.
+- A fill gives one reason for stopping. After its withdrawals, a bad cell comes first, then a veto that names no picture or a misnamed veto list, then the wrong audience, then the rest. So a file that a row leads to isn't named until those are mended, though the fill does say not to share the album.
 - A fill that withdraws pictures and then stops says "took out" and each name, in the names' order, on standard error before the reason. One that's killed, even by Ctrl-C, says nothing.
 - A list is refused if a cell has no column heading, if an answer has no child's name, or if two rows' pictures would have the same name in the album, ignoring case.
 - A picture's path is relative to the season's folder, with `/` between its parts. It can't leave that folder, even by a link, or name a hidden file.

@@ -53,6 +53,8 @@ cubs-002.jpg,team
 
 A veto covers that picture and every other shot of its burst. They all lack permission, even if they're pinned, and their children keep their shares. To free a shot from its neighbor's veto, give it a `burst` label of its own. Keep a vetoed picture's row in pictures.csv, since a veto that names no listed picture stops `fill`.
 
+If there's no vetoes.csv, both commands stop for any file at the top of the season's folder whose name begins with `veto`, in any case, unless it's a listed picture. So Vetoes.csv and vetoes.xlsx are noticed, though their vetoes take nothing out until the list is saved as vetoes.csv. **A list isn't noticed** if it's in a subfolder, if its name begins otherwise, as my-vetoes.csv does, or if there's a real vetoes.csv beside it.
+
 ## A team album and a public one
 Give each its own folder.
 
@@ -97,7 +99,7 @@ It holds the copies, named like owls-001.jpg, and a hidden record of them, .fair
 
 If an edited copy's picture loses its permission or its row, `fill` moves it to the folder set-aside in the season's folder. It replaces nothing there, so a second b.jpg becomes b-2.jpg. If a file without permission can't be taken out, `fill` names it and stops, and tries again the next time.
 
-`fill` takes out pictures that have lost permission before it does anything else to the album, so they go even if it then has to stop, and it says which it took out. It stops if a rating, pinned, taken or guest cell is wrong, if a veto names no listed picture, if you give the wrong audience, if the folder has a file that it didn't put there, one that a row names as an original or a copy that it can't read, or if the original of a pin or of a picture in the album is missing or empty. It also stops if two rows' files have the same bytes, and the album would have both, or would have one while the other names a child without permission or is vetoed. Any other mistake in a list stops it before it changes anything. If it's interrupted, run it again.
+`fill` takes out pictures that have lost permission before it does anything else to the album, so they go even if it then has to stop, and it says which it took out. It stops if a rating, pinned, taken or guest cell is wrong, if a veto names no listed picture, if the veto list is misnamed, if you give the wrong audience, if the folder has a file that it didn't put there, one that a row names as an original or a copy that it can't read, or if the original of a pin or of a picture in the album is missing or empty. It also stops if two rows' files have the same bytes, and the album would have both, or would have one while the other names a child without permission or is vetoed. Any other mistake in a list stops it before it changes anything. If it's interrupted, run it again.
 
 ## What's proved, and what's only tested
 The proofs start from the command line, the lists and the album's record as they were read, and end at the calls that read, save and remove files. None says that a run ends.

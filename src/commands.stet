@@ -10,6 +10,7 @@ import ./season { Season }
 import ./season_folder
 import ./set_aside { SetAside }
 import ./twins
+import ./vetoes
 import ./withdrawal { Withdrawal }
 
 pub data Request {
@@ -176,6 +177,10 @@ fn plan(request: Request, season: Season, contents: Contents, withdrawals: [With
     request.audience is none or request.audience == season.audience
   }
 
+  claim if succeeds {
+    season_folder.find_misnamed_vetoes(request.season, season) returned none
+  }
+
   // The size is the one on the command line, or else the earlier album's.
   claim if succeeds { result.size == (request.size else contents.record?.size) }
 
@@ -185,6 +190,10 @@ fn plan(request: Request, season: Season, contents: Contents, withdrawals: [With
   }
 
   if season.mistake is some(mistake) { fail mistake }
+  if season_folder.find_misnamed_vetoes(request.season, season) is some(name) {
+    fail Problem { message: "{name} must be called {vetoes.layout.file}" }
+  }
+
   if request.audience is some(asked) and asked != season.audience {
     fail Problem {
       message: "this album's audience is {season.audience.name}, so use a new folder for {asked.name}",

@@ -1,6 +1,7 @@
 // Reads the folder that has the lists and the original pictures. Nothing here writes to it.
 import file_details
 import io
+import system
 import unicode
 import ./permissions
 import ./pictures { Picture }
@@ -18,6 +19,21 @@ pub fn load(folder: Path) -> Season {
 // A link to nothing is a failure, since the list that it led to may have vetoes.
 fn read_if_present(path: Path) -> List<u8>? {
   if io.exists(path) { io.read(path) } else { none }
+}
+
+// If there's no list of vetoes, returns the first file, in byte order, that may be meant as one.
+pub fn find_misnamed_vetoes(folder: Path, season: Season) -> Text? {
+  if io.exists("{folder}/{vetoes.layout.file}") { return none }
+  listed = Set.of(season.pictures.map(picture => unicode.name_key(picture.file)))
+  for name in io.list_names(folder).sorted_by(name => system.raw_name_bytes(name)) {
+    if not name.lower_ascii().starts_with("veto") or listed.has(unicode.name_key(name)) { continue }
+
+    // A link that can't be followed may lead to a list.
+    stat = io.stat("{folder}/{name}") catch _ { return name }
+    if stat?.kind != :folder { return name }
+  }
+
+  none
 }
 
 // Returns the files of the pictures that may be shared, but are missing or empty.
