@@ -2208,3 +2208,51 @@ test "a season that can't be searched for a veto list stops the album, but not a
     expect in_album() == "c.jpg d.jpg"
   })
 }
+
+test "a no counts whatever its capitals, apostrophe or hyphen" with scenarios {
+  with_filled_album(() => {
+    for (name, bytes) in [("e", "EEEEE"), ("f", "FFFFFF"), ("g", "GGGGGGG"), ("h", "HHHHHHHH")] {
+      write_file("season/{name}.jpg", bytes)
+    }
+
+    set_pictures("""
+      a.jpg,Owls,Emre Yılmaz,5
+      b.jpg,Owls,İpek,5
+      c.jpg,Owls,Νίκος,5
+      e.jpg,Owls,D'Andre,5
+      f.jpg,Owls,Ka'iulani,5
+      g.jpg,Owls,Mary-Jo,5
+      d.jpg,Owls,José,3
+      h.jpg,Owls,Jose,5
+      """)
+    yeses = ["Emre Yılmaz", "İpek", "Νίκος", "D'Andre", "Ka'iulani", "Mary-Jo", "José"]
+    noes = ["EMRE YILMAZ", "ipek", "ΝΙΚΟΣ", "D\u{b4}Andre", "Ka\u{2bb}iulani", "Mary\u{ff0d}Jo"]
+    set_answers((yeses.map(name => "{name},yes") + noes.map(name => "{name},no")).join("\n"))
+    expect fill("") == """
+      remove  a.jpg  no longer permitted or listed
+      remove  b.jpg  no longer permitted or listed
+      remove  c.jpg  no longer permitted or listed
+      add     d.jpg  3/5  José
+
+      Album: 1 picture, from 1 usable of 8 listed.
+      That's 2 short of the 3 asked for.
+      Fair share: 3 pictures each. 1 player is short.
+
+      Child        In album  Short by  Usable  Listed  Note
+      Emre Yılmaz         0         -       0       1  family said no
+      İpek                0         -       0       1  family said no
+      Νίκος               0         -       0       1  family said no
+      D'Andre             0         -       0       1  family said no
+      Ka'iulani           0         -       0       1  family said no
+      Mary-Jo             0         -       0       1  family said no
+      José                1         2       1       1  needs more pictures
+      Jose                0         -       0       1  no answer, taken as no
+
+      Game  In album
+      Owls         1
+
+      The album is finished.
+
+      """
+  })
+}
