@@ -1,5 +1,6 @@
 // However words are typed or pasted, what a person would read as the same is the same.
 import random
+import unicode
 
 const invisibles: List<Text> = [
   "\u{feff}",
@@ -11,9 +12,24 @@ const invisibles: List<Text> = [
 ]
 
 const spaces: List<Text> = [" ", "  ", "\u{a0}", "\u{202f}", "\u{3000}", "\t", " \n"]
-const apostrophes: List<Text> = ["'", "\u{2018}", "\u{2019}", "\u{2bc}"]
-const hyphens: List<Text> = ["-", "\u{2010}", "\u{2011}", "\u{2013}", "\u{2014}"]
+
+const apostrophes: List<Text> = [
+  "'",
+  "\u{2018}",
+  "\u{2019}",
+  "\u{2bc}",
+  "`",
+  "\u{b4}",
+  "\u{2bb}",
+  "\u{2032}",
+  "\u{ff07}",
+]
+
+const hyphens: List<Text> = ["-", "\u{2010}", "\u{2011}", "\u{2013}", "\u{2014}", "\u{ff0d}"]
 const accented: List<Text> = ["\u{eb}", "\u{cb}", "e\u{308}", "e\u{200b}\u{308}"]
+const latin_is: List<Text> = ["i", "I", "\u{131}", "\u{130}", "i\u{307}", "I\u{200b}\u{307}"]
+const iotas: List<Text> = ["ι", "Ι", "ί", "Ί", "ϊ", "ΐ", "ἰ", "ῖ", "ι\u{200b}\u{301}"]
+const sigmas: List<Text> = ["ς", "σ", "Σ"]
 
 // No two of these read the same.
 const names: List<Text> = [
@@ -25,6 +41,10 @@ const names: List<Text> = [
   "Darcy",
   "Zo\u{eb}",
   "Zoe",
+  "Nikos",
+  "N\u{ed}kos",
+  "Νικος",
+  "Νικο",
 ]
 
 // Returns a quoted cell that reads as `text` does.
@@ -36,7 +56,10 @@ fn retype(text: Str, edit rng: random.Rng) -> Text {
       '\'' => apostrophes
       '-' => hyphens
       '\u{eb}' => accented
-      else => ["{char}", "{char}".upper_ascii()]
+      'i' => latin_is
+      'ι' => iotas
+      'ς' => sigmas
+      else => ["{char}", unicode.upper("{char}")]
     }
 
     if rng.below(4) == 0 { typed.add(invisibles[rng.below(invisibles.size)]) }
