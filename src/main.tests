@@ -2256,3 +2256,44 @@ test "a no counts whatever its capitals, apostrophe or hyphen" with scenarios {
       """
   })
 }
+
+test "one answer for two siblings counts for both" with scenarios {
+  with_filled_album(() => {
+    write_file("season/e.jpg", "EEEEE")
+    set_pictures("""
+      a.jpg,Owls,Ann,5
+      b.jpg,Owls,Bo,5
+      c.jpg,Owls,Cy,4
+      d.jpg,Owls,Di; Sis,3
+      e.jpg,Owls,Ed; Bro,4
+      """)
+    write_file(
+      "season/permissions.csv",
+      "child,permission,guest\nAnn,yes,\nBo,yes,\nCy,yes,\nEd;Di;,yes,\nSis; Bro,yes,yes\nAnn; Bo,no,\n",
+    )
+    expect fill("") == """
+      remove  a.jpg  no longer permitted or listed
+      remove  b.jpg  no longer permitted or listed
+      add     d.jpg  3/5  Di; Sis
+      add     e.jpg  4/5  Ed; Bro
+
+      Album: 3 pictures, from 3 usable of 5 listed.
+      Fair share: 1 picture each. Nobody is short.
+
+      Child  In album  Short by  Usable  Listed  Note
+      Ann           0         -       0       1  family said no
+      Bo            0         -       0       1  family said no
+      Cy            1         0       1       1
+      Ed            1         0       1       1
+      Di            1         0       1       1
+      Sis           1         -       1       1  guest
+      Bro           1         -       1       1  guest
+
+      Game  In album
+      Owls         3
+
+      The album is finished.
+
+      """
+  })
+}
