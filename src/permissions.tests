@@ -61,3 +61,51 @@ test "an answer with no name is refused" {
     message: "permissions.csv, line 2: the child's name is blank",
   }
 }
+
+// What may stand between two semicolons, and the child whom it names.
+table Piece | typed: Str   | child: Str {
+  ann       | "Ann"        | "Ann"
+  bo        | " Bo\u{a0}"  | "Bo"
+  both      | "Ann and Bo" | "Ann and Bo"
+  surname   | "Lee, Cy"    | "Lee, Cy"
+  empty     | ""           | ""
+  spaces    | "  "         | ""
+  invisible | " \u{200b}"  | ""
+}
+
+table Wording | cell: Str | answer: Answer {
+  yes         | "yes"     | :yes
+  team        | "team"    | :team_only
+  no          | "no"      | :no
+  odd         | "maybe"   | :unclear
+  blank       | ""        | :missing
+}
+
+data DrawnRow { pieces: List<Piece>, wording: Wording, is_guest: Bool }
+
+test "an answer counts for every child whom it names, in order, and for no other" (
+  rows: [DrawnRow; 3],
+) {
+  var list = "", expected = List<Reply>()
+  for at, row in rows {
+    list.add(
+      "\"{row.pieces.map(piece => piece.typed).join(";")}\",{row.wording.cell},{row.is_guest}\n"
+    )
+    named = row.pieces.filter(piece => not piece.child.is_empty())
+    if named.is_empty() {
+      expect read(list) fails Problem(problem)
+        and problem.message == "permissions.csv, line {at + 2}: the child's name is blank"
+      return
+    }
+
+    for piece in named {
+      expected.push(Reply {
+        child: Child(piece.child),
+        answer: row.wording.answer,
+        is_guest: row.is_guest,
+      })
+    }
+
+    expect read(list) == expected
+  }
+}
