@@ -43,6 +43,8 @@ Little Sis,yes,yes
 
 `yes`, `y` or `true` gives permission for every album, so **a yes includes the public.** `team` or `team only` is a yes for a team album and a no for a public one. Anything else, a blank or a missing row means no, and of several answers the strictest counts.
 
+One row can answer for several children, as in `Ann; Bo,no,`. That's the same as a row for each, in that order, with the same `guest` cell. **Only a semicolon separates names,** so "Ann and Bo" is one child, and a no for it takes nothing of Ann's or Bo's out. If you type a list whose columns are separated by semicolons too, put such a cell in quotes, as a spreadsheet does.
+
 Names are matched as they read, whatever their case, their invisible marks or their kind of space. The apostrophes ``' ‘ ’ ʼ ` ´ ʻ ′ ＇`` are all alike, as are the hyphens `- ‐ ‑ ‒ – — －`. The letters i, ı, İ and I are one, and accents on Greek letters don't count. **Any other difference makes another child,** so José isn't Jose, D'Andre isn't DAndre, and a no for Bo B takes nothing of Bo's out. Give two children whose names match different spellings, such as Sam B and Sam T, or Sıla B and Sila T.
 
 **vetoes.csv** is optional, and has the pictures that a family wants left out. `file` is a picture's path or its copy's name, in any case. `allow` is optional too. If it says `team` or `team only`, the veto is just for public albums, and with anything else it's for every album.

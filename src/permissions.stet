@@ -1,4 +1,5 @@
 // What each family has said about sharing pictures of their child.
+import unicode
 import ./audience { Audience, says_team }
 import ./sheet
 import ./spelling
@@ -76,13 +77,21 @@ pub fn players(replies: [Reply], audience: Audience) -> List<Child> {
   found
 }
 
+// Both lists name children in this way, with semicolons between them.
+pub fn children_in(cell: Str) -> List<Child> {
+  names = cell.split(';').map(name => unicode.trim(name)).filter(name => not name.is_empty())
+  names.map(name => Child(name))
+}
+
+// Returns a reply for each child that each row names.
 pub fn read_replies(rows: [sheet.Row]) -> List<Reply> {
-  rows.map(row => {
-    child = Child(row.cell("child"))
-    if child.key.is_empty() { fail row.problem("the child's name is blank") }
+  rows.flat_map(row => {
+    children = children_in(row.cell("child")).filter(child => not child.key.is_empty())
+    if children.is_empty() { fail row.problem("the child's name is blank") }
     said = row.cell("permission")
     answer = if says_team(said) { Answer.team_only } else { read_answer(said.lower_ascii()) }
-    Reply { child, answer, is_guest: row.flag("guest") }
+    is_guest = row.flag("guest")
+    children.map(child => Reply { child, answer, is_guest })
   })
 }
 

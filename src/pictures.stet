@@ -108,8 +108,8 @@ fn read_file(row: sheet.Row) -> Text {
 // A blank cell may just be unfinished, so a picture without children has to say "nobody".
 fn read_children(cell: Str) -> List<Child>? {
   if cell.equals_no_case_ascii("nobody") { return List<Child>() }
-  names = cell.split(';').map(name => unicode.trim(name)).filter(name => not name.is_empty())
-  if names.is_empty() { none } else { names.map(name => Child(name)) }
+  children = permissions.children_in(cell)
+  if children.is_empty() { none } else { children }
 }
 
 fn read_stars(row: sheet.Row) -> Stars {
