@@ -2297,3 +2297,48 @@ test "one answer for two siblings counts for both" with scenarios {
       """
   })
 }
+
+fn out_of_date(name: Str) -> Text {
+  "{name} is out of date, and may show someone who was cropped out"
+}
+
+test "a fill that stops names the copy that a child wasn't cropped out of" with scenarios {
+  with_filled_album(() => {
+    write_file("season/b.jpg", "Bb")
+    set_answers("Ann,yes\nBo,no\nCy,yes")
+    rows = "a.jpg,Owls,Ann,4\nb.jpg,Owls,Ann,5\nc.jpg,Owls,Bo,4\nd.jpg,Owls,Cy,3\n"
+    set_pictures(rows.replace("Ann,4", "Ann,4.5"))
+    expect run_command("fill season album") == stopped_with([
+      "took out c.jpg",
+      out_of_date("b.jpg"),
+      rating_message.replace("line 5", "line 2"),
+    ])
+
+    set_pictures(rows)
+    write_file("album/notes.txt", "mine")
+    expect run_command("fill season album")
+      == stopped_with([out_of_date("b.jpg"), "{stranger_message}: notes.txt"])
+    expect read_file("album/b.jpg") == "BB"
+
+    remove_file("album/notes.txt")
+    expect fill("") == """
+      update  b.jpg  its original changed
+      add     d.jpg  3/5  Cy
+
+      Album: 3 pictures, from 3 usable of 4 listed.
+      Fair share: 1 picture each. Nobody is short.
+
+      Child  In album  Short by  Usable  Listed  Note
+      Ann           2         0       2       2
+      Bo            0         -       0       1  family said no
+      Cy            1         0       1       1
+
+      Game  In album
+      Owls         3
+
+      The album is finished.
+
+      """
+    expect read_file("album/b.jpg") == "Bb"
+  })
+}
