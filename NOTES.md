@@ -42,6 +42,7 @@ Two limits apply to them:
 - A bad rating, pinned, taken or guest cell stops a fill after its withdrawals. For those, a bad taken cell counts as blank, and the other times still make bursts. Any other mistake in a list, apart from a veto that names no picture, stops it before it changes anything, and is the one that's reported if there are both kinds. An odd answer, such as "maybe", isn't a mistake but a no.
 - A fill gives one reason for stopping. After its withdrawals, a bad cell comes first, then a veto that names no picture or a misnamed veto list, then the wrong audience, then the rest. So a file that a row leads to isn't named until those are mended, though the fill does say not to share the album.
 - A fill that withdraws pictures and then stops says "took out" and each name, in the names' order, on standard error before the reason. One that's killed, even by Ctrl-C, says nothing.
+- The lines on copies that are out of date also cover one that was edited, can't be read or couldn't be taken out, unless it's known to have its original's new bytes. A copy that the fill removed or updated before it stopped gets none.
 - A list is refused if a cell has no column heading, if an answer has no child's name, or if two rows' pictures would have the same name in the album, ignoring case.
 - A picture's path is relative to the season's folder, with `/` between its parts. It can't leave that folder, even by a link, or name a hidden file.
 - Headings, games and burst labels are matched as names are.

@@ -105,6 +105,8 @@ If an edited copy's picture loses its permission or its row, `fill` moves it to 
 
 `fill` takes out pictures that have lost permission before it does anything else to the album, so they go even if it then has to stop, and it says which it took out. It stops if a rating, pinned, taken or guest cell is wrong, if a veto names no listed picture, if the veto list is misnamed, if you give the wrong audience, if the folder has a file that it didn't put there, one that a row names as an original or a copy that it can't read, or if the original of a pin or of a picture in the album is missing or empty. It also stops if two rows' files have the same bytes, and the album would have both, or would have one while the other names a child without permission or is vetoed. Any other mistake in a list stops it before it changes anything. If it's interrupted, run it again.
 
+A `fill` that stops after its withdrawals also names each copy that it leaves whose original has changed in any way, as in `b.jpg is out of date, and may show someone who was cropped out`. **That copy stays until a fill updates it,** so mend what stopped this one, and fill again. There's no such line if the original is missing, empty or unreadable, from a preview, or from a fill that's killed or stops before its withdrawals. Nor is there in an album whose record is too old to have fingerprints, where such a copy counts as edited.
+
 ## What's proved, and what's only tested
 The proofs start from the command line, the lists and the album's record as they were read, and end at the calls that read, save and remove files. None says that a run ends.
 

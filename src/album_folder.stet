@@ -394,6 +394,38 @@ pub fn foresee_updates(contents: Contents, album: Album, originals: Path) -> Lis
   updates
 }
 
+// For a fill that has stopped, returns the files that it leaves whose originals have changed, in
+// order of name. It looks at the folder again, since the fill may have removed or updated some.
+pub fn find_out_of_date(
+  folder: io.Folder,
+  contents: Contents,
+  season: Season,
+  originals: Path,
+) -> List<Text> {
+  var names = List<Text>()
+  for picture in season.pictures {
+    name = picture.copy_name()
+    recorded = contents.fingerprint_of(name) else continue
+
+    // An original that's missing, empty or unreadable isn't known to have changed.
+    original = {
+      if season_folder.size_of_original(originals, picture) is none { continue }
+      season_folder.read_original(originals, picture)
+    } catch _ {
+      continue
+    }
+
+    if fingerprint(original) != recorded and may_differ(folder, name, original) { names.push(name) }
+  }
+
+  names.sorted()
+}
+
+// Whether the folder has a file of this name that isn't known to have these bytes.
+fn may_differ(folder: io.Folder, name: Str, bytes: [u8]) -> Bool {
+  (folder.stat(name)?.kind == :file and folder.read(name) != bytes) catch _ { true }
+}
+
 // Makes the folder hold just the album, and returns the names of the copies that it updated. The
 // record covers every copy at every step, so that a run which is cut off can be finished, or
 // revised, by the next.

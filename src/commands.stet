@@ -51,8 +51,13 @@ pub fn preview(request: Request, edit withdrawals: List<Withdrawal>) -> Text {
 }
 
 // `withdrawals` is set to what became of the files that lack permission, even if the fill then
-// stops.
-pub fn fill(request: Request, edit withdrawals: List<Withdrawal>) -> Text {
+// stops. If it does, `out_of_date` is set to the copies that it leaves whose originals have
+// changed.
+pub fn fill(
+  request: Request,
+  edit withdrawals: List<Withdrawal>,
+  edit out_of_date: List<Text>,
+) -> Text {
   // The report is of the very album that was written.
   claim if succeeds {
     last album_folder.fill(_, _, written, _) returned _
@@ -77,10 +82,15 @@ pub fn fill(request: Request, edit withdrawals: List<Withdrawal>) -> Text {
 
   // The lists are read after any wait, so that an older answer can't undo a newer one.
   _lock = folder.lock()
-  revise(request, folder, edit withdrawals)
+  revise(request, folder, edit withdrawals, edit out_of_date)
 }
 
-fn revise(request: Request, folder: io.Folder, edit withdrawals: List<Withdrawal>) -> Text {
+fn revise(
+  request: Request,
+  folder: io.Folder,
+  edit withdrawals: List<Withdrawal>,
+  edit out_of_date: List<Text>,
+) -> Text {
   // A family's no takes effect even if the album can't be finished. Only a failure to read the
   // lists or the folder comes before it.
   claim album_folder.withdraw called
@@ -94,6 +104,13 @@ fn revise(request: Request, folder: io.Folder, edit withdrawals: List<Withdrawal
   claim before album_folder.fill(_, _, _, _) {
     album_folder.withdraw returned _ and every album_folder.withdraw(_, _, _, _, made) returned _ {
       not made.any(each => each.is_stuck())
+    }
+  }
+
+  // Whatever stops it after the withdrawals, it looks for copies that are out of date.
+  claim if fails {
+    after album_folder.withdraw(_, _, _, _, _) returned _ {
+      last album_folder.find_out_of_date returned names and out_of_date == names
     }
   }
 
@@ -127,11 +144,16 @@ fn revise(request: Request, folder: io.Folder, edit withdrawals: List<Withdrawal
   season = lists.for_audience(request.audience_for(record))
   contents = album_folder.inspect(folder, record, request.album, season, request.season)
   aside = SetAside(request.season, request.album, season)
-  album_folder.withdraw(folder, contents, season, aside, edit withdrawals)
-  album_folder.forget_withdrawn(folder, contents, season, withdrawals)
-  planned = plan(request, season, contents, withdrawals)
-  updates = album_folder.fill(folder, contents, planned, request.season)
-  write_up(planned, contents, withdrawals, updates, "The album is finished.")
+  {
+    album_folder.withdraw(folder, contents, season, aside, edit withdrawals)
+    album_folder.forget_withdrawn(folder, contents, season, withdrawals)
+    planned = plan(request, season, contents, withdrawals)
+    updates = album_folder.fill(folder, contents, planned, request.season)
+    write_up(planned, contents, withdrawals, updates, "The album is finished.")
+  } catch e {
+    out_of_date = album_folder.find_out_of_date(folder, contents, season, request.season)
+    fail e
+  }
 }
 
 spec fn is_as_read(contents: Contents, season: Season) -> Bool {

@@ -40,12 +40,12 @@ data Options {
 Command is cli.Cli
 Options is cli.Cli { audience as "--audience" }
 
-fn run(command: Command, edit withdrawals: List<Withdrawal>) -> Text {
+fn run(command: Command, edit withdrawals: List<Withdrawal>, edit out_of_date: List<Text>) -> Text {
   match command {
     :preview(season, album, options) =>
       commands.preview(request(season, album, options), edit withdrawals)
     :fill(season, album, options) =>
-      commands.fill(request(season, album, options), edit withdrawals)
+      commands.fill(request(season, album, options), edit withdrawals, edit out_of_date)
   }
 }
 
@@ -62,8 +62,8 @@ fn request(season: cli.File, album: cli.File, options: Options) -> Request {
 
 fn complain(message: Str) { Log.line("fair-album: {system.unquoted_line(message)}") }
 
-// Without its report, a run still has to say what it withdrew, and what it couldn't.
-fn explain_stop(withdrawals: [Withdrawal], reason: Str) {
+// Without its report, a run still has to say what it withdrew, and what it left.
+fn explain_stop(withdrawals: [Withdrawal], out_of_date: [Text], reason: Str) {
   for each in withdrawals.sorted_by(each => each.is_stuck()) {
     complain(match each.fate {
       :removed => "took out {each.name}"
@@ -72,16 +72,20 @@ fn explain_stop(withdrawals: [Withdrawal], reason: Str) {
     })
   }
 
+  for name in out_of_date {
+    complain("{name} is out of date, and may show someone who was cropped out")
+  }
+
   complain(reason)
 }
 
 fn main() -> u8 {
   command = cli.read<Command>("fair-album") catch e { return cli.report(e) }
-  var withdrawals = List<Withdrawal>()
-  report = run(command, edit withdrawals) catch e {
+  var withdrawals = List<Withdrawal>(), out_of_date = List<Text>()
+  report = run(command, edit withdrawals, edit out_of_date) catch e {
     match e {
-      Problem(problem) => explain_stop(withdrawals, problem.message)
-      io.Error(error) => explain_stop(withdrawals, error.unquoted())
+      Problem(problem) => explain_stop(withdrawals, out_of_date, problem.message)
+      io.Error(error) => explain_stop(withdrawals, out_of_date, error.unquoted())
     }
 
     if command is :fill(..) {
@@ -92,7 +96,7 @@ fn main() -> u8 {
   }
 
   io.write_stdout(report) catch e {
-    explain_stop(withdrawals, "the report was lost: {e.unquoted()}")
+    explain_stop(withdrawals, out_of_date, "the report was lost: {e.unquoted()}")
     return 1
   }
 
