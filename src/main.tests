@@ -2434,3 +2434,38 @@ test "wherever the disk fails after a withdrawal, a copy is named if it's left a
     }
   })
 }
+
+fn unchecked_message(files: [Text]) -> Text {
+  causes = files.map(file => "{file} can't be read")
+  "a pick may be the same as a picture that lacks permission, since {causes.join(", ")}"
+}
+
+type Barrier = file_mode | folder_mode | link_out
+
+// Puts the bytes at this folder's b.jpg, where the program can't read them.
+fn write_behind(barrier: Barrier, folder: Str, bytes: Str) {
+  write_file("season/{folder}/b.jpg", bytes)
+  match barrier {
+    :file_mode => set_mode("season/{folder}/b.jpg", 0)
+    :folder_mode => set_mode("season/{folder}", 0)
+    :link_out => {
+      remove_file("season/{folder}/b.jpg")
+      write_file("camera/{folder}.jpg", bytes)
+      make_link("../../camera/{folder}.jpg", "season/{folder}/b.jpg")
+    }
+  }
+}
+
+test "a forbidden picture doesn't go in under another name if its file can't be read"
+    with scenarios {
+  with_short_season(() => {
+    set_pictures("a.jpg,Owls,Ann,5\nfav/b.jpg,Owls,Ann; Bo,5")
+    if each(false, true) { set_vetoes("file\nfav/b.jpg") } else { set_answers("Ann,yes\nBo,no") }
+    write_behind(each(Barrier.all), "fav", "A")
+    reason = unchecked_message(["fav/b.jpg"])
+    expect run_command("preview season album --size 2")
+      == CommandResult { exit_code: 1, stderr: "fair-album: {reason}\n" }
+    expect_fill_to_stop(reason, "season album --size 2")
+    expect in_album() == ""
+  })
+}
