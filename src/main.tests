@@ -2469,3 +2469,80 @@ test "a forbidden picture doesn't go in under another name if its file can't be 
     expect in_album() == ""
   })
 }
+
+// Why a row is left out of a public album. A blank list of children forbids nothing.
+type Exclusion = said_no | team_only | unanswered | vetoed | blank
+
+// The album's pictures have the bytes A, BB, CCC and DDDD.
+table Duplicate | bytes: Str {
+  of_a          | "A"
+  of_b          | "BB"
+  size_of_c     | "XXX"
+  own_size      | "XXXXX"
+  empty         | ""
+}
+
+data ExcludedRow { exclusion: Exclusion, file: Duplicate?, barrier: Barrier? }
+
+test "an album is finished only if each forbidden file is missing or known to be no pick" (
+  rows: [ExcludedRow; 2],
+  said: [Said; 3],
+) with scenarios {
+  with_filled_album(() => {
+    answers = Kid.all.map(kid => "{kid.text},{said[Int(kid)].text}\n")
+    set_answers("{answers.join("")}Di,no\nEd,team\nFlo,yes")
+    var picks = Kid.all.filter(kid => not kid.has_refused(said)).map(kid => kid.file())
+    if picks.has("a.jpg") { picks.push("d.jpg") }
+    picked = picks.filter_map(name => read_file("season/{name}"))
+
+    var list: Text = short_list, vetoes = "file", has_twin = false, unchecked = List<Text>()
+    for at, row in rows {
+      file = "fav{at}/b.jpg"
+      child = match row.exclusion {
+        :said_no => "Flo; Di"
+        :team_only => "Ed"
+        :unanswered => "Gus"
+        :vetoed => "Flo"
+        :blank => ""
+      }
+
+      list.add("\n{file},Owls,{child},5")
+      if row.exclusion == :vetoed { vetoes.add("\n{file}") }
+      bytes = row.file?.bytes else continue
+      if row.barrier is some(barrier) {
+        write_behind(barrier, "fav{at}", bytes)
+      } else {
+        write_file("season/{file}", bytes)
+      }
+
+      if row.exclusion == :blank { continue }
+      match row.barrier {
+        none => if picked.has(bytes) { has_twin = true }
+        some(:file_mode) => if picked.any(pick => pick.size == bytes.size) { unchecked.push(file) }
+        some(:folder_mode | :link_out) => if not picks.is_empty() { unchecked.push(file) }
+      }
+    }
+
+    write_file("season/pictures.csv", list)
+    set_vetoes(vetoes)
+    preview = run_command("preview season album --size 4")
+    withdrawn = Kid.all.filter(kid => kid.has_refused(said)).map(kid => kid.file())
+    if not has_twin and unchecked.is_empty() {
+      _ = fill("--size 4")
+      expect preview.exit_code == 0 and in_album() == picks.join(" ")
+      return
+    }
+
+    expect preview.exit_code == 1
+    [complaint] = preview.stderr.lines() else panic("a preview gives one reason")
+    reason = complaint.trim_prefix("fair-album: ")
+    expect if has_twin {
+      reason.contains(" is the same as ")
+    } else {
+      reason == unchecked_message(unchecked)
+    }
+
+    expect_fill_to_stop(reason, "season album --size 4", took_out: withdrawn)
+    expect in_album() == picks.filter(name => name != "d.jpg").join(" ")
+  })
+}
