@@ -38,6 +38,7 @@ Two limits apply to them:
 - A fair share matters more than avoiding a burst. A player whose only pictures are from one burst gets several of them.
 - A file that's added to the album by hand is never removed. Nobody has said who is in it, so the album isn't finished until it's moved out.
 - If two rows' files have the same bytes, the command stops when both are chosen, or when one is and the other's row names a child without permission or is covered by a veto, even with its children blank. A resized or edited version counts as another picture, and a row whose original is missing has no bytes to compare.
+- If no such pair is found, the reason names the forbidden files that can't be read, in the names' order and five at most. A link out of the season is one even if it leads to nothing, since the command can't look there. A loop of links counts as missing.
 - A no that matches no picture doesn't stop a fill. If the pictures say Cy, and the answers are "Cy, yes" and "Cyrus, no", Cy stays in, and the report shows Cyrus with no pictures listed.
 - A bad rating, pinned, taken or guest cell stops a fill after its withdrawals. For those, a bad taken cell counts as blank, and the other times still make bursts. Any other mistake in a list, apart from a veto that names no picture, stops it before it changes anything, and is the one that's reported if there are both kinds. An odd answer, such as "maybe", isn't a mistake but a no.
 - A fill gives one reason for stopping. After its withdrawals, a bad cell comes first, then a veto that names no picture or a misnamed veto list, then the wrong audience, then the rest. So a file that a row leads to isn't named until those are mended, though the fill does say not to share the album.

@@ -103,7 +103,9 @@ It holds the copies, named like owls-001.jpg, and a hidden record of them, .fair
 
 If an edited copy's picture loses its permission or its row, `fill` moves it to the folder set-aside in the season's folder. It replaces nothing there, so a second b.jpg becomes b-2.jpg. If a file without permission can't be taken out, `fill` names it and stops, and tries again the next time.
 
-`fill` takes out pictures that have lost permission before it does anything else to the album, so they go even if it then has to stop, and it says which it took out. It stops if a rating, pinned, taken or guest cell is wrong, if a veto names no listed picture, if the veto list is misnamed, if you give the wrong audience, if the folder has a file that it didn't put there, one that a row names as an original or a copy that it can't read, or if the original of a pin or of a picture in the album is missing or empty. It also stops if two rows' files have the same bytes, and the album would have both, or would have one while the other names a child without permission or is vetoed. Any other mistake in a list stops it before it changes anything. If it's interrupted, run it again.
+`fill` takes out pictures that have lost permission before it does anything else to the album, so they go even if it then has to stop, and it says which it took out. It stops if a rating, pinned, taken or guest cell is wrong, if a veto names no listed picture, if the veto list is misnamed, if you give the wrong audience, if the folder has a file that it didn't put there, one that a row names as an original or a copy that it can't read, or if the original of a pin or of a picture in the album is missing or empty. It also stops if two rows' files have the same bytes, and the album would have both, or would have one while the other names a child without permission or is vetoed, or if such a forbidden file can't be read. Any other mistake in a list stops it before it changes anything. If it's interrupted, run it again.
+
+A forbidden file that can't be read stops both commands unless its size is known to differ from every pick's. The size isn't known if its folder can't be read or it's a link out of the season, so one of those stops any album that has a pick. **A missing or empty file is passed over,** and its duplicate can go in. A duplicate that's in the album already stays there while `fill` stops, until you veto it or list all its children.
 
 A `fill` that stops after its withdrawals also names each copy that it leaves whose original has changed in any way, as in `b.jpg is out of date, and may show someone who was cropped out`. **That copy stays until a fill updates it,** so mend what stopped this one, and fill again. There's no such line if the original is missing, empty or unreadable, from a preview, or from a fill that's killed or stops before its withdrawals. Nor is there in an album whose record is too old to have fingerprints, where such a copy counts as edited.
 
@@ -143,7 +145,7 @@ They also take three things as given, which are only tested: **which spellings a
 - Reading the command line, and using the season's and the album's folders that it names.
 - Reading the lists, including which cells say team, matching names, making a copy's name, telling which files are hidden, finding missing or empty files and bursts, and printing the report.
 - That no other choice of pictures has room for a player who is short. That's compared with every possible album, on generated seasons of 14 pictures, from the lists' text to the printed report. It may be false if the report says that there were too many choices to try.
-- Finding which of the album's files a row leads to, and that a picture with two file names doesn't go in twice or against either row's permission or veto. It can if the forbidden row's file is missing, or is a link out of the season's folder.
+- Finding which of the album's files a row leads to, and that a picture with two file names doesn't go in twice or against either row's permission or veto. It can if the forbidden row's file is missing or empty.
 - What the report says about ratings, and that a minimum of 0 changes neither the picks nor the report.
 - The spread across games and bursts, and that a revision with nothing new changes nothing.
 - That different bytes have different fingerprints. They're 64-bit xxHash, which guards against accidents and not forgery.

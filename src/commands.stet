@@ -261,11 +261,18 @@ fn plan(request: Request, season: Season, contents: Contents, withdrawals: [With
     album.plan(season, missing, size, min_rating: min_rating)
   }
 
-  pairs =
-    twins.find(planned, request.season).map(((first, second)) => "{first} is the same as {second}")
+  found = twins.find(planned, request.season)
+  pairs = found.pairs.map(((first, second)) => "{first} is the same as {second}")
   if not pairs.is_empty() {
     fail Problem {
       message: "a picture needs just one row, with all its children, but {name_some(pairs)}",
+    }
+  }
+
+  causes = found.unchecked.map(file => "{file} can't be read")
+  if not causes.is_empty() {
+    fail Problem {
+      message: "a pick may be the same as a picture that lacks permission, since {name_some(causes)}",
     }
   }
 

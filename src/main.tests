@@ -311,7 +311,16 @@ test "a row that leads nowhere doesn't stop a withdrawal from inside the season"
     file = each("gone/1.jpg", "loop.jpg", "dangling.jpg", "outside.jpg", "owls/1.jpg/a", "top")
     write_file("season/pictures.csv", "{picture_list}\n{file},Owls,Bo,5,")
     set_answers("Ann,yes\nBo,no")
-    expect run_command("fill season season/album").exit_code == 0
+    if file == "outside.jpg" {
+      expect_fill_to_stop(
+        unchecked_message([file]),
+        "season season/album",
+        took_out: copies_with_bo,
+      )
+    } else {
+      expect run_command("fill season season/album").exit_code == 0
+    }
+
     expect read_file("season/album/cubs-1.jpg") is none
   })
 }
@@ -347,7 +356,10 @@ test "a picture with two rows doesn't stop a withdrawal, or an album without it"
     expect in_album() == "cubs-1.jpg"
 
     set_answers("Ann,yes\nBo,no")
-    set_mode("season/owls/3.jpg", 0)  // It lacks permission, so it needn't be readable.
+
+    // It lacks permission and has no pick's size, so it needn't be readable.
+    write_file("season/owls/3.jpg", "a larger picture")
+    set_mode("season/owls/3.jpg", 0)
     _ = fill()
   })
 }

@@ -54,8 +54,8 @@ pub fn find_originals_in(album: Path, folder: Path, season: Season) -> Set<Text>
   if not io.is_within(album, folder) { return names }
   for picture in season.pictures {
     target = file_details.resolve_inside_text(folder, picture.file, :follow) catch e {
-      // A path that leads nowhere mustn't hold up a withdrawal.
-      if leads_nowhere(e) { continue }
+      // A path that leads nowhere, or can't be followed, mustn't hold up a withdrawal.
+      if is_absent(e) or e.reason == :denied { continue }
       fail e
     }
 
@@ -68,10 +68,9 @@ pub fn find_originals_in(album: Path, folder: Path, season: Season) -> Set<Text>
   names
 }
 
-// Whether a row's path has nothing that can be read, as opposed to the disk having failed.
-pub fn leads_nowhere(error: io.Error) -> Bool {
-  error.reason is :missing | :not_folder | :denied | :invalid
-}
+// Whether there's no file at a row's path, as opposed to one that can't be read. A loop of links is
+// invalid.
+pub fn is_absent(error: io.Error) -> Bool { error.reason is :missing | :not_folder | :invalid }
 
 // Returns none if the file is missing, or is empty, as a failed transfer may leave it.
 pub fn size_of_original(folder: Path, picture: Picture) -> Int? {

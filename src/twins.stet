@@ -4,9 +4,18 @@ import ./album { Album }
 import ./pictures { Picture }
 import ./season_folder
 
-// Returns pairs of files with the same bytes. The first is in the album. The second is in it too,
-// or else its row names a child who lacks permission, or a veto covers it.
-pub fn find(album: Album, originals: Path) -> List<(Text, Text)> {
+// A row is refused if it names a child who lacks permission, or a veto covers it.
+pub data Findings {
+  // Files with the same bytes. The first is in the album, and the second is too or is refused.
+  pairs: List<(Text, Text)> = [],
+
+  // The refused files that can't be read, and may have the bytes of one that's in the album.
+  unchecked: List<Text> = [],
+}
+
+pub fn find(album: Album, originals: Path) -> Findings {
+  var findings = Findings {}
+  if album.pictures.is_empty() { return findings }
   refused = album.season.pictures.filter(picture => {
     album.season.is_vetoed(picture)
       or (picture.children is not none and not album.season.has_every_yes(picture))
@@ -17,16 +26,16 @@ pub fn find(album: Album, originals: Path) -> List<(Text, Text)> {
   for picture in album.pictures { add_by_size(edit chosen_by_size, picture, originals) }
   for picture in refused {
     add_by_size(edit refused_by_size, picture, originals) catch e {
-      if not season_folder.leads_nowhere(e) { fail e }
+      if not season_folder.is_absent(e) { findings.unchecked.push(picture.file) }
     }
   }
 
-  var pairs = List<(Text, Text)>()
   for size, chosen in chosen_by_size {
-    pairs.append(find_among(chosen, refused_by_size.get(size) else [], originals))
+    findings.compare(chosen, refused_by_size.get(size) else [], originals)
   }
 
-  pairs
+  findings.unchecked.sort()
+  findings
 }
 
 fn add_by_size(edit by_size: Map<Int, List<Picture>>, picture: Picture, originals: Path) {
@@ -34,24 +43,22 @@ fn add_by_size(edit by_size: Map<Int, List<Picture>>, picture: Picture, original
   by_size.get_or_insert(size, []).push(picture)
 }
 
-fn find_among(chosen: [Picture], refused: [Picture], originals: Path) -> List<(Text, Text)> {
-  var pairs = List<(Text, Text)>(), chosen_files = Map<u64, Text>()
-  if chosen.size + refused.size < 2 { return pairs }
+fn Findings.compare(edit self, chosen: [Picture], refused: [Picture], originals: Path) {
+  if chosen.size + refused.size < 2 { return }
+  var chosen_files = Map<u64, Text>()
   for picture in chosen {
     first = chosen_files.get_or_insert(fingerprint(picture, originals), picture.file)
-    if first != picture.file { pairs.push((first, picture.file)) }
+    if first != picture.file { @pairs.push((first, picture.file)) }
   }
 
   for picture in refused {
     found = fingerprint(picture, originals) catch e {
-      if season_folder.leads_nowhere(e) { continue }
-      fail e
+      if not season_folder.is_absent(e) { @unchecked.push(picture.file) }
+      continue
     }
 
-    if chosen_files.get(found) is some(file) { pairs.push((file, picture.file)) }
+    if chosen_files.get(found) is some(file) { @pairs.push((file, picture.file)) }
   }
-
-  pairs
 }
 
 fn fingerprint(picture: Picture, originals: Path) -> u64 {
