@@ -144,6 +144,34 @@ assert stopped.returncode == 1 and "vetoes.csv" in stopped.stderr
 assert os.listdir("public") == [".fair-album"]
 vetoes.unlink()
 
+# One no for two players takes effect despite a misnamed veto list, and the fill that stops for the
+# list names each copy that's left, since every original has been cropped.
+assert fill(pictures, set(), 5000) == set(pictures)
+for p in pictures.values():
+    (season / p.file).write_text(f"cropped {p.file}")
+with open(season / "permissions.csv", "a", encoding="utf-8") as answers:
+    answers.write("K\u0130T; ivy,no\n")
+(season / "Vetoes.csv").write_text("file\n")
+gone = sorted(name for name, p in pictures.items() if {"Kit", "Ivy"} & set(p.children))
+left = sorted(set(pictures) - set(gone))
+lines = [f"took out {name}" for name in gone]
+lines += [f"{name} is out of date, and may show someone who was cropped out" for name in left]
+lines += ["Vetoes.csv must be called vetoes.csv"]
+stopped = run("fill", season, album)
+assert stopped.returncode == 1
+assert stopped.stderr.splitlines()[:-1] == [f"fair-album: {line}" for line in lines]
+(season / "Vetoes.csv").unlink()
+
+# A forbidden file that the program's limits keep it from reading may be any pick's duplicate.
+forbidden = season / pictures[gone[0]].file
+forbidden.rename("camera.jpg")
+forbidden.symlink_to("../../camera.jpg")
+for command in ["preview", "fill"]:
+    stopped = run(command, season, album)
+    assert stopped.returncode == 1 and f"{pictures[gone[0]].file} can't be read" in stopped.stderr
+forbidden.unlink()
+assert run("fill", season, album).stdout.count("  its original changed\n") == len(left)
+
 # A link in the season can't bring a file from elsewhere into the album.
 pathlib.Path("private.txt").write_text("private")
 (season / "link.jpg").symlink_to("../private.txt")
