@@ -1,11 +1,11 @@
 # Notes
 
 ## Open questions
-- **Should a pin that's rated below the minimum stay in?** It does. The request for `--min-rating` says that such a picture isn't usable, and doesn't mention pins. But SPEC.md and rule 2 say that a pin stays unless permission forbids it, a low rating isn't a family's no, and a pin is the volunteer's pick and not the command's. So it counts as usable, and isn't among the pictures that the report says were left out. To drop it, unpin it.
+None.
 
 ## Rules that must always hold
 1. My child is in no picture of the album unless I said yes for its audience. If I didn't answer, that's a no, and if I change my mind, the next fill takes the pictures out, edited or not, or says that it couldn't.
-2. A picture that I pinned stays in, unless a child in it lacks permission or a veto covers it.
+2. A picture that I pinned stays in whatever its rating, unless a child in it lacks permission or a veto covers it.
 3. The count that I'm shown for each player is the number of pictures of them in the finished album.
 4. No player goes short of a fair share while there's a picture of them to use and room for it.
 5. The album has as many pictures as I asked for, if there are enough, and none of them twice.
@@ -14,6 +14,9 @@
 8. No finished album has a picture that a veto for that album covers.
 9. The command never picks a picture for me that's rated below the album's minimum, even if that leaves a player or the album short. Such a picture isn't one to use under rules 4 and 5. A pin is my own pick.
 10. With a minimum of 0, every album and report is as if there were no minimum.
+11. An answer counts for every child whom it names, and for no other.
+12. No album is called finished while a veto or a no is hidden by a misnamed veto list, a name's capitals, apostrophe or hyphen, an answer for several children, a copy that's out of date or a forbidden file that can't be read. README.md gives the limits of each.
+13. No stop for one of those holds up a withdrawal.
 
 Two limits apply to them:
 - The search for room for a player who is short has a limit. If it's reached, rule 4 may not hold, and the report says that there were too many choices to try.
@@ -25,6 +28,7 @@ Two limits apply to them:
 - An album's audience is fixed once a fill has saved its record, even if that fill is cut off or the album is later emptied. A record that gives no audience is public. The record says nothing about children, answers or vetoes.
 - An album's minimum changes when a fill saves its new picks in the record, as its size does. That's after the removals and before the copying, so a fill that's cut off or fails while copying has the new one. A record that gives no minimum has 0, and a minimum of 0 isn't written.
 - A picture that's rated below the minimum still has permission. So its edited copy stops a fill and isn't set aside, and so does its copy if the original is missing or empty. Its rating says nothing about the rest of its burst, or about the same bytes under another name.
+- A pin that's rated below the minimum counts as usable, and isn't among the pictures that the report says were left out.
 - A picture that's rated below the minimum, and whose file is missing, gets the note on missing files and isn't counted in the one on ratings.
 - A picture that a veto covers lacks permission, wherever these notes use those words. Its children keep their shares. Of several vetoes the strictest counts, and none grants permission.
 - A veto's file is a whole path, which may begin with `./`, or a whole copy's name. It's matched as file names are, ignoring case, and not as children's names are.

@@ -134,7 +134,8 @@ They also take three things as given, which are only tested: **which spellings a
 - In a successful `fill`, each chosen picture was saved, or else its copy matched the original's fingerprint and was left in place. Every other copy was removed. Each copy that was saved again is on the list of updates.
 - Withdrawals and picks are for the audience in the album's record, and that audience never changes. An album with no record is for the team only if that was asked for.
 - A `fill`'s picks are for the minimum that was asked for, or else the record's, or else 0, and that minimum is saved with them. A withdrawal takes nothing out for its rating, and leaves the record's minimum as it was.
-- No picture is added, and the album isn't finished, if another audience was asked for or a veto was matched to no picture.
+- No picture is added, and the album isn't finished, if another audience was asked for, a veto was matched to no picture or a misnamed veto list was found. The search for such a list comes after the withdrawals, and what it finds is only tested.
+- Whatever stops a `fill` after its withdrawals, it then looks for copies that are out of date. Which ones it finds, and printing them, are only tested.
 - A preview only reads and takes a lock.
 
 **Only tested:**
@@ -143,9 +144,9 @@ They also take three things as given, which are only tested: **which spellings a
 - Which mistakes in a list hold up a withdrawal, that a vetoed burst is still found after a typo, and which reason for stopping comes first.
 - That a preview uses the same audience and minimum as a fill, and that a vetoes.csv that can't be read isn't taken for an absent one.
 - Reading the command line, and using the season's and the album's folders that it names.
-- Reading the lists, including which cells say team, matching names, making a copy's name, telling which files are hidden, finding missing or empty files and bursts, and printing the report.
+- Reading the lists, including which cells say team, which children an answer names, matching names, making a copy's name, telling which files are hidden, finding missing or empty files and bursts, and printing the report.
 - That no other choice of pictures has room for a player who is short. That's compared with every possible album, on generated seasons of 14 pictures, from the lists' text to the printed report. It may be false if the report says that there were too many choices to try.
-- Finding which of the album's files a row leads to, and that a picture with two file names doesn't go in twice or against either row's permission or veto. It can if the forbidden row's file is missing or empty.
+- Finding which of the album's files a row leads to, and that a picture with two file names doesn't go in twice or against either row's permission or veto. It can if the forbidden row's file is missing or empty. Stopping for a forbidden file that can't be read is only tested too.
 - What the report says about ratings, and that a minimum of 0 changes neither the picks nor the report.
 - The spread across games and bursts, and that a revision with nothing new changes nothing.
 - That different bytes have different fingerprints. They're 64-bit xxHash, which guards against accidents and not forgery.

@@ -1,4 +1,5 @@
 # Reviews
+Each review is of the program as it was then. Bugs 1, 3 and 6 have since been fixed, as have the gaps on a list called Vetoes.csv and on one no for two siblings. Bug 5's copy is now named by the fill that stops, and the owner has settled that a pin stays below the minimum rating. Bugs 2, 4 and 7, and the other gaps, are open.
 
 ## 2027-01-07, at 2574b99
 All of this was seen in the built program.
