@@ -22,12 +22,15 @@ fn set_answers(rows: Str) {
   write_file("season/permissions.csv", "child,permission\n{rows}")
 }
 
+// The machine's disk is empty, and `run_command` runs the real main on it.
+fn with_machine(scene: fn()) { scenarios.run(main, autostart: false, scene) }
+
 // Each picture's contents are its path.
-fn with_season(scene: fn()) {
-  scenarios.run(main, autostart: false, () => {
-    write_file("season/pictures.csv", picture_list)
-    set_answers("Ann,yes\nBo,yes")
-    for line in picture_list.lines()[1..] {
+fn with_lists(list: Str, answers: Str, scene: fn()) {
+  with_machine(() => {
+    write_file("season/pictures.csv", list)
+    set_answers(answers)
+    for line in list.lines()[1..] {
       file = line.cut(',').0
       write_file("season/{file}", file)
     }
@@ -36,7 +39,12 @@ fn with_season(scene: fn()) {
   })
 }
 
+// Cy hasn't answered.
+fn with_season(scene: fn()) { with_lists(picture_list, "Ann,yes\nBo,yes", scene) }
+
 fn files_on_disk() -> Map<Text, List<u8>> { main_host().edit_disk(disk => copy disk.files) }
+
+fn has_folder(path: Str) -> Bool { main_host().edit_disk(disk => disk.is_folder(path)) }
 
 // Lists all that's in the album but its record.
 fn in_album() -> Text {
@@ -51,10 +59,11 @@ fn fill(options: Str = "--size 3") -> Text {
   outcome.stdout
 }
 
+fn complaints(lines: [Text]) -> Text { lines.map(line => "fair-album: {line}\n").join("") }
+
 fn stopped_with(lines: [Text]) -> CommandResult {
   warning = "the album isn't finished, so don't share it until fill succeeds"
-  stderr = lines.map(line => "fair-album: {line}\n").join("") + "fair-album: {warning}\n"
-  CommandResult { exit_code: 1, stderr }
+  CommandResult { exit_code: 1, stderr: complaints(lines + ["{warning}"]) }
 }
 
 fn expect_fill_to_stop(
@@ -64,6 +73,23 @@ fn expect_fill_to_stop(
 ) {
   lines = took_out.map(name => "took out {name}") + ["{message}"]
   expect run_command("fill {arguments}") == stopped_with(lines)
+}
+
+// `stuck` has the lines that come before the reason.
+fn expect_preview_to_stop(
+  message: Str,
+  arguments: Str = "season album --size 3",
+  stuck: [Text] = [],
+) {
+  expect run_command("preview {arguments}")
+    == CommandResult { exit_code: 1, stderr: complaints(stuck + ["{message}"]) }
+}
+
+// Returns the one reason that a preview gives for stopping.
+fn reason_of(preview: CommandResult) -> Text {
+  expect preview.exit_code == 1 and preview.stdout == ""
+  [complaint] = preview.stderr.lines() else panic("a preview gives one reason")
+  complaint.trim_prefix("fair-album: ")
 }
 
 test "a preview shows each player's count" with scenarios {
@@ -124,16 +150,10 @@ test "a wrong command line exits with 2, and a wrong list with 1" with scenarios
       expect run_command(arguments).exit_code == 2
     }
 
-    expect run_command("preview nowhere album --size 3") == CommandResult {
-      exit_code: 1,
-      stderr: "fair-album: nowhere/pictures.csv: no such file or folder\n",
-    }
+    expect_preview_to_stop("nowhere/pictures.csv: no such file or folder", "nowhere album --size 3")
 
     set_answers(",no")
-    expect run_command("preview season album --size 3") == CommandResult {
-      exit_code: 1,
-      stderr: "fair-album: permissions.csv, line 2: the child's name is blank\n",
-    }
+    expect_preview_to_stop("permissions.csv, line 2: the child's name is blank")
   })
 }
 
@@ -141,7 +161,7 @@ test "fill copies the pictures that the preview counted" with scenarios {
   with_season(() => {
     before = files_on_disk()
     preview = run_command("preview season album --size 3").stdout
-    expect files_on_disk() == before and not main_host().edit_disk(disk => disk.is_folder("album"))
+    expect files_on_disk() == before and not has_folder("album")
     expect fill()
       == preview.replace("This is a preview, so nothing has changed.", "The album is finished.")
     expect in_album() == "cubs-1.jpg owls-1.jpg owls-2.jpg"
@@ -197,6 +217,14 @@ test "someone else's file is left alone and stops the album, but not a withdrawa
 }
 
 const stranger_message = "move out of the album what fair-album didn't put there"
+const stuck_message = "move out of the album what lacks permission"
+
+const originals_message =
+  "pictures.csv has originals in the album's folder. Move them out, or delete their rows"
+
+fn lost_original_message(file: Str) -> Text {
+  "{file} is in the album, but its original is missing or empty. Put it back, or delete its row"
+}
 
 test "a file that takes the name of a withdrawn copy isn't ours" with scenarios {
   with_season(() => {
@@ -280,10 +308,7 @@ test "the last copy of a picture isn't removed, unless it lacks permission" with
     remove_file("season/owls/1.jpg")
     remove_file("season/cubs/1.jpg")
     set_answers("Ann,yes\nBo,no")
-    expect_fill_to_stop(
-      "owls/1.jpg is in the album, but its original is missing or empty. Put it back, or delete its row",
-      took_out: copies_with_bo,
-    )
+    expect_fill_to_stop(lost_original_message("owls/1.jpg"), took_out: copies_with_bo)
     expect in_album() == "owls-1.jpg"
   })
 }
@@ -293,10 +318,7 @@ test "a copy that a row names as its original isn't removed" with scenarios {
     expect run_command("fill season season/album --size 3").exit_code == 0
     remove_file("season/owls/1.jpg")
     write_file("season/pictures.csv", picture_list.replace("owls/1.jpg", "album/owls-1.jpg"))
-    expect_fill_to_stop(
-      "pictures.csv has originals in the album's folder. Move them out, or delete their rows: owls-1.jpg",
-      "season season/album",
-    )
+    expect_fill_to_stop("{originals_message}: owls-1.jpg", "season season/album")
     expect read_file("season/album/owls-1.jpg") == "owls/1.jpg"
   })
 }
@@ -325,14 +347,15 @@ test "a row that leads nowhere doesn't stop a withdrawal from inside the season"
   })
 }
 
-const twins_message =
-  "a picture needs just one row, with all its children, but cubs/1.jpg is the same as best/1.jpg"
+fn twins_message(first: Str, second: Str) -> Text {
+  "a picture needs just one row, with all its children, but {first} is the same as {second}"
+}
 
 test "a picture that's listed under two names doesn't go in twice" with scenarios {
   with_season(() => {
     write_file("season/best/1.jpg", "cubs/1.jpg")
     write_file("season/pictures.csv", "{picture_list}\nbest/1.jpg,Cubs,Bo,4,")
-    expect_fill_to_stop(twins_message, "season album --size 6")
+    expect_fill_to_stop(twins_message("cubs/1.jpg", "best/1.jpg"), "season album --size 6")
     expect read_file("album/best-1.jpg") is none or read_file("album/cubs-1.jpg") is none
   })
 }
@@ -341,7 +364,7 @@ test "nor does it go in if one of its rows has a child without permission" with 
   with_season(() => {
     write_file("season/best/1.jpg", "cubs/1.jpg")
     write_file("season/pictures.csv", "{picture_list}\nbest/1.jpg,Cubs,Bo;Cy,4,")
-    expect_fill_to_stop(twins_message)
+    expect_fill_to_stop(twins_message("cubs/1.jpg", "best/1.jpg"))
     expect read_file("album/cubs-1.jpg") is none
   })
 }
@@ -352,7 +375,9 @@ test "a picture with two rows doesn't stop a withdrawal, or an album without it"
     write_file("season/best/1.jpg", "cubs/1.jpg")
     write_file("season/pictures.csv", "{picture_list}\nbest/1.jpg,Cubs,Bo,4,")
     set_answers("Ann,no\nBo,yes")
-    expect_fill_to_stop(twins_message, took_out: ["owls-1.jpg", "owls-2.jpg"])
+    expect_fill_to_stop(twins_message("cubs/1.jpg", "best/1.jpg"), took_out: [
+      "owls-1.jpg", "owls-2.jpg",
+    ])
     expect in_album() == "cubs-1.jpg"
 
     set_answers("Ann,yes\nBo,no")
@@ -394,12 +419,9 @@ test "a wrong folder or a damaged record changes nothing" with scenarios {
       "the album needs a folder of its own, without the season in it",
       "season season --size 3",
     )
-    expect_fill_to_stop(
-      "move out of the album what fair-album didn't put there: 1.jpg, 2.jpg, 3.jpg",
-      "season season/owls --size 3",
-    )
+    expect_fill_to_stop("{stranger_message}: 1.jpg, 2.jpg, 3.jpg", "season season/owls --size 3")
     expect_fill_to_stop("typo/pictures.csv: no such file or folder", "typo new --size 3")
-    expect files_on_disk() == before and not main_host().edit_disk(disk => disk.is_folder("new"))
+    expect files_on_disk() == before and not has_folder("new")
   })
 }
 
@@ -651,7 +673,7 @@ test "the rules hold through any revision" (
   first: DrawnRun,
   second: DrawnRun,
 ) with scenarios {
-  scenarios.run(main, autostart: false, () => {
+  with_machine(() => {
     var list = "file,game,children,rating,pinned,burst,taken\n"
     for at, picture in drawn {
       kids = picture.kids.map(kid => kid.text).join(";")
@@ -709,7 +731,7 @@ test "whatever a row leads to, it's still there after a fill" (
   said: [Said; 3],
   size: SmallSize,
 ) with scenarios {
-  scenarios.run(main, autostart: false, () => {
+  with_machine(() => {
     header = "file,game,children,rating\n"
     for kid in Kid.all { write_file("season/{kid.name}.jpg", kid.name) }
     write_file(
@@ -736,7 +758,7 @@ test "whatever a row leads to, it's still there after a fill" (
       "season/pictures.csv",
       header + Kid.all.map(kid => "{files[Int(kid)]},,{kid.text},3\n").join(""),
     )
-    set_answers(Kid.all.map(kid => "{kid.text},{said[Int(kid)].text}").join("\n"))
+    set_answers(answers_of(said))
     outcome = run_command("fill season season/album --size {size}")
     if routes.all(route => route == :as_before) { expect outcome.exit_code == 0 }
     for kid in Kid.all {
@@ -760,7 +782,7 @@ test "whatever its files are called, a picture goes in once, and only with permi
   refusing: Kid,
   size: SmallSize,
 ) with scenarios {
-  scenarios.run(main, autostart: false, () => {
+  with_machine(() => {
     var list = "file,game,children,rating,pinned\n"
     for at, file in drawn {
       list.add("{at}.jpg,,{file.kids.map(kid => kid.text).join(";")},3,{file.is_pinned}\n")
@@ -768,7 +790,7 @@ test "whatever its files are called, a picture goes in once, and only with permi
     }
 
     write_file("season/pictures.csv", list)
-    set_answers(Kid.all.map(kid => "{kid.text},{kid != refusing}").join("\n"))
+    set_answers(yes_from_all_but(refusing))
     preview = run_command("preview season album --size {size}")
     outcome = run_command("fill season album --size {size}")
     expect preview.exit_code == outcome.exit_code
@@ -797,7 +819,7 @@ const short_list = """
   """
 
 fn with_short_season(scene: fn()) {
-  scenarios.run(main, autostart: false, () => {
+  with_machine(() => {
     for (name, bytes) in [("a", "A"), ("b", "BB"), ("c", "CCC"), ("d", "DDDD")] {
       write_file("season/{name}.jpg", bytes)
     }
@@ -826,10 +848,7 @@ fn with_filled_album(scene: fn()) {
 test "an empty original doesn't replace its copy" with scenarios {
   with_filled_album(() => {
     write_file("season/b.jpg", "")
-    expect_fill_to_stop(
-      "b.jpg is in the album, but its original is missing or empty. Put it back, or delete its row",
-      "season album",
-    )
+    expect_fill_to_stop(lost_original_message("b.jpg"), "season album")
     expect read_file("album/b.jpg") == "BB"
   })
 }
@@ -879,7 +898,7 @@ test "an empty original has just the effect of a missing one" (
     rows = short_list.lines()[1..]
     pinned_rows = List.filled_by(4, at => "{rows[at]},{are_pinned[at]}\n")
     write_file("season/pictures.csv", "file,game,children,rating,pinned\n{pinned_rows.join("")}")
-    set_answers(Kid.all.map(kid => "{kid.text},{kid != refusing}").join("\n"))
+    set_answers(yes_from_all_but(refusing))
     if not has_fingerprints {
       write_file("album/.fair-album", `{"size":3,"names":["a.jpg","b.jpg","c.jpg"]}`)
     }
@@ -943,7 +962,7 @@ test "both commands list just the changes that a fill makes to the album" (
       }
     }
 
-    set_answers(Kid.all.map(kid => "{kid.text},{kid != refusing}").join("\n"))
+    set_answers(yes_from_all_but(refusing))
     arguments = "season album --size {size}{if is_fresh { " --fresh" } else { "" }}"
     (preview, before) = outcome_of("preview {arguments}")
     (filled, after) = outcome_of("fill {arguments}")
@@ -1045,16 +1064,21 @@ test "whatever is hidden in the album stays, and is named if it may hold a pictu
   })
 }
 
-const rating_message =
-  `pictures.csv, line 5: the rating must be a whole number from 0 to 5, and not "4.5"`
+// Spoils the rating of d.jpg, in some of the short list's rows.
+fn mistyped_rows(rows: Str) -> Text { rows.replace("Ann,2", "Ann,{Typo.rating.cell}") }
+
+fn mistype_rating() { write_file("season/pictures.csv", mistyped_rows(short_list)) }
+
+// In the short list, d.jpg is on line 5.
+fn rating_message(line: Int = 5) -> Text { Typo.rating.message_at(line) }
 
 test "a wrong rating stops the album, but not a withdrawal" with scenarios {
   with_filled_album(() => {
-    write_file("season/pictures.csv", short_list.replace("Ann,2", "Ann,4.5"))
+    mistype_rating()
     set_answers("Ann,yes\nBo,no\nCy,yes")
-    expect_fill_to_stop(rating_message, "season album", took_out: ["b.jpg"])
+    expect_fill_to_stop(rating_message(), "season album", took_out: ["b.jpg"])
     expect in_album() == "a.jpg c.jpg"
-    expect_fill_to_stop(rating_message, "season album")
+    expect_fill_to_stop(rating_message(), "season album")
 
     write_file("season/pictures.csv", short_list)
     expect fill("") == "add  d.jpg  2/5  Ann\n\n{summary_without_bo}\nThe album is finished.\n"
@@ -1082,6 +1106,11 @@ table Typo | column: Str | cell: Str | message: Str {
   rating   | "rating"    | "4.5"     | `the rating must be a whole number from 0 to 5, and not "4.5"`
   pinned   | "pinned"    | "maybe"   | `pinned must be yes, no or blank, and not "maybe"`
   guest    | "guest"     | "sis"     | `guest must be yes, no or blank, and not "sis"`
+}
+
+fn Typo.message_at(self, line: Int) -> Text {
+  file = if self == :guest { "permissions.csv" } else { "pictures.csv" }
+  "{file}, line {line}: {@message}"
 }
 
 // Mistakes that leave it unclear who is in a picture, or what a family said. Each is a last row.
@@ -1116,6 +1145,22 @@ fn Kid.file(self) -> Text { ["a.jpg", "b.jpg", "c.jpg"][Int(self)] }
 // This is for a public album.
 fn Kid.has_refused(self, said: [Said; 3]) -> Bool { said[Int(self)] is :team | :no | :blank }
 
+fn refused_files(said: [Said; 3]) -> List<Text> {
+  Kid.all.filter(kid => kid.has_refused(said)).map(kid => kid.file())
+}
+
+fn permitted_files(said: [Said; 3]) -> List<Text> {
+  Kid.all.filter(kid => not kid.has_refused(said)).map(kid => kid.file())
+}
+
+fn answers_of(said: [Said; 3]) -> Text {
+  Kid.all.map(kid => "{kid.text},{said[Int(kid)].text}").join("\n")
+}
+
+fn yes_from_all_but(refusing: Kid?) -> Text {
+  Kid.all.map(kid => "{kid.text},{kid != refusing}").join("\n")
+}
+
 test "a mistake holds up a withdrawal only if it may be about permission" (
   said: [Said; 3],
   typo: Typo,
@@ -1127,10 +1172,8 @@ test "a mistake holds up a withdrawal only if it may be about permission" (
     typos = Typo.all.filter(each => each == typo or more_typos.has(each))
     write_lists(said, typos, mistyped, blunder)
     before = files_on_disk()
-    preview = run_command("preview season album")
-    expect files_on_disk() == before and preview.exit_code == 1 and preview.stdout == ""
-    [complaint] = preview.stderr.lines() else panic("a preview gives one reason")
-    reason = complaint.trim_prefix("fair-album: ")
+    reason = reason_of(run_command("preview season album"))
+    expect files_on_disk() == before
 
     if blunder is some(made) {
       expect reason.starts_with("{made.file}, line 5: ")
@@ -1139,11 +1182,10 @@ test "a mistake holds up a withdrawal only if it may be about permission" (
       return
     }
 
-    file = if typos[0] == :guest { "permissions.csv" } else { "pictures.csv" }
-    expect reason == "{file}, line {Int(mistyped) + 2}: {typos[0].message}"
-    withdrawn = Kid.all.filter(kid => kid.has_refused(said)).map(kid => kid.file())
+    expect reason == typos[0].message_at(Int(mistyped) + 2)
+    withdrawn = refused_files(said)
     expect_fill_to_stop(reason, "season album --size 1", took_out: withdrawn)
-    staying = Kid.all.filter(kid => not kid.has_refused(said)).map(kid => kid.file())
+    staying = permitted_files(said)
     expect in_album() == staying.join(" ")
   })
 }
@@ -1198,9 +1240,7 @@ test "an edited copy is set aside after a no, as the preview said" with scenario
   })
 }
 
-fn has_set_aside() -> Bool {
-  main_host().edit_disk(disk => disk.is_folder("season/set-aside"))
-}
+fn has_set_aside() -> Bool { has_folder("season/set-aside") }
 
 test "what was set aside before isn't replaced" with scenarios {
   with_edited_copy_refused(() => {
@@ -1341,9 +1381,8 @@ test "an edited copy stays if set-aside is the album, and the others go" with sc
     write_file("season/set-aside/b.jpg", "BB, rotated")
     set_answers("Ann,yes\nBo,no\nCy,no")
     stuck = "b.jpg lacks permission, but couldn't be taken out: set-aside is the album"
-    reason = "move out of the album what lacks permission: b.jpg"
-    expect run_command("preview season season/set-aside")
-      == CommandResult { exit_code: 1, stderr: "fair-album: {stuck}\nfair-album: {reason}\n" }
+    reason = "{stuck_message}: b.jpg"
+    expect_preview_to_stop(reason, "season season/set-aside", stuck: [stuck])
     expect run_command("fill season season/set-aside")
       == stopped_with(["took out c.jpg", stuck, reason])
     expect read_file("season/set-aside/b.jpg") == "BB, rotated"
@@ -1375,7 +1414,7 @@ test "each copy that can't be removed is said to lack permission" with scenarios
     expect run_command("fill season album") == stopped_with([
       "b.jpg lacks permission, but couldn't be taken out: album/b.jpg: access is denied",
       "c.jpg lacks permission, but couldn't be taken out: album/c.jpg: access is denied",
-      "move out of the album what lacks permission: b.jpg, c.jpg",
+      "{stuck_message}: b.jpg, c.jpg",
     ])
   })
 }
@@ -1386,10 +1425,7 @@ test "an edited copy that a row leads to isn't set aside" with scenarios {
     write_file("season/album/b.jpg", "BB, rotated")
     write_file("season/pictures.csv", short_list.replace("b.jpg", "album/b.jpg"))
     set_answers("Ann,yes\nBo,no\nCy,yes")
-    expect_fill_to_stop(
-      "pictures.csv has originals in the album's folder. Move them out, or delete their rows: b.jpg",
-      "season season/album",
-    )
+    expect_fill_to_stop("{originals_message}: b.jpg", "season season/album")
     expect read_file("season/album/b.jpg") == "BB, rotated" and not has_set_aside()
   })
 }
@@ -1443,18 +1479,7 @@ const burst_list = """
   """
 
 // Bo is for the team only, and Ann's two best pictures are one burst.
-fn with_team_season(scene: fn()) {
-  scenarios.run(main, autostart: false, () => {
-    write_file("season/pictures.csv", burst_list)
-    set_answers("Ann,yes\nBo,team\nCy,yes")
-    for line in burst_list.lines()[1..] {
-      file = line.cut(',').0
-      write_file("season/{file}", file)
-    }
-
-    scene()
-  })
-}
+fn with_team_season(scene: fn()) { with_lists(burst_list, "Ann,yes\nBo,team\nCy,yes", scene) }
 
 test "one season makes a team album and a public one" with scenarios {
   with_team_season(() => {
@@ -1527,8 +1552,7 @@ test "an earlier version's album is public, and withdraws as one if I say team" 
   with_filled_album(() => {
     set_answers("Ann,yes\nBo,team\nCy,yes")
     arguments = "season album --audience team {each("", "--fresh")}"
-    expect run_command("preview {arguments}")
-      == CommandResult { exit_code: 1, stderr: "fair-album: {public_message}\n" }
+    expect_preview_to_stop(public_message, arguments)
     expect_fill_to_stop(public_message, arguments, took_out: ["b.jpg"])
     expect in_album() == "a.jpg c.jpg"
     expect_fill_to_stop(public_message, arguments)
@@ -1684,9 +1708,7 @@ table BadVetoes   | message: Str {
 test "a vetoes.csv that can't be read stops a fill before any change" with scenarios {
   with_filled_album(() => {
     set_answers("Ann,yes\nBo,no\nCy,yes")
-    if each(false, true) {
-      write_file("season/pictures.csv", short_list.replace("Ann,2", "Ann,4.5"))
-    }
+    if each(false, true) { mistype_rating() }
 
     bad = each(BadVetoes.all)
     match bad {
@@ -1702,8 +1724,7 @@ test "a vetoes.csv that can't be read stops a fill before any change" with scena
     }
 
     before = files_on_disk()
-    expect run_command("preview season album")
-      == CommandResult { exit_code: 1, stderr: "fair-album: {bad.message}\n" }
+    expect_preview_to_stop(bad.message, "season album")
     expect_fill_to_stop(bad.message)
     expect files_on_disk() == before
   })
@@ -1715,7 +1736,7 @@ test "a vetoed picture can't go in under another name, even with its children bl
     write_file("season/best/1.jpg", "cubs/1.jpg")
     write_file("season/pictures.csv", "{picture_list}\nbest/1.jpg,Cubs,{each("Bo", "")},4,")
     set_vetoes("file,allow\nbest/1.jpg,{each("", "team")}")
-    expect_fill_to_stop(twins_message)
+    expect_fill_to_stop(twins_message("cubs/1.jpg", "best/1.jpg"))
     expect read_file("album/cubs-1.jpg") is none
   })
 }
@@ -1725,7 +1746,7 @@ test "nor can a team-only child's picture, in a public album" with scenarios {
     write_file("season/best/1.jpg", "cubs/1.jpg")
     write_file("season/pictures.csv", "{picture_list}\nbest/1.jpg,Cubs,Bo;Cy,4,")
     set_answers("Ann,yes\nBo,yes\nCy,team")
-    expect_fill_to_stop(twins_message)
+    expect_fill_to_stop(twins_message("cubs/1.jpg", "best/1.jpg"))
     expect read_file("album/cubs-1.jpg") is none
   })
 }
@@ -1738,29 +1759,26 @@ test "a veto that names no picture stops the album, but not a withdrawal" with s
     expect_fill_to_stop(unmatched_message, "season album --audience team", took_out: ["b.jpg"])
     expect in_album() == "a.jpg c.jpg"
     expect_fill_to_stop(unmatched_message, "season new --size 3")
-    expect not main_host().edit_disk(disk => disk.is_folder("new"))
+    expect not has_folder("new")
   })
 }
 
 test "a bad cell is reported first, then a veto, then the audience, then the rest" with scenarios {
   with_filled_album(() => {
     first = each(0..4)
-    if first <= 0 {
-      write_file("season/pictures.csv", short_list.replace("Ann,2", "Ann,4.5"))
-    }
+    if first <= 0 { mistype_rating() }
 
     set_vetoes("file\n{if first <= 1 { "x.jpg" } else { "" }}\nb.jpg")
     arguments = "season album {if first <= 2 { "--audience team" } else { "" }}"
     write_file("album/z.jpg", "mine")
 
     reasons: List<Text> = [
-      rating_message,
+      rating_message(),
       unmatched_message,
       public_message,
       "{stranger_message}: z.jpg",
     ]
-    expect run_command("preview {arguments}")
-      == CommandResult { exit_code: 1, stderr: "fair-album: {reasons[first]}\n" }
+    expect_preview_to_stop(reasons[first], arguments)
     expect_fill_to_stop(reasons[first], arguments, took_out: ["b.jpg"])
   })
 }
@@ -1786,10 +1804,7 @@ test "a typo doesn't hold up the withdrawal of a vetoed burst" with scenarios {
       "child,permission,guest\nAnn,yes,\nBo,yes,\nCy,yes,\nDi,yes,{guest}",
     )
     set_vetoes("file\nb.jpg\n")
-    file = if typo == :guest { "permissions.csv" } else { "pictures.csv" }
-    expect_fill_to_stop("{file}, line 5: {typo.message}", "season album", took_out: [
-      "a.jpg", "b.jpg",
-    ])
+    expect_fill_to_stop(typo.message_at(5), "season album", took_out: ["a.jpg", "b.jpg"])
   })
 }
 
@@ -1879,8 +1894,8 @@ test "a minimum takes out a poor picture, and is remembered until I give another
         """,
     }
 
-    write_file("season/pictures.csv", rated_list + "4.5")
-    expect_fill_to_stop(rating_message.replace("line 5", "line 6"), "season album --min-rating 5")
+    write_file("season/pictures.csv", rated_list + Typo.rating.cell)
+    expect_fill_to_stop(rating_message(line: 6), "season album --min-rating 5")
     write_file("season/pictures.csv", rated_list)
     expect fill("")
       == "No pictures to add or remove.\n\n{summary_from_3_stars}\nThe album is finished.\n"
@@ -2010,8 +2025,8 @@ test "a fill that stops takes nothing out for its rating, and keeps its minimum"
     var arguments = "season album --min-rating 4"
     reason: Text = match each(Obstacle.all) {
       :bad_rating => {
-        write_file("season/pictures.csv", short_list.replace("Ann,2", "Ann,4.5"))
-        rating_message
+        mistype_rating()
+        rating_message()
       }
       :unmatched_veto => {
         set_vetoes("file\nx.jpg")
@@ -2028,7 +2043,7 @@ test "a fill that stops takes nothing out for its rating, and keeps its minimum"
       :twins => {
         write_file("season/e.jpg", "A")
         write_file("season/pictures.csv", "{short_list}\ne.jpg,Owls,Bo,1")
-        "a picture needs just one row, with all its children, but a.jpg is the same as e.jpg"
+        twins_message("a.jpg", "e.jpg")
       }
       :edited_copy => {
         write_file("album/c.jpg", "CCC, sharpened")
@@ -2036,7 +2051,7 @@ test "a fill that stops takes nothing out for its rating, and keeps its minimum"
       }
       :lost_original => {
         remove_file("season/c.jpg")
-        "c.jpg is in the album, but its original is missing or empty. Put it back, or delete its row"
+        lost_original_message("c.jpg")
       }
     }
 
@@ -2109,7 +2124,7 @@ test "a misnamed veto list stops a first fill before it makes a folder" with sce
   with_short_season(() => {
     write_file("season/vetoes.csv.csv", "file\na.jpg\n")
     expect_fill_to_stop("vetoes.csv.csv must be called vetoes.csv", "season album --size 1")
-    expect not main_host().edit_disk(disk => disk.is_folder("album"))
+    expect not has_folder("album")
   })
 }
 
@@ -2163,7 +2178,7 @@ test "whatever may be a veto list is read, or else stops the album after its wit
   said: [Said; 3],
 ) with scenarios {
   with_filled_album(() => {
-    var list = if has_typo { short_list.replace("Ann,2", "Ann,4.5") } else { short_list }
+    var list = if has_typo { mistyped_rows(short_list) } else { short_list }
     var suspects = List<TopName>()
     write_file("season/lists/mine.csv", "file\nd.jpg")
     for name in TopName.all {
@@ -2183,24 +2198,23 @@ test "whatever may be a veto list is read, or else stops the album after its wit
     }
 
     write_file("season/pictures.csv", list)
-    set_answers(Kid.all.map(kid => "{kid.text},{said[Int(kid)].text}").join("\n"))
+    set_answers(answers_of(said))
     if has_real_list { set_vetoes("file\nd.jpg") }
 
     var reasons = List<Text>()
-    if has_typo { reasons.push(rating_message) }
+    if has_typo { reasons.push(rating_message()) }
     if not has_real_list and suspects.first() is some(first) {
       reasons.push("{first.text} must be called vetoes.csv")
     }
 
     if has_wrong_audience { reasons.push(public_message) }
     options = if has_wrong_audience { "--audience team" } else { "" }
-    preview = run_command("preview season album {options}")
-    withdrawn = Kid.all.filter(kid => kid.has_refused(said)).map(kid => kid.file())
+    withdrawn = refused_files(said)
     if reasons.first() is some(reason) {
-      expect preview == CommandResult { exit_code: 1, stderr: "fair-album: {reason}\n" }
+      expect_preview_to_stop(reason, "season album {options}")
       expect_fill_to_stop(reason, "season album {options}", took_out: withdrawn)
     } else {
-      expect preview.exit_code == 0
+      expect run_command("preview season album {options}").exit_code == 0
       _ = fill(options)
     }
 
@@ -2310,7 +2324,7 @@ test "one answer for two siblings counts for both" with scenarios {
   })
 }
 
-fn out_of_date(name: Str) -> Text {
+fn out_of_date_message(name: Str) -> Text {
   "{name} is out of date, and may show someone who was cropped out"
 }
 
@@ -2319,17 +2333,14 @@ test "a fill that stops names the copy that a child wasn't cropped out of" with 
     write_file("season/b.jpg", "Bb")
     set_answers("Ann,yes\nBo,no\nCy,yes")
     rows = "a.jpg,Owls,Ann,4\nb.jpg,Owls,Ann,5\nc.jpg,Owls,Bo,4\nd.jpg,Owls,Cy,3\n"
-    set_pictures(rows.replace("Ann,4", "Ann,4.5"))
-    expect run_command("fill season album") == stopped_with([
-      "took out c.jpg",
-      out_of_date("b.jpg"),
-      rating_message.replace("line 5", "line 2"),
-    ])
+    set_pictures(rows.replace("Ann,4", "Ann,{Typo.rating.cell}"))
+    expect run_command("fill season album")
+      == stopped_with(["took out c.jpg", out_of_date_message("b.jpg"), rating_message(line: 2)])
 
     set_pictures(rows)
     write_file("album/notes.txt", "mine")
     expect run_command("fill season album")
-      == stopped_with([out_of_date("b.jpg"), "{stranger_message}: notes.txt"])
+      == stopped_with([out_of_date_message("b.jpg"), "{stranger_message}: notes.txt"])
     expect read_file("album/b.jpg") == "BB"
 
     remove_file("album/notes.txt")
@@ -2373,8 +2384,8 @@ test "whatever stops a fill, it names just the copies that it leaves with change
   with_filled_album(() => {
     // The rows aren't in the names' order.
     rows = short_list.lines()[1..].reversed().join("\n")
-    set_pictures(if hitch == :typo { rows.replace("Ann,2", "Ann,4.5") } else { rows })
-    set_answers(Kid.all.map(kid => "{kid.text},{kid != refusing}").join("\n"))
+    set_pictures(if hitch == :typo { mistyped_rows(rows) } else { rows })
+    set_answers(yes_from_all_but(refusing))
     for kid in Kid.all {
       (original, its_copy) = ("season/{kid.file()}", "album/{kid.file()}")
       bytes = read_file(original) else panic("the season has it")
@@ -2427,7 +2438,7 @@ test "whatever stops a fill, it names just the copies that it leaves with change
     first =
       lines.count(line => line.contains(": took out ") or line.contains(" lacks permission, "))
     expect lines[first..lines.size - 2].join("\n")
-      == stale.map(kid => "fair-album: {out_of_date(kid.file())}").join("\n")
+      == stale.map(kid => "fair-album: {out_of_date_message(kid.file())}").join("\n")
   })
 }
 
@@ -2442,7 +2453,8 @@ test "wherever the disk fails after a withdrawal, a copy is named if it's left a
     outcome = run_command("fill season album")
     if calls == 200 { expect outcome.exit_code == 0 }  // So each of its calls has had a turn.
     if outcome.stderr.contains("c.jpg") {
-      expect outcome.stderr.contains(out_of_date("b.jpg")) == (read_file("album/b.jpg") == "BB")
+      expect outcome.stderr.contains(out_of_date_message("b.jpg"))
+        == (read_file("album/b.jpg") == "BB")
     }
   })
 }
@@ -2475,8 +2487,7 @@ test "a forbidden picture doesn't go in under another name if its file can't be 
     if each(false, true) { set_vetoes("file\nfav/b.jpg") } else { set_answers("Ann,yes\nBo,no") }
     write_behind(each(Barrier.all), "fav", "A")
     reason = unchecked_message(["fav/b.jpg"])
-    expect run_command("preview season album --size 2")
-      == CommandResult { exit_code: 1, stderr: "fair-album: {reason}\n" }
+    expect_preview_to_stop(reason, "season album --size 2")
     expect_fill_to_stop(reason, "season album --size 2")
     expect in_album() == ""
   })
@@ -2501,9 +2512,8 @@ test "an album is finished only if each forbidden file is missing or known to be
   said: [Said; 3],
 ) with scenarios {
   with_filled_album(() => {
-    answers = Kid.all.map(kid => "{kid.text},{said[Int(kid)].text}\n")
-    set_answers("{answers.join("")}Di,no\nEd,team\nFlo,yes")
-    var picks = Kid.all.filter(kid => not kid.has_refused(said)).map(kid => kid.file())
+    set_answers("{answers_of(said)}\nDi,no\nEd,team\nFlo,yes")
+    var picks = permitted_files(said)
     if picks.has("a.jpg") { picks.push("d.jpg") }
     picked = picks.filter_map(name => read_file("season/{name}"))
 
@@ -2538,16 +2548,14 @@ test "an album is finished only if each forbidden file is missing or known to be
     write_file("season/pictures.csv", list)
     set_vetoes(vetoes)
     preview = run_command("preview season album --size 4")
-    withdrawn = Kid.all.filter(kid => kid.has_refused(said)).map(kid => kid.file())
+    withdrawn = refused_files(said)
     if not has_twin and unchecked.is_empty() {
       _ = fill("--size 4")
       expect preview.exit_code == 0 and in_album() == picks.join(" ")
       return
     }
 
-    expect preview.exit_code == 1
-    [complaint] = preview.stderr.lines() else panic("a preview gives one reason")
-    reason = complaint.trim_prefix("fair-album: ")
+    reason = reason_of(preview)
     expect if has_twin {
       reason.contains(" is the same as ")
     } else {
