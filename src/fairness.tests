@@ -166,12 +166,15 @@ test "nobody is short of a share that some other album had room for" {
   expect_fairness(World.draw(edit rng), edit rng)
 }
 
-test "nor in any other drawn season" (seed: u64) {
+test "in any drawn season, nobody is short of a share that there was room for" (seed: u64) {
   var rng = random.new(seed)
   expect_fairness(World.draw(edit rng), edit rng)
 }
 
-test "nor with team-only children and vetoes" (seed: u64, audience: Audience) {
+test "with team-only children and vetoes, nobody is short of a share that there was room for" (
+  seed: u64,
+  audience: Audience,
+) {
   var rng = random.new(seed)
   var world = World.draw(edit rng)
   world.audience = audience
@@ -180,7 +183,10 @@ test "nor with team-only children and vetoes" (seed: u64, audience: Audience) {
   expect_fairness(world, edit rng)
 }
 
-test "nor with a minimum rating" (seed: u64, min_rating: Stars) {
+test "with a minimum rating, nobody is short of a share that there was room for" (
+  seed: u64,
+  min_rating: Stars,
+) {
   var rng = random.new(seed)
   var world = World.draw(edit rng)
   world.min_rating = min_rating

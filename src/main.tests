@@ -360,7 +360,7 @@ test "a picture that's listed under two names doesn't go in twice" with scenario
   })
 }
 
-test "nor does it go in if one of its rows has a child without permission" with scenarios {
+test "a picture with two rows stays out if one has a child without permission" with scenarios {
   with_season(() => {
     write_file("season/best/1.jpg", "cubs/1.jpg")
     write_file("season/pictures.csv", "{picture_list}\nbest/1.jpg,Cubs,Bo;Cy,4,")
@@ -1741,7 +1741,7 @@ test "a vetoed picture can't go in under another name, even with its children bl
   })
 }
 
-test "nor can a team-only child's picture, in a public album" with scenarios {
+test "a team-only child's picture can't go in a public album under another name" with scenarios {
   with_season(() => {
     write_file("season/best/1.jpg", "cubs/1.jpg")
     write_file("season/pictures.csv", "{picture_list}\nbest/1.jpg,Cubs,Bo;Cy,4,")
