@@ -1,95 +1,29 @@
 // These tests run the real main on a simulated machine.
-import file_details
-import system
 import server/scenarios {
-  CommandResult, check_concurrent, power_loss, main_host, read_file, read_file_bytes, remove_file,
+  CommandResult, check_concurrent, main_host, power_loss, read_file, read_file_bytes, remove_file,
   run_command, write_file,
 }
-
-const picture_list = """
-  file,game,children,rating,pinned
-  owls/1.jpg,Owls,Ann,5,
-  owls/2.jpg,Owls,Ann;Bo,2,yes
-  owls/3.jpg,Owls,Cy,5,
-  cubs/1.jpg,Cubs,Bo,4,
-  cubs/2.jpg,Cubs,Ann,3,
-  cubs/3.jpg,Cubs,Ann,1,
-  """
-
-const copies_with_bo: List<Text> = ["cubs-1.jpg", "owls-2.jpg"]
-
-fn set_answers(rows: Str) {
-  write_file("season/permissions.csv", "child,permission\n{rows}")
+import ./scenes/helpers/disk {
+  files_on_disk, has_folder, has_set_aside, in_album, make_link, set_mode,
 }
-
-// The machine's disk is empty, and `run_command` runs the real main on it.
-fn with_machine(scene: fn()) { scenarios.run(main, autostart: false, scene) }
-
-// Each picture's contents are its path.
-fn with_lists(list: Str, answers: Str, scene: fn()) {
-  with_machine(() => {
-    write_file("season/pictures.csv", list)
-    set_answers(answers)
-    for line in list.lines()[1..] {
-      file = line.cut(',').0
-      write_file("season/{file}", file)
-    }
-
-    scene()
-  })
+import ./scenes/helpers/kids {
+  Kid, PictureId, Said, SmallSize, answers_of, permitted_files, refused_files, yes_from_all_but,
 }
-
-// Cy hasn't answered.
-fn with_season(scene: fn()) { with_lists(picture_list, "Ann,yes\nBo,yes", scene) }
-
-fn files_on_disk() -> Map<Text, List<u8>> { main_host().edit_disk(disk => copy disk.files) }
-
-fn has_folder(path: Str) -> Bool { main_host().edit_disk(disk => disk.is_folder(path)) }
-
-// Lists all that's in the album but its record.
-fn in_album() -> Text {
-  names =
-    files_on_disk().keys().filter_map(path => path.strip_prefix("album/").map(name => "{name}"))
-  names.filter(name => name != ".fair-album").sorted().join(" ")
+import ./scenes/helpers/messages {
+  lost_original_message, originals_message, out_of_date_message, public_message, stranger_message,
+  stuck_message, summary_without_bo, team_message, twins_message, unchecked_message,
+  unmatched_message,
 }
-
-fn fill(options: Str = "--size 3") -> Text {
-  outcome = run_command("fill season album {options}")
-  expect outcome.stderr == "" and outcome.exit_code == 0
-  outcome.stdout
+import ./scenes/helpers/mistakes {
+  Blunder, Typo, mistype_rating, mistyped_rows, rating_message, write_lists,
 }
-
-fn complaints(lines: [Text]) -> Text { lines.map(line => "fair-album: {line}\n").join("") }
-
-fn stopped_with(lines: [Text]) -> CommandResult {
-  warning = "the album isn't finished, so don't share it until fill succeeds"
-  CommandResult { exit_code: 1, stderr: complaints(lines + ["{warning}"]) }
+import ./scenes/helpers/runs {
+  expect_fill_to_stop, expect_preview_to_stop, fill, outcome_of, reason_of, stopped_with,
 }
-
-fn expect_fill_to_stop(
-  message: Str,
-  arguments: Str = "season album --size 3",
-  took_out: [Text] = [],
-) {
-  lines = took_out.map(name => "took out {name}") + ["{message}"]
-  expect run_command("fill {arguments}") == stopped_with(lines)
-}
-
-// `stuck` has the lines that come before the reason.
-fn expect_preview_to_stop(
-  message: Str,
-  arguments: Str = "season album --size 3",
-  stuck: [Text] = [],
-) {
-  expect run_command("preview {arguments}")
-    == CommandResult { exit_code: 1, stderr: complaints(stuck + ["{message}"]) }
-}
-
-// Returns the one reason that a preview gives for stopping.
-fn reason_of(preview: CommandResult) -> Text {
-  expect preview.exit_code == 1 and preview.stdout == ""
-  [complaint] = preview.stderr.lines() else panic("a preview gives one reason")
-  complaint.trim_prefix("fair-album: ")
+import ./scenes/helpers/seasons {
+  copies_with_bo, picture_list, set_answers, set_pictures, set_vetoes, short_list,
+  with_filled_album, with_machine, with_revision_due, with_season, with_short_season,
+  with_team_season,
 }
 
 test "a preview shows each player's count" with scenarios {
@@ -216,16 +150,6 @@ test "someone else's file is left alone and stops the album, but not a withdrawa
   })
 }
 
-const stranger_message = "move out of the album what fair-album didn't put there"
-const stuck_message = "move out of the album what lacks permission"
-
-const originals_message =
-  "pictures.csv has originals in the album's folder. Move them out, or delete their rows"
-
-fn lost_original_message(file: Str) -> Text {
-  "{file} is in the album, but its original is missing or empty. Put it back, or delete its row"
-}
-
 test "a file that takes the name of a withdrawn copy isn't ours" with scenarios {
   with_season(() => {
     _ = fill()
@@ -255,12 +179,6 @@ test "a file that is saved over a copy isn't ours" with scenarios {
     _ = fill("--size {size}")
     expect read_file("album/cubs-1.jpg") is none
       and read_file("season/set-aside/cubs-1.jpg") == "cubs/1.png"
-  })
-}
-
-fn set_mode(path: Path, mode: Int) {
-  main_host().edit_disk(disk => {
-    with Fs, Disk, FileInfo, FileControl = edit disk { file_details.chmod(path, mode) }
   })
 }
 
@@ -345,10 +263,6 @@ test "a row that leads nowhere doesn't stop a withdrawal from inside the season"
 
     expect read_file("season/album/cubs-1.jpg") is none
   })
-}
-
-fn twins_message(first: Str, second: Str) -> Text {
-  "a picture needs just one row, with all its children, but {first} is the same as {second}"
 }
 
 test "a picture that's listed under two names doesn't go in twice" with scenarios {
@@ -467,15 +381,6 @@ test "a revision is previewed with what it would add and remove, and why" with s
   })
 }
 
-// Bo's two pictures have to come out, and two others go in.
-fn with_revision_due(scene: fn()) {
-  with_season(() => {
-    _ = fill()
-    set_answers("Ann,yes\nBo,no\nCy,yes")
-    scene()
-  })
-}
-
 fn expect_revised_album() {
   expect in_album() == "cubs-2.jpg owls-1.jpg owls-3.jpg"
   for name in in_album().words() { expect read_file("album/{name}") == name.replace("-", "/") }
@@ -551,20 +456,6 @@ test "two first runs at once act as if one ran after the other" with scenarios {
   with_season(() => check_concurrent(Concurrent.smaller.arguments, Concurrent.larger.arguments))
 }
 
-table Kid | text: Str {
-  ann     | "Ann"
-  bo      | "bo"
-  cy      | "CY"
-}
-
-table Said | text: Str {
-  yes      | "yes"
-  also_yes | "Y"
-  team     | "Team only"
-  no       | "no"
-  blank    | ""
-}
-
 // Within a game, the shots with one of the last three are a burst.
 table Grouping | label: Str | taken: Str {
   alone        | ""         | ""
@@ -586,8 +477,6 @@ data DrawnRun {
   min_rating: Stars?,
   is_fresh: Bool,
 }
-
-type SmallSize = Int where 1 <= it <= 6
 
 // Most children get one row, since random rows would leave few pictures that may be shared.
 fn DrawnRun.answers(self) -> List<(Kid, Said)> {
@@ -718,14 +607,6 @@ test "the rules hold through any revision" (
 // How a row leads to its picture, once the volunteer has rearranged the season.
 type Route = as_before | to_the_copy | by_linked_file | by_linked_folder
 
-fn make_link(target: Str, at: Path) {
-  main_host().edit_disk(disk => {
-    with Fs, Disk, FileInfo, FileControl = edit disk {
-      file_details.make_symlink(system.any_path(target), at)
-    }
-  })
-}
-
 test "whatever a row leads to, it's still there after a fill" (
   routes: [Route; 3],
   said: [Said; 3],
@@ -774,7 +655,6 @@ test "whatever a row leads to, it's still there after a fill" (
   })
 }
 
-type PictureId = Int where 0 <= it <= 3
 data DrawnFile { kids: List<Kid>, is_pinned: Bool, picture: PictureId }
 
 test "whatever its files are called, a picture goes in once, and only with permission" (
@@ -807,41 +687,6 @@ test "whatever its files are called, a picture goes in once, and only with permi
     for file in drawn {
       if file.kids.has(refusing) { expect not copies.has("picture {file.picture}") }
     }
-  })
-}
-
-const short_list = """
-  file,game,children,rating
-  a.jpg,Owls,Ann,5
-  b.jpg,Owls,Bo,4
-  c.jpg,Cubs,Cy,3
-  d.jpg,Cubs,Ann,2
-  """
-
-fn with_short_season(scene: fn()) {
-  with_machine(() => {
-    for (name, bytes) in [("a", "A"), ("b", "BB"), ("c", "CCC"), ("d", "DDDD")] {
-      write_file("season/{name}.jpg", bytes)
-    }
-
-    write_file("season/pictures.csv", short_list)
-    set_answers("Ann,yes\nBo,yes\nCy,yes")
-    scene()
-  })
-}
-
-// The album has a.jpg, b.jpg and c.jpg, and a record as an earlier version wrote it.
-fn with_filled_album(scene: fn()) {
-  with_short_season(() => {
-    for name in ["a.jpg", "b.jpg", "c.jpg"] {
-      write_file("album/{name}", read_file("season/{name}") else panic("it was just written"))
-    }
-
-    write_file(
-      "album/.fair-album",
-      `{"size":3,"names":["a.jpg","b.jpg","c.jpg"],"fingerprints":{"a.jpg":1371800463213966980,"b.jpg":5185924440818285491,"c.jpg":832013708995120863}}`,
-    )
-    scene()
   })
 }
 
@@ -879,12 +724,6 @@ test "an empty original isn't chosen or counted" with scenarios {
 
       """
   })
-}
-
-// Runs a command on the short season, and returns all that it printed and left in the album.
-fn outcome_of(arguments: Str) -> (CommandResult, List<Text?>) {
-  outcome = run_command(arguments)
-  (outcome, ["a.jpg", "b.jpg", "c.jpg", "d.jpg"].map(name => read_file("album/{name}")))
 }
 
 test "an empty original has just the effect of a missing one" (
@@ -1064,14 +903,6 @@ test "whatever is hidden in the album stays, and is named if it may hold a pictu
   })
 }
 
-// Spoils the rating of d.jpg, in some of the short list's rows.
-fn mistyped_rows(rows: Str) -> Text { rows.replace("Ann,2", "Ann,{Typo.rating.cell}") }
-
-fn mistype_rating() { write_file("season/pictures.csv", mistyped_rows(short_list)) }
-
-// In the short list, d.jpg is on line 5.
-fn rating_message(line: Int = 5) -> Text { Typo.rating.message_at(line) }
-
 test "a wrong rating stops the album, but not a withdrawal" with scenarios {
   with_filled_album(() => {
     mistype_rating()
@@ -1083,82 +914,6 @@ test "a wrong rating stops the album, but not a withdrawal" with scenarios {
     write_file("season/pictures.csv", short_list)
     expect fill("") == "add  d.jpg  2/5  Ann\n\n{summary_without_bo}\nThe album is finished.\n"
   })
-}
-
-const summary_without_bo = """
-  Album: 3 pictures, from 3 usable of 4 listed.
-  Fair share: 1 picture each. Nobody is short.
-
-  Child  In album  Short by  Usable  Listed  Note
-  Ann           2         0       2       2
-  Bo            0         -       0       1  family said no
-  Cy            1         0       1       1
-
-  Game  In album
-  Owls         1
-  Cubs         2
-
-  """
-
-// Mistakes that say nothing about permission, in the order in which they're reported.
-table Typo | column: Str | cell: Str | message: Str {
-  taken    | "taken"     | "noon"    | `taken must look like 2026-05-02 10:15:03, and not "noon"`
-  rating   | "rating"    | "4.5"     | `the rating must be a whole number from 0 to 5, and not "4.5"`
-  pinned   | "pinned"    | "maybe"   | `pinned must be yes, no or blank, and not "maybe"`
-  guest    | "guest"     | "sis"     | `guest must be yes, no or blank, and not "sis"`
-}
-
-fn Typo.message_at(self, line: Int) -> Text {
-  file = if self == :guest { "permissions.csv" } else { "pictures.csv" }
-  "{file}, line {line}: {@message}"
-}
-
-// Mistakes that leave it unclear who is in a picture, or what a family said. Each is a last row.
-table Blunder  | file: Str         | row: Str {
-  same_file    | "pictures.csv"    | "a.jpg,Owls,Bo,,,"
-  outside      | "pictures.csv"    | "../e.jpg,Owls,Bo,,,"
-  spilled_name | "pictures.csv"    | "e.jpg,Owls,Ann,,,,Bo"
-  open_quote   | "pictures.csv"    | "e.jpg,Owls,\"Bo,,,"
-  no_name      | "permissions.csv" | ",no,"
-  spilled_no   | "permissions.csv" | "Ann,yes,,no"
-}
-
-// Rewrites the short season's lists, with the typos in this kid's rows.
-fn write_lists(said: [Said; 3], typos: [Typo], mistyped: Kid, blunder: Blunder?) {
-  var lists = Map<Text, Text>()
-  lists["pictures.csv"] = "file,game,children,rating,pinned,taken\n"
-  lists["permissions.csv"] = "child,permission,guest\n"
-  for kid in Kid.all {
-    cells = [Typo.rating, Typo.pinned, Typo.taken, Typo.guest].map(
-      typo => if kid == mistyped and typos.has(typo) { typo.cell } else { "" }
-    )
-    lists["pictures.csv"].add("{kid.file()},,{kid.text},{cells[..3].join(",")}\n")
-    lists["permissions.csv"].add("{kid.text},{said[Int(kid)].text},{cells[3]}\n")
-  }
-
-  if blunder is some(made) { lists[made.file].add(made.row) }
-  for file, text in lists { write_file("season/{file}", text) }
-}
-
-fn Kid.file(self) -> Text { ["a.jpg", "b.jpg", "c.jpg"][Int(self)] }
-
-// This is for a public album.
-fn Kid.has_refused(self, said: [Said; 3]) -> Bool { said[Int(self)] is :team | :no | :blank }
-
-fn refused_files(said: [Said; 3]) -> List<Text> {
-  Kid.all.filter(kid => kid.has_refused(said)).map(kid => kid.file())
-}
-
-fn permitted_files(said: [Said; 3]) -> List<Text> {
-  Kid.all.filter(kid => not kid.has_refused(said)).map(kid => kid.file())
-}
-
-fn answers_of(said: [Said; 3]) -> Text {
-  Kid.all.map(kid => "{kid.text},{said[Int(kid)].text}").join("\n")
-}
-
-fn yes_from_all_but(refusing: Kid?) -> Text {
-  Kid.all.map(kid => "{kid.text},{kid != refusing}").join("\n")
 }
 
 test "a mistake holds up a withdrawal only if it may be about permission" (
@@ -1239,8 +994,6 @@ test "an edited copy is set aside after a no, as the preview said" with scenario
       and read_file("season/set-aside/b.jpg") == "BB, rotated"
   })
 }
-
-fn has_set_aside() -> Bool { has_folder("season/set-aside") }
 
 test "what was set aside before isn't replaced" with scenarios {
   with_edited_copy_refused(() => {
@@ -1469,18 +1222,6 @@ test "fills of two albums at once each set aside their own edit" with scenarios 
   })
 }
 
-const burst_list = """
-  file,game,children,rating,pinned,burst,taken
-  owls/1.jpg,Owls,Ann,5,,,2026-05-02 10:15:03
-  owls/2.jpg,Owls,Ann,4,,,2026-05-02 10:15:04
-  owls/3.jpg,Owls,Bo,4,yes,,
-  cubs/1.jpg,Cubs,Cy,3,,,
-  cubs/2.jpg,Cubs,Ann,1,,,
-  """
-
-// Bo is for the team only, and Ann's two best pictures are one burst.
-fn with_team_season(scene: fn()) { with_lists(burst_list, "Ann,yes\nBo,team\nCy,yes", scene) }
-
 test "one season makes a team album and a public one" with scenarios {
   with_team_season(() => {
     expect run_command("fill season team --size 3 --audience team") == CommandResult {
@@ -1545,9 +1286,6 @@ test "a team album remembers its audience, and nothing of the answers" with scen
   })
 }
 
-const public_message = "this album's audience is public, so use a new folder for team"
-const team_message = "this album's audience is team, so use a new folder for public"
-
 test "an earlier version's album is public, and withdraws as one if I say team" with scenarios {
   with_filled_album(() => {
     set_answers("Ann,yes\nBo,team\nCy,yes")
@@ -1593,8 +1331,6 @@ test "first runs for both audiences at once act as if one ran after the other" w
     )
   })
 }
-
-fn set_vetoes(text: Str) { write_file("season/vetoes.csv", text) }
 
 test "a veto takes a picture out of each album, and its burst doesn't replace it" with scenarios {
   with_team_season(() => {
@@ -1750,8 +1486,6 @@ test "a team-only child's picture can't go in a public album under another name"
     expect read_file("album/cubs-1.jpg") is none
   })
 }
-
-const unmatched_message = `vetoes.csv, line 2: no listed picture is called "x.jpg"`
 
 test "a veto that names no picture stops the album, but not a withdrawal" with scenarios {
   with_filled_album(() => {
@@ -2082,10 +1816,6 @@ test "two fills with different minimums at once act as if one ran after the othe
   })
 }
 
-fn set_pictures(rows: Str) {
-  write_file("season/pictures.csv", "file,game,children,rating\n{rows}")
-}
-
 test "a misnamed veto list stops the album, but not a withdrawal" with scenarios {
   with_filled_album(() => {
     set_pictures("a.jpg,Owls,Ann,5\nb.jpg,Owls,Bo,5\nc.jpg,Owls,Cy,4\nd.jpg,Owls,Bo,3\n")
@@ -2324,10 +2054,6 @@ test "one answer for two siblings counts for both" with scenarios {
   })
 }
 
-fn out_of_date_message(name: Str) -> Text {
-  "{name} is out of date, and may show someone who was cropped out"
-}
-
 test "a fill that stops names the copy that a child wasn't cropped out of" with scenarios {
   with_filled_album(() => {
     write_file("season/b.jpg", "Bb")
@@ -2457,11 +2183,6 @@ test "wherever the disk fails after a withdrawal, a copy is named if it's left a
         == (read_file("album/b.jpg") == "BB")
     }
   })
-}
-
-fn unchecked_message(files: [Text]) -> Text {
-  causes = files.map(file => "{file} can't be read")
-  "a pick may be the same as a picture that lacks permission, since {causes.join(", ")}"
 }
 
 type Barrier = file_mode | folder_mode | link_out
