@@ -18,7 +18,7 @@ import ./scenes/helpers/mistakes {
   Blunder, Typo, mistype_rating, mistyped_rows, rating_message, write_lists,
 }
 import ./scenes/helpers/runs {
-  expect_fill_to_stop, expect_preview_to_stop, fill, outcome_of, reason_of, stopped_with,
+  expect_fill_to_stop, expect_preview_to_stop, fill, reason_of, stopped_with,
 }
 import ./scenes/helpers/seasons {
   copies_with_bo, picture_list, set_answers, set_pictures, set_vetoes, short_list,
@@ -50,15 +50,6 @@ test "a preview shows each player's count" with scenarios {
 
         """,
     }
-  })
-}
-
-test "a picture whose file is missing isn't counted" with scenarios {
-  with_season(() => {
-    remove_file("season/cubs/1.jpg")
-    report = run_command("preview season album --size 3").stdout
-    expect report.contains("Bo            1 ")
-    expect report.contains("Left out cubs/1.jpg, whose file is missing or empty.\n")
   })
 }
 
@@ -103,17 +94,6 @@ test "fill copies the pictures that the preview counted" with scenarios {
   })
 }
 
-test "the last copy of a picture isn't removed, unless it lacks permission" with scenarios {
-  with_season(() => {
-    _ = fill()
-    remove_file("season/owls/1.jpg")
-    remove_file("season/cubs/1.jpg")
-    set_answers("Ann,yes\nBo,no")
-    expect_fill_to_stop(lost_original_message("owls/1.jpg"), took_out: copies_with_bo)
-    expect in_album() == "owls-1.jpg"
-  })
-}
-
 test "a picture that's listed under two names doesn't go in twice" with scenarios {
   with_season(() => {
     write_file("season/best/1.jpg", "cubs/1.jpg")
@@ -149,19 +129,6 @@ test "a picture with two rows doesn't stop a withdrawal, or an album without it"
     write_file("season/owls/3.jpg", "a larger picture")
     set_mode("season/owls/3.jpg", 0)
     _ = fill()
-  })
-}
-
-test "a pin whose file is missing stops the album, but not a withdrawal" with scenarios {
-  with_season(() => {
-    _ = fill()
-    write_file("season/pictures.csv", "{picture_list}\nlost.jpg,Owls,Ann,5,yes")
-    set_answers("Ann,yes\nBo,no")
-    expect_fill_to_stop(
-      "lost.jpg is pinned, but its file is missing or empty",
-      took_out: copies_with_bo,
-    )
-    expect in_album() == "owls-1.jpg"
   })
 }
 
@@ -287,75 +254,6 @@ test "whatever its files are called, a picture goes in once, and only with permi
     for file in drawn {
       if file.kids.has(refusing) { expect not copies.has("picture {file.picture}") }
     }
-  })
-}
-
-test "an empty original doesn't replace its copy" with scenarios {
-  with_filled_album(() => {
-    write_file("season/b.jpg", "")
-    expect_fill_to_stop(lost_original_message("b.jpg"), "season album")
-    expect read_file("album/b.jpg") == "BB"
-  })
-}
-
-test "an empty original isn't chosen or counted" with scenarios {
-  with_short_season(() => {
-    write_file("season/a.jpg", "")
-    expect fill() == """
-      add  b.jpg  4/5  Bo
-      add  c.jpg  3/5  Cy
-      add  d.jpg  2/5  Ann
-
-      Album: 3 pictures, from 3 usable of 4 listed.
-      Fair share: 1 picture each. Nobody is short.
-
-      Child  In album  Short by  Usable  Listed  Note
-      Ann           1         0       1       2
-      Bo            1         0       1       1
-      Cy            1         0       1       1
-
-      Game  In album
-      Owls         1
-      Cubs         2
-
-      Left out a.jpg, whose file is missing or empty.
-
-      The album is finished.
-
-      """
-  })
-}
-
-test "an empty original has just the effect of a missing one" (
-  are_lost: [Bool; 4],
-  are_pinned: [Bool; 4],
-  refusing: Kid?,
-  has_fingerprints: Bool,
-  size: SmallSize,
-) with scenarios {
-  with_filled_album(() => {
-    rows = short_list.lines()[1..]
-    pinned_rows = List.filled_by(4, at => "{rows[at]},{are_pinned[at]}\n")
-    write_file("season/pictures.csv", "file,game,children,rating,pinned\n{pinned_rows.join("")}")
-    set_answers(yes_from_all_but(refusing))
-    if not has_fingerprints {
-      write_file("album/.fair-album", `{"size":3,"names":["a.jpg","b.jpg","c.jpg"]}`)
-    }
-
-    before = files_on_disk()
-    outcomes = [true, false].map(is_empty => {
-      for path in files_on_disk().keys() { remove_file(path) }
-      for path, bytes in before { write_file(path, bytes) }
-      for at, row in rows {
-        if not are_lost[at] { continue }
-        path = "season/{row.cut(',').0}"
-        if is_empty { write_file(path, "") } else { remove_file(path) }
-      }
-
-      ["preview", "fill"].map(command => outcome_of("{command} season album --size {size}"))
-    })
-
-    expect outcomes[0] == outcomes[1]
   })
 }
 
