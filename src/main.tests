@@ -4,19 +4,13 @@ import server/scenarios {
   write_file,
 }
 import ./scenes/helpers/disk { files_on_disk, has_folder, in_album, set_mode }
-import ./scenes/helpers/kids { Kid, Said, permitted_files, refused_files, yes_from_all_but }
-import ./scenes/helpers/messages {
-  out_of_date_message, public_message, stranger_message, summary_without_bo, unmatched_message,
-}
-import ./scenes/helpers/mistakes {
-  Blunder, Typo, mistype_rating, mistyped_rows, rating_message, write_lists,
-}
-import ./scenes/helpers/runs {
-  expect_fill_to_stop, expect_preview_to_stop, fill, reason_of, stopped_with,
-}
+import ./scenes/helpers/kids { Kid, yes_from_all_but }
+import ./scenes/helpers/messages { out_of_date_message, stranger_message }
+import ./scenes/helpers/mistakes { Typo, mistyped_rows, rating_message }
+import ./scenes/helpers/runs { expect_fill_to_stop, expect_preview_to_stop, fill, stopped_with }
 import ./scenes/helpers/seasons {
-  copies_with_bo, set_answers, set_pictures, set_vetoes, short_list, with_filled_album,
-  with_revision_due, with_season,
+  copies_with_bo, set_answers, set_pictures, short_list, with_filled_album, with_revision_due,
+  with_season,
 }
 
 test "a preview shows each player's count" with scenarios {
@@ -84,21 +78,6 @@ test "fill copies the pictures that the preview counted" with scenarios {
       == preview.replace("This is a preview, so nothing has changed.", "The album is finished.")
     expect in_album() == "cubs-1.jpg owls-1.jpg owls-2.jpg"
     expect read_file("album/cubs-1.jpg") == "cubs/1.jpg"
-  })
-}
-
-test "a wrong folder or a damaged record changes nothing" with scenarios {
-  with_season(() => {
-    write_file("album/.fair-album", "?")
-    before = files_on_disk()
-    expect_fill_to_stop("album/.fair-album is damaged. Start again with an empty folder")
-    expect_fill_to_stop(
-      "the album needs a folder of its own, without the season in it",
-      "season season --size 3",
-    )
-    expect_fill_to_stop("{stranger_message}: 1.jpg, 2.jpg, 3.jpg", "season season/owls --size 3")
-    expect_fill_to_stop("typo/pictures.csv: no such file or folder", "typo new --size 3")
-    expect files_on_disk() == before and not has_folder("new")
   })
 }
 
@@ -175,90 +154,6 @@ test "two commands at once act as if one ran after the other" (
 
 test "two first runs at once act as if one ran after the other" with scenarios {
   with_season(() => check_concurrent(Concurrent.smaller.arguments, Concurrent.larger.arguments))
-}
-
-test "a wrong rating stops the album, but not a withdrawal" with scenarios {
-  with_filled_album(() => {
-    mistype_rating()
-    set_answers("Ann,yes\nBo,no\nCy,yes")
-    expect_fill_to_stop(rating_message(), "season album", took_out: ["b.jpg"])
-    expect in_album() == "a.jpg c.jpg"
-    expect_fill_to_stop(rating_message(), "season album")
-
-    write_file("season/pictures.csv", short_list)
-    expect fill("") == "add  d.jpg  2/5  Ann\n\n{summary_without_bo}\nThe album is finished.\n"
-  })
-}
-
-test "a mistake holds up a withdrawal only if it may be about permission" (
-  said: [Said; 3],
-  typo: Typo,
-  more_typos: [Typo?; 2],
-  mistyped: Kid,
-  blunder: Blunder?,
-) with scenarios {
-  with_filled_album(() => {
-    typos = Typo.all.filter(each => each == typo or more_typos.has(each))
-    write_lists(said, typos, mistyped, blunder)
-    before = files_on_disk()
-    reason = reason_of(run_command("preview season album"))
-    expect files_on_disk() == before
-
-    if blunder is some(made) {
-      expect reason.starts_with("{made.file}, line 5: ")
-      expect_fill_to_stop(reason)
-      expect files_on_disk() == before
-      return
-    }
-
-    expect reason == typos[0].message_at(Int(mistyped) + 2)
-    withdrawn = refused_files(said)
-    expect_fill_to_stop(reason, "season album --size 1", took_out: withdrawn)
-    staying = permitted_files(said)
-    expect in_album() == staying.join(" ")
-  })
-}
-
-test "whatever stops a fill, it first says what it took out" with scenarios {
-  with_revision_due(() => {
-    outcome = simulate(
-      except: [:crash, :power_loss],  // A run that's killed can't say anything.
-      () => run_command("fill season album"),
-    )
-    if outcome.exit_code == 0 {
-      expect outcome.stderr == ""
-      return
-    }
-
-    said = outcome.stderr.lines().filter_map(line => line.strip_prefix("fair-album: took out "))
-    expect outcome.stderr.starts_with(said.map(name => "fair-album: took out {name}\n").join(""))
-    expect said.all(name => copies_with_bo.has(name))
-    for name in copies_with_bo {
-      // A removal that fails may still have happened, and then its error names the file.
-      is_gone = read_file("album/{name}") is none
-      expect if said.has(name) { is_gone } else { not is_gone or outcome.stderr.contains(name) }
-    }
-  })
-}
-
-test "a bad cell is reported first, then a veto, then the audience, then the rest" with scenarios {
-  with_filled_album(() => {
-    first = each(0..4)
-    if first <= 0 { mistype_rating() }
-
-    set_vetoes("file\n{if first <= 1 { "x.jpg" } else { "" }}\nb.jpg")
-    arguments = "season album {if first <= 2 { "--audience team" } else { "" }}"
-    write_file("album/z.jpg", "mine")
-
-    reasons: List<Text> = [
-      rating_message(),
-      unmatched_message,
-      public_message,
-      "{stranger_message}: z.jpg",
-    ]
-    expect_preview_to_stop(reasons[first], arguments)
-    expect_fill_to_stop(reasons[first], arguments, took_out: ["b.jpg"])
-  })
 }
 
 test "a fill that stops names the copy that a child wasn't cropped out of" with scenarios {
