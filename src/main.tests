@@ -1,9 +1,9 @@
 // These tests run the real main on a simulated machine, from the command line to a first album.
 // The folder scenes has the rest of them, in a file for each subject.
-import server/scenarios { CommandResult, read_file, run_command }
+import server/scenarios { CommandResult, read_file, run_command, write_file }
 import ./scenes/helpers/disk { files_on_disk, has_folder, in_album }
 import ./scenes/helpers/runs { expect_preview_to_stop, fill }
-import ./scenes/helpers/seasons { set_answers, with_season }
+import ./scenes/helpers/seasons { set_answers, with_season, with_short_season }
 
 test "a preview shows each player's count" with scenarios {
   with_season(() => {
@@ -29,6 +29,53 @@ test "a preview shows each player's count" with scenarios {
 
         """,
     }
+  })
+}
+
+test "a preview says what it made of each odd cell, and changes nothing" with scenarios {
+  with_short_season(() => {
+    write_file("season/e.jpg", "EEEEE")
+    write_file(
+      "season/pictures.csv",
+      """
+        file,game,children,rating,pinned,notes
+        a.jpg,Owls,Ann,2,yes,
+        b.jpg,,nobody,1,yes,the field
+        c.jpg,Cubs,Bo,5,,
+        d.jpg,Cubs,,5,,
+        e.jpg,Cubs,Cy,4,,
+        """,
+    )
+    set_answers("Ann,yes\nBo,yes\nCy,maybe")
+    before = files_on_disk()
+    expect run_command("preview season album --size 1") == CommandResult {
+      stdout: """
+        add  a.jpg  2/5 pinned  Ann
+        add  b.jpg  1/5 pinned  nobody
+
+        Album: 2 pictures, from 3 usable of 5 listed.
+        That's more than the 1 asked for, since every pin stays.
+        Fair share: 1 picture each. 1 player is short.
+
+        Child  In album  Short by  Usable  Listed  Note
+        Ann           1         0       1       1
+        Bo            0         1       1       1  needs a larger album or fewer pins
+        Cy            0         -       0       1  unclear answer, taken as no
+
+        Game    In album
+        Owls           1
+        (none)         1
+        Cubs           0
+
+        Left out 1 picture with a blank list of children.
+        Ignored the column "notes".
+
+        This is a preview, so nothing has changed.
+
+        """,
+    }
+
+    expect files_on_disk() == before
   })
 }
 

@@ -50,6 +50,16 @@ test "a vetoed picture can't go in under another name, even with its children bl
   })
 }
 
+test "a duplicate is no reason to stop if its children are blank" with scenarios {
+  with_filled_album(() => {
+    write_file("season/fav/a.jpg", "A")
+    write_file("season/fav/c.jpg", "CCC")
+    write_file("season/pictures.csv", "{short_list}\nfav/a.jpg,Owls,,5\nfav/c.jpg,Cubs,Cy; Bo,3")
+    set_answers("Ann,yes\nBo,no\nCy,yes")
+    expect_fill_to_stop(twins_message("c.jpg", "fav/c.jpg"), "season album", took_out: ["b.jpg"])
+  })
+}
+
 test "a picture with two rows doesn't stop a withdrawal, or an album without it" with scenarios {
   with_season(() => {
     _ = fill()

@@ -2,7 +2,7 @@
 import server/scenarios { main_host, read_file, remove_file, run_command, write_file }
 import ./helpers/disk { set_mode }
 import ./helpers/kids { Kid, yes_from_all_but }
-import ./helpers/messages { out_of_date_message, stranger_message }
+import ./helpers/messages { lost_original_message, out_of_date_message, stranger_message }
 import ./helpers/mistakes { Typo, mistyped_rows, rating_message }
 import ./helpers/runs { fill, stopped_with }
 import ./helpers/seasons { set_answers, set_pictures, short_list, with_filled_album }
@@ -42,6 +42,24 @@ test "a fill that stops names the copy that a child wasn't cropped out of" with 
 
       """
     expect read_file("album/b.jpg") == "Bb"
+  })
+}
+
+test "a copy whose original is empty is a reason to stop, and isn't out of date" with scenarios {
+  with_filled_album(() => {
+    write_file("season/a.jpg", "A, cropped")
+    write_file("season/c.jpg", "")
+    rows = short_list.lines()[1..].map(row => "{row},\n").join("")
+    write_file(
+      "season/pictures.csv",
+      "file,game,children,rating,pinned\nlost.jpg,Owls,Ann,5,yes\n{rows}",
+    )
+    set_answers("Ann,yes\nBo,no\nCy,yes")
+    expect run_command("fill season album") == stopped_with([
+      "took out b.jpg",
+      out_of_date_message("a.jpg"),
+      lost_original_message("c.jpg"),
+    ])
   })
 }
 

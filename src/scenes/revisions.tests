@@ -3,7 +3,9 @@ import server/scenarios { read_file, remove_file, run_command, write_file }
 import ./helpers/disk { files_on_disk, in_album }
 import ./helpers/kids { Kid, SmallSize, yes_from_all_but }
 import ./helpers/runs { expect_fill_to_stop, fill, outcome_of }
-import ./helpers/seasons { picture_list, set_answers, with_filled_album, with_season }
+import ./helpers/seasons {
+  picture_list, set_answers, set_pictures, with_filled_album, with_season, with_short_season,
+}
 
 test "a revision keeps its size and its picks, unless it's told otherwise" with scenarios {
   with_season(() => {
@@ -17,6 +19,33 @@ test "a revision keeps its size and its picks, unless it's told otherwise" with 
     _ = fill("--size 2")
     _ = fill("")
     expect in_album() == "cubs-1.jpg owls-2.jpg"
+  })
+}
+
+test "a revision gives up a picture of nobody for a player's, however poor" with scenarios {
+  with_short_season(() => {
+    write_file("album/a.jpg", "A")
+    write_file("album/b.jpg", "BB")
+    write_file("album/.fair-album", `{"size":2,"names":["a.jpg","b.jpg"]}`)
+    set_pictures("a.jpg,Owls,Ann; Bo,5\nb.jpg,Owls,nobody,5\nc.jpg,Owls,Ann,0")
+    set_answers("Ann,yes\nBo,yes")
+    expect fill("") == """
+      remove  b.jpg  to make room
+      add     c.jpg  0/5  Ann
+
+      Album: 2 pictures, from 3 usable of 3 listed.
+      Fair share: 1 picture each. Nobody is short.
+
+      Child  In album  Short by  Usable  Listed  Note
+      Ann           2         0       2       2
+      Bo            1         0       1       1
+
+      Game  In album
+      Owls         2
+
+      The album is finished.
+
+      """
   })
 }
 

@@ -185,6 +185,20 @@ test "an edited copy stays if set-aside is the album, and the others go" with sc
   })
 }
 
+test "a stuck copy is the reason for stopping, even beside someone else's file" with scenarios {
+  with_edited_copy_refused(() => {
+    prepare_set_aside(:a_file)
+    write_file("album/notes.txt", "mine")
+    set_answers("Ann,yes\nBo,no\nCy,no")
+    expect run_command("fill season album") == stopped_with([
+      "took out c.jpg",
+      "b.jpg lacks permission, but couldn't be taken out: set-aside has to be a folder, and not a file or a link",
+      "{stuck_message}: b.jpg",
+    ])
+    expect read_file("album/b.jpg") == "BB, rotated"
+  })
+}
+
 test "the next fill sets aside a copy that was stuck" with scenarios {
   with_edited_copy_refused(() => {
     prepare_set_aside(:a_file)

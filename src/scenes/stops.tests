@@ -1,15 +1,18 @@
 // Which reason a run gives for stopping, and what a fill has done by then.
-import server/scenarios { power_loss, read_file, run_command, write_file }
-import ./helpers/disk { files_on_disk, has_folder, in_album }
+import server/scenarios { read_file, remove_file, run_command, write_file }
+import ./helpers/disk { files_on_disk, has_folder, in_album, set_mode }
 import ./helpers/kids { Kid, Said, permitted_files, refused_files }
 import ./helpers/messages {
-  public_message, stranger_message, summary_without_bo, unmatched_message,
+  lost_original_message, originals_message, public_message, stranger_message, stuck_message,
+  summary_without_bo, twins_message, unchecked_message, unmatched_message,
 }
-import ./helpers/mistakes { Blunder, Typo, mistype_rating, rating_message, write_lists }
+import ./helpers/mistakes {
+  Blunder, Typo, mistype_rating, mistyped_rows, rating_message, write_lists,
+}
 import ./helpers/runs { expect_fill_to_stop, expect_preview_to_stop, fill, reason_of }
 import ./helpers/seasons {
   copies_with_bo, set_answers, set_vetoes, short_list, with_filled_album, with_revision_due,
-  with_season,
+  with_season, with_short_season,
 }
 
 test "a wrong folder or a damaged record changes nothing" with scenarios {
@@ -37,6 +40,40 @@ test "a wrong rating stops the album, but not a withdrawal" with scenarios {
 
     write_file("season/pictures.csv", short_list)
     expect fill("") == "add  d.jpg  2/5  Ann\n\n{summary_without_bo}\nThe album is finished.\n"
+  })
+}
+
+test "a later row's serious mistake is reported before a typo, and changes nothing" with scenarios {
+  with_filled_album(() => {
+    rows = short_list.replace("Ann,5", "Ann,{Typo.rating.cell}")
+    write_file("season/pictures.csv", "{rows}\nB.JPG,Owls,Cy,3")
+    set_answers("Ann,yes\nBo,no\nCy,yes")
+    before = files_on_disk()
+    expect_fill_to_stop(
+      `pictures.csv, line 6: the picture on line 3 would also be copied as "B.JPG"`,
+      "season album",
+    )
+    expect files_on_disk() == before
+
+    write_file("season/pictures.csv", short_list)
+    expect fill("--size 2") == """
+      remove  b.jpg  no longer permitted or listed
+
+      Album: 2 pictures, from 3 usable of 4 listed.
+      Fair share: 1 picture each. Nobody is short.
+
+      Child  In album  Short by  Usable  Listed  Note
+      Ann           1         0       2       2
+      Bo            0         -       0       1  family said no
+      Cy            1         0       1       1
+
+      Game  In album
+      Owls         1
+      Cubs         1
+
+      The album is finished.
+
+      """
   })
 }
 
@@ -86,6 +123,73 @@ test "a bad cell is reported first, then a veto, then the audience, then the res
     ]
     expect_preview_to_stop(reasons[first], arguments)
     expect_fill_to_stop(reasons[first], arguments, took_out: ["b.jpg"])
+  })
+}
+
+// The reasons that can all apply to one revision, in the order in which they're given.
+table Stop        | message: Text {
+  bad_cell        | rating_message()
+  misnamed_vetoes | "Vetoes.csv must be called vetoes.csv"
+  wrong_audience  | public_message
+  unreadable_copy | "season/album/a.jpg: access is denied"
+  original_inside | "{originals_message}: d.jpg"
+  stuck_copy      | "{stuck_message}: b.jpg"
+  stranger        | "{stranger_message}: z.jpg"
+  lost_original   | lost_original_message("c.jpg")
+  lost_pin        | "lost.jpg is pinned, but its file is missing or empty"
+  twins           | twins_message("a.jpg", "e.jpg")
+  unchecked       | unchecked_message(["fav/f.jpg"])
+}
+
+test "of all the reasons to stop, both commands give the first" with scenarios {
+  with_short_season(() => {
+    expect run_command("fill season season/album --size 4").exit_code == 0
+    set_answers("Ann,yes\nBo,no\nCy,yes")
+    var list = "file,game,children,rating,pinned\n", options = ""
+    for row in short_list.lines()[1..] { list.add("{row},\n") }
+
+    first = each(Stop.all)
+    for stop in Stop.all[Int(first)..] {
+      match stop {
+        :bad_cell => list = mistyped_rows(list)
+        :misnamed_vetoes => write_file("season/Vetoes.csv", "file")
+        :wrong_audience => options = "--audience team"
+        :unreadable_copy => set_mode("season/album/a.jpg", 0)
+        :original_inside => list.add("album/d.jpg,Owls,,3,\n")
+        :stuck_copy => {
+          write_file("season/album/b.jpg", "BB, rotated")
+          write_file("season/set-aside", "a file")
+        }
+        :stranger => write_file("season/album/z.jpg", "mine")
+        :lost_original => remove_file("season/c.jpg")
+        :lost_pin => list.add("lost.jpg,Owls,Ann,5,yes\n")
+        :twins => {
+          write_file("season/e.jpg", "A")
+          list.add("e.jpg,Owls,Bo,3,\n")
+        }
+        :unchecked => {
+          write_file("season/fav/f.jpg", "F")
+          set_mode("season/fav", 0)
+          list.add("fav/f.jpg,Owls,Bo,3,\n")
+        }
+      }
+    }
+
+    write_file("season/pictures.csv", list)
+    line = "fair-album: {first.message}"
+    expect run_command("preview season season/album {options}").stderr.lines().last() == line
+    expect run_command("fill season season/album {options}").stderr.lines().last_items(2)[0] == line
+  })
+}
+
+test "a missing size is reported before a missing pin, and makes no folder" with scenarios {
+  with_short_season(() => {
+    write_file(
+      "season/pictures.csv",
+      "file,game,children,rating,pinned\na.jpg,Owls,Ann,5,\nlost.jpg,Owls,Ann,5,yes",
+    )
+    expect_fill_to_stop("a new album needs a --size", "season album")
+    expect not has_folder("album")
   })
 }
 
