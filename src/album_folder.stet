@@ -38,10 +38,11 @@ pub type Contents {
   pub readonly record: Record? = none,
   pub readonly copies: List<Text> = [],
   pub readonly strangers: List<Text> = [],  // whatever else isn't known to be this program's
-  pub readonly originals: List<Text> = [],  // former copies that a row now has as its picture
-  pub readonly hidden: List<Text> = [],     // what a person doesn't see, and may hold a picture
-  edited: List<Text> = [],                  // former copies with other bytes, which lack permission
-  unfinished: List<Text> = [],              // parts of pictures, from a run that was killed
+  // former copies that a row now has as its picture
+  pub readonly used_as_originals: List<Text> = [],
+  pub readonly hidden: List<Text> = [],  // what a person doesn't see, and may hold a picture
+  edited: List<Text> = [],               // former copies with other bytes, which lack permission
+  unfinished: List<Text> = [],           // parts of pictures, from a run that was killed
 
   // The strangers that may be copies, and why each couldn't be checked.
   pub readonly read_errors: Map<Text, io.Error> = Map(),
@@ -72,7 +73,7 @@ spec fn Contents.was_judged_by_bytes(self, entry: io.Entry) -> Bool {
     or @read_errors.has(entry.name)
     or @copies.has(entry.name)
     or @unfinished.has(entry.name)
-    or @originals.has(entry.name)
+    or @used_as_originals.has(entry.name)
     or any io.Folder.read(_, file, _) returned bytes {
       file == entry.name and @fingerprint_of(file) != fingerprint(bytes)
     }
@@ -83,18 +84,17 @@ spec fn Contents.is_due_if_forbidden(self, season: Season, entry: io.Entry) -> B
     or is_of_permitted(season, entry.name)
     or @may_show(entry.name)
     or @unfinished.has(entry.name)
-    or @originals.has(entry.name)
+    or @used_as_originals.has(entry.name)
     or pictures.is_housekeeping(entry.name)  // No copy has such a name.
 }
 
-// `record` is the folder's own, `path` is where the folder is, and `originals` is the season's
-// folder.
+// `record` is the folder's own, and `album_path` is where the folder is.
 pub fn inspect(
   folder: io.Folder,
   take record: Record?,
-  path: Path,
+  album_path: Path,
   season: Season,
-  originals: Path,
+  season_path: Path,
 ) -> Contents {
   claim if succeeds { result.record?.audience == (old record)?.audience }
   claim if succeeds { result.record?.min_rating == (old record)?.min_rating }
@@ -107,7 +107,7 @@ pub fn inspect(
           not listed.has(unicode.name_key(name))
         }
       })
-      and every name in result.originals { listed.has(unicode.name_key(name)) }
+      and every name in result.used_as_originals { listed.has(unicode.name_key(name)) }
   }
 
   // A file is taken for a copy only if it was read, and its bytes were as the record says.
@@ -144,9 +144,9 @@ pub fn inspect(
       and every entry in entries { result.accounts_for(entry.name) }
   }
 
-  if edit record is some(saved) { add_lacking_fingerprints(edit saved, season, originals) }
+  if edit record is some(saved) { add_lacking_fingerprints(edit saved, season, season_path) }
 
-  listed = season_folder.find_originals_in(path, originals, season)
+  listed = season_folder.find_originals_in(album_path, season_path, season)
   permitted = permitted_names(season)
   var contents = Contents { record }
   listing = folder.list()
@@ -159,7 +159,7 @@ pub fn inspect(
     if listed.has(unicode.name_key(entry.name)) {
       contents.strangers.push(entry.name)
       if record is some(saved) and saved.names.has(entry.name) {
-        contents.originals.push(entry.name)
+        contents.used_as_originals.push(entry.name)
       }
 
       continue
@@ -211,7 +211,7 @@ pub fn read_record(folder: io.Folder) -> Record? {
 }
 
 // The first version's records have only names, so their copies are known by matching the originals.
-fn add_lacking_fingerprints(edit record: Record, season: Season, originals: Path) {
+fn add_lacking_fingerprints(edit record: Record, season: Season, season_path: Path) {
   claim record.audience == old record.audience and record.min_rating == old record.min_rating
 
   lacking = Set.of(record.names.filter(name => not record.fingerprints.has(name)))
@@ -219,7 +219,7 @@ fn add_lacking_fingerprints(edit record: Record, season: Season, originals: Path
     if not lacking.has(picture.copy_name()) { continue }
 
     // Without its original, a copy can't be told from one that was edited, and is treated as one.
-    original = season_folder.read_original(originals, picture) catch _ { continue }
+    original = season_folder.read_original(season_path, picture) catch _ { continue }
     record.fingerprints[picture.copy_name()] = fingerprint(original)
   }
 }
@@ -382,12 +382,12 @@ spec fn Contents.is_out_of_date(self, picture: Picture) -> Bool {
 }
 
 // Returns the names of the copies that `fill` would update. It reads no other picture's original.
-pub fn foresee_updates(contents: Contents, album: Album, originals: Path) -> List<Text> {
+pub fn foresee_updates(contents: Contents, album: Album, season_path: Path) -> List<Text> {
   var updates = List<Text>()
   for picture in album.pictures {
     name = picture.copy_name()
     if not contents.copies.has(name) { continue }
-    original = season_folder.read_original(originals, picture)
+    original = season_folder.read_original(season_path, picture)
     if contents.fingerprint_of(name) != fingerprint(original) { updates.push(name) }
   }
 
@@ -400,7 +400,7 @@ pub fn find_out_of_date(
   folder: io.Folder,
   contents: Contents,
   season: Season,
-  originals: Path,
+  season_path: Path,
 ) -> List<Text> {
   var names = List<Text>()
   for picture in season.pictures {
@@ -409,8 +409,8 @@ pub fn find_out_of_date(
 
     // An original that's missing, empty or unreadable isn't known to have changed.
     original = {
-      if season_folder.size_of_original(originals, picture) is none { continue }
-      season_folder.read_original(originals, picture)
+      if season_folder.size_of_original(season_path, picture) is none { continue }
+      season_folder.read_original(season_path, picture)
     } catch _ {
       continue
     }
@@ -429,7 +429,7 @@ fn may_differ(folder: io.Folder, name: Str, bytes: [u8]) -> Bool {
 // Makes the folder hold just the album, and returns the names of the copies that it updated. The
 // record covers every copy at every step, so that a run which is cut off can be finished, or
 // revised, by the next.
-pub fn fill(folder: io.Folder, contents: Contents, album: Album, originals: Path) -> List<Text> {
+pub fn fill(folder: io.Folder, contents: Contents, album: Album, season_path: Path) -> List<Text> {
   proved require contents.strangers.is_empty()
   proved require contents.record is none or contents.record?.audience == album.season.audience
   claim never uses files except [files.read, io.Folder.remove, io.Folder.save, io.Folder.save_new]
@@ -438,7 +438,7 @@ pub fn fill(folder: io.Folder, contents: Contents, album: Album, originals: Path
   // A file is saved only under a free name, with the original of the picture that has that name.
   claim before io.Folder.save_new(_, name, bytes, _, _) {
     last season_folder.read_original(from, picture) returned original
-      and from == originals
+      and from == season_path
       and album.pictures.has(picture)
       and name == picture.copy_name()
       and bytes == original
@@ -494,7 +494,7 @@ pub fn fill(folder: io.Folder, contents: Contents, album: Album, originals: Path
     }
   }
 
-  record = record_of(album, originals)
+  record = record_of(album, season_path)
 
   // A copy that's out of date goes too, since a child may have been cropped out of the original.
   var kept = Set<Text>()
@@ -515,14 +515,14 @@ pub fn fill(folder: io.Folder, contents: Contents, album: Album, originals: Path
   for picture in album.pictures {
     name = picture.copy_name()
     if kept.has(name) { continue }
-    copy_in(folder, album.season, picture, originals, record)
+    copy_in(folder, album.season, picture, season_path, record)
     if contents.copies.has(name) { updates.push(name) }
   }
 
   updates
 }
 
-fn record_of(album: Album, originals: Path) -> Record {
+fn record_of(album: Album, season_path: Path) -> Record {
   claim if succeeds { result.audience == album.season.audience }
   claim if succeeds { (result.min_rating else 0) == album.min_rating }
   claim if succeeds {
@@ -548,17 +548,17 @@ fn record_of(album: Album, originals: Path) -> Record {
   for picture in album.pictures {
     name = picture.copy_name()
     record.names.push(name)
-    record.fingerprints[name] = fingerprint(season_folder.read_original(originals, picture))
+    record.fingerprints[name] = fingerprint(season_folder.read_original(season_path, picture))
   }
 
   record
 }
 
-fn copy_in(folder: io.Folder, season: Season, picture: Picture, originals: Path, record: Record) {
+fn copy_in(folder: io.Folder, season: Season, picture: Picture, season_path: Path, record: Record) {
   proved require is_permitted(season, picture)
 
   name = picture.copy_name()
-  original = season_folder.read_original(originals, picture)
+  original = season_folder.read_original(season_path, picture)
 
   // A copy that didn't match the record could never be withdrawn.
   if record.fingerprints.get(name) != fingerprint(original) {

@@ -10,8 +10,8 @@ fn disk_with_original() -> FakeDisk {
 with Fs, Disk, FileInfo, FileControl = disk_with_original()
 
 fn album_of_one() -> Album {
-  lists = Season.parse("file,game,children,rating\na.jpg,,Ann,3", "child,permission\nAnn,yes")
-  album.plan(lists, Set(), 1)
+  season = Season.parse("file,game,children,rating\na.jpg,,Ann,3", "child,permission\nAnn,yes")
+  album.plan(season, Set(), 1)
 }
 
 test "a file that arrives during a fill isn't replaced, then or later" {

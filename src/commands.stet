@@ -14,8 +14,8 @@ import ./vetoes
 import ./withdrawal { Withdrawal }
 
 pub data Request {
-  season: Path,
-  album: Path,
+  season_path: Path,
+  album_path: Path,
   size: AlbumSize?,
   is_fresh: Bool,
   audience: Audience?,
@@ -32,21 +32,21 @@ pub fn preview(request: Request, edit withdrawals: List<Withdrawal>) -> Text {
   claim never uses files except [files.read, io.Folder.lock]
 
   check_folders(request)
-  var season = season_folder.load(request.season).for_audience(request.audience_for(none))
+  var season = season_folder.load(request.season_path).for_audience(request.audience_for(none))
   var contents = Contents.empty()
-  if io.exists(request.album) {
-    folder = io.Folder.open_to_read(request.album)
+  if io.exists(request.album_path) {
+    folder = io.Folder.open_to_read(request.album_path)
     _lock = folder.lock(shared: true)
     record = album_folder.read_record(folder)
     season = season.for_audience(request.audience_for(record))
-    contents = album_folder.inspect(folder, record, request.album, season, request.season)
+    contents = album_folder.inspect(folder, record, request.album_path, season, request.season_path)
   }
 
-  aside = SetAside(request.season, request.album, season)
+  aside = SetAside(request.season_path, request.album_path, season)
   foreseen = album_folder.foresee_withdrawals(contents, season, aside)
   withdrawals = foreseen.filter(each => each.is_stuck())
   planned = plan(request, season, contents, foreseen)
-  updates = album_folder.foresee_updates(contents, planned, request.season)
+  updates = album_folder.foresee_updates(contents, planned, request.season_path)
   write_up(planned, contents, foreseen, updates, "This is a preview, so nothing has changed.")
 }
 
@@ -77,8 +77,8 @@ pub fn fill(
   check_folders(request)
 
   // A mistake shouldn't leave an empty folder behind.
-  if not io.exists(request.album) { _ = preview(request, edit withdrawals) }
-  folder = io.Folder.open_or_create(request.album)
+  if not io.exists(request.album_path) { _ = preview(request, edit withdrawals) }
+  folder = io.Folder.open_or_create(request.album_path)
 
   // The lists are read after any wait, so that an older answer can't undo a newer one.
   _lock = folder.lock()
@@ -115,14 +115,14 @@ fn revise(
   }
 
   // Each step works from the lists and the folder as this run read them.
-  claim before album_folder.withdraw(_, found, lists, _, _) { is_as_read(found, lists) }
-  claim before album_folder.fill(_, found, chosen, originals) {
-    is_as_read(found, chosen.season) and originals == request.season
+  claim before album_folder.withdraw(_, found, used, _, _) { is_as_read(found, used) }
+  claim before album_folder.fill(_, found, chosen, season_path) {
+    is_as_read(found, chosen.season) and season_path == request.season_path
   }
 
   // Withdrawals are for the album's own audience, whatever was asked. So is a finished album, and
   // that's never another audience than the one that was asked for.
-  claim before album_folder.withdraw(_, _, lists, _, _) { is_own_audience(lists.audience, request) }
+  claim before album_folder.withdraw(_, _, used, _, _) { is_own_audience(used.audience, request) }
   claim before album_folder.fill(_, _, chosen, _) {
     is_own_audience(chosen.season.audience, request)
       and (request.audience is none or request.audience == chosen.season.audience)
@@ -139,19 +139,19 @@ fn revise(
     last plan(asked, _, _, _) returned made and asked == request and identical(made, chosen)
   }
 
-  lists = season_folder.load(request.season)
+  loaded = season_folder.load(request.season_path)
   record = album_folder.read_record(folder)
-  season = lists.for_audience(request.audience_for(record))
-  contents = album_folder.inspect(folder, record, request.album, season, request.season)
-  aside = SetAside(request.season, request.album, season)
+  season = loaded.for_audience(request.audience_for(record))
+  contents = album_folder.inspect(folder, record, request.album_path, season, request.season_path)
+  aside = SetAside(request.season_path, request.album_path, season)
   {
     album_folder.withdraw(folder, contents, season, aside, edit withdrawals)
     album_folder.forget_withdrawn(folder, contents, season, withdrawals)
     planned = plan(request, season, contents, withdrawals)
-    updates = album_folder.fill(folder, contents, planned, request.season)
+    updates = album_folder.fill(folder, contents, planned, request.season_path)
     write_up(planned, contents, withdrawals, updates, "The album is finished.")
   } catch e {
-    out_of_date = album_folder.find_out_of_date(folder, contents, season, request.season)
+    out_of_date = album_folder.find_out_of_date(folder, contents, season, request.season_path)
     fail e
   }
 }
@@ -184,7 +184,7 @@ fn write_up(
 }
 
 fn check_folders(request: Request) {
-  if io.is_within(request.season, request.album) {
+  if io.is_within(request.season_path, request.album_path) {
     fail Problem { message: "the album needs a folder of its own, without the season in it" }
   }
 }
@@ -200,7 +200,7 @@ fn plan(request: Request, season: Season, contents: Contents, withdrawals: [With
   }
 
   claim if succeeds {
-    season_folder.find_misnamed_vetoes(request.season, season) returned none
+    season_folder.find_misnamed_vetoes(request.season_path, season) returned none
   }
 
   // The size is the one on the command line, or else the earlier album's.
@@ -212,7 +212,7 @@ fn plan(request: Request, season: Season, contents: Contents, withdrawals: [With
   }
 
   if season.mistake is some(mistake) { fail mistake }
-  if season_folder.find_misnamed_vetoes(request.season, season) is some(name) {
+  if season_folder.find_misnamed_vetoes(request.season_path, season) is some(name) {
     fail Problem { message: "{name} must be called {vetoes.layout.file}" }
   }
 
@@ -223,9 +223,9 @@ fn plan(request: Request, season: Season, contents: Contents, withdrawals: [With
   }
 
   if contents.read_errors.values().last() is some(error) { fail error }
-  if not contents.originals.is_empty() {
+  if not contents.used_as_originals.is_empty() {
     fail Problem {
-      message: "pictures.csv has originals in the album's folder. Move them out, or delete their rows: {name_some(contents.originals)}",
+      message: "pictures.csv has originals in the album's folder. Move them out, or delete their rows: {name_some(contents.used_as_originals)}",
     }
   }
 
@@ -241,7 +241,7 @@ fn plan(request: Request, season: Season, contents: Contents, withdrawals: [With
     }
   }
 
-  missing = season_folder.find_missing(request.season, season)
+  missing = season_folder.find_missing(request.season_path, season)
   for picture in season.pictures {
     // The album may have the only copy that's left, which passing over the picture would remove.
     if missing.has(picture.file) and contents.copies.has(picture.copy_name()) {
@@ -261,7 +261,7 @@ fn plan(request: Request, season: Season, contents: Contents, withdrawals: [With
     album.plan(season, missing, size, min_rating: min_rating)
   }
 
-  found = twins.find(planned, request.season)
+  found = twins.find(planned, request.season_path)
   pairs = found.pairs.map(((first, second)) => "{first} is the same as {second}")
   if not pairs.is_empty() {
     fail Problem {

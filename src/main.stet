@@ -42,17 +42,17 @@ Options is cli.Cli { audience as "--audience" }
 
 fn run(command: Command, edit withdrawals: List<Withdrawal>, edit out_of_date: List<Text>) -> Text {
   match command {
-    :preview(season, album, options) =>
-      commands.preview(request(season, album, options), edit withdrawals)
-    :fill(season, album, options) =>
-      commands.fill(request(season, album, options), edit withdrawals, edit out_of_date)
+    :preview(season_path, album_path, options) =>
+      commands.preview(request(season_path, album_path, options), edit withdrawals)
+    :fill(season_path, album_path, options) =>
+      commands.fill(request(season_path, album_path, options), edit withdrawals, edit out_of_date)
   }
 }
 
-fn request(season: cli.File, album: cli.File, options: Options) -> Request {
+fn request(season_path: cli.File, album_path: cli.File, options: Options) -> Request {
   Request {
-    season: season.path(),
-    album: album.path(),
+    season_path: season_path.path(),
+    album_path: album_path.path(),
     size: options.size,
     is_fresh: options.fresh,
     audience: options.audience,

@@ -8,11 +8,11 @@ import ./pictures { Picture }
 import ./season { Season }
 import ./vetoes
 
-pub fn load(folder: Path) -> Season {
+pub fn load(season_path: Path) -> Season {
   Season.parse(
-    io.read("{folder}/{pictures.layout.file}"),
-    io.read("{folder}/{permissions.layout.file}"),
-    read_if_present("{folder}/{vetoes.layout.file}"),
+    io.read("{season_path}/{pictures.layout.file}"),
+    io.read("{season_path}/{permissions.layout.file}"),
+    read_if_present("{season_path}/{vetoes.layout.file}"),
   )
 }
 
@@ -22,14 +22,14 @@ fn read_if_present(path: Path) -> List<u8>? {
 }
 
 // If there's no list of vetoes, returns the first file, in byte order, that may be meant as one.
-pub fn find_misnamed_vetoes(folder: Path, season: Season) -> Text? {
-  if io.exists("{folder}/{vetoes.layout.file}") { return none }
+pub fn find_misnamed_vetoes(season_path: Path, season: Season) -> Text? {
+  if io.exists("{season_path}/{vetoes.layout.file}") { return none }
   listed = Set.of(season.pictures.map(picture => unicode.name_key(picture.file)))
-  for name in io.list_names(folder).sorted_by(name => system.raw_name_bytes(name)) {
+  for name in io.list_names(season_path).sorted_by(name => system.raw_name_bytes(name)) {
     if not name.lower_ascii().starts_with("veto") or listed.has(unicode.name_key(name)) { continue }
 
     // A link that can't be followed may lead to a list.
-    stat = io.stat("{folder}/{name}") catch _ { return name }
+    stat = io.stat("{season_path}/{name}") catch _ { return name }
     if stat?.kind != :folder { return name }
   }
 
@@ -37,11 +37,11 @@ pub fn find_misnamed_vetoes(folder: Path, season: Season) -> Text? {
 }
 
 // Returns the files of the pictures that may be shared, but are missing or empty.
-pub fn find_missing(folder: Path, season: Season) -> Set<Text> {
+pub fn find_missing(season_path: Path, season: Season) -> Set<Text> {
   var missing = Set<Text>()
   for picture in season.pictures {
     if not season.may_share(picture) { continue }
-    if size_of_original(folder, picture) is none { missing.add(picture.file) }
+    if size_of_original(season_path, picture) is none { missing.add(picture.file) }
   }
 
   missing
@@ -49,18 +49,18 @@ pub fn find_missing(folder: Path, season: Season) -> Set<Text> {
 
 // Returns the names of the album's files that a row leads to, by its path or by a link. They're
 // given by `unicode.name_key`, since a disk may ignore case.
-pub fn find_originals_in(album: Path, folder: Path, season: Season) -> Set<Text> {
+pub fn find_originals_in(album_path: Path, season_path: Path, season: Season) -> Set<Text> {
   var names = Set<Text>()
-  if not io.is_within(album, folder) { return names }
+  if not io.is_within(album_path, season_path) { return names }
   for picture in season.pictures {
-    target = file_details.resolve_inside_text(folder, picture.file, :follow) catch e {
+    target = file_details.resolve_inside_text(season_path, picture.file, :follow) catch e {
       // A path that leads nowhere, or can't be followed, mustn't hold up a withdrawal.
       if is_absent(e) or e.reason == :denied { continue }
       fail e
     }
 
     (parent, some(name)) = target.cut_last('/') else continue
-    if folder.inside(parent) is some(path) and io.is_same_file(path, album) {
+    if season_path.inside(parent) is some(path) and io.is_same_file(path, album_path) {
       names.add(unicode.name_key(name))
     }
   }
@@ -73,23 +73,25 @@ pub fn find_originals_in(album: Path, folder: Path, season: Season) -> Set<Text>
 pub fn is_absent(error: io.Error) -> Bool { error.reason is :missing | :not_folder | :invalid }
 
 // Returns none if the file is missing, or is empty, as a failed transfer may leave it.
-pub fn size_of_original(folder: Path, picture: Picture) -> Int? {
-  stat = try io.stat(path_of(folder, picture))
+pub fn size_of_original(season_path: Path, picture: Picture) -> Int? {
+  stat = try io.stat(path_of(season_path, picture))
   if stat.kind == :file and stat.size > 0 { stat.size } else { none }
 }
 
 // An empty file counts as missing here too.
-pub fn read_original(folder: Path, picture: Picture) -> List<u8> {
+pub fn read_original(season_path: Path, picture: Picture) -> List<u8> {
   claim if succeeds {
-    last io.read(path, _) returned bytes and folder.inside(picture.file) == path and bytes == result
+    last io.read(path, _) returned bytes
+      and season_path.inside(picture.file) == path
+      and bytes == result
   }
 
-  path = path_of(folder, picture)
+  path = path_of(season_path, picture)
   original = io.read(path)
   if original.is_empty() { fail io.error(path, :missing) }
   original
 }
 
-fn path_of(folder: Path, picture: Picture) -> Path {
-  folder.inside(picture.file) else panic("a picture's path is checked as the list is read")
+fn path_of(season_path: Path, picture: Picture) -> Path {
+  season_path.inside(picture.file) else panic("a picture's path is checked as the list is read")
 }

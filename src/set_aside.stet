@@ -10,15 +10,15 @@ const folder_name = "set-aside"
 
 pub type SetAside {
   path: Path,
-  album: Path,
+  album_path: Path,
   taken: Set<Text>,  // paths that count as taken whatever the disk says, by `unicode.name_key`
 }
 
-// `originals` is the season's folder. This doesn't touch the disk.
-pub fn SetAside.new(originals: Path, album: Path, season: Season) -> SetAside {
+// This doesn't touch the disk.
+pub fn SetAside.new(season_path: Path, album_path: Path, season: Season) -> SetAside {
   // A file that arrived at a row's path would pass for its original, and so return to the album.
   taken = Set.of(season.pictures.map(picture => unicode.name_key(picture.file)))
-  SetAside { path: "{originals}/{folder_name}", album, taken }
+  SetAside { path: "{season_path}/{folder_name}", album_path, taken }
 }
 
 // Returns what `keep` would, as far as that can be told without trying.
@@ -30,7 +30,7 @@ pub fn SetAside.foresee(edit self, name: Str) -> Fate {
 // Moves the album's file here.
 pub fn SetAside.keep(edit self, name: Str) -> Fate {
   claim never uses files except [files.read, io.make_folders, move_new]
-  claim before move_new(from, _) { from == file_in(old @album, name) }
+  claim before move_new(from, _) { from == file_in(old @album_path, name) }
   claim if succeeds {
     result is :stuck(_) or (result is :kept_as(_) and move_new returned _)
   }
@@ -42,7 +42,7 @@ pub fn SetAside.keep(edit self, name: Str) -> Fate {
 
     // A fill of another album may have just taken the name.
     move_new(
-      file_in(@album, name),
+      file_in(@album_path, name),
       file_in(@path, new_name),
     ) catch io.Error { reason: :exists, .. } {
       continue
@@ -58,7 +58,7 @@ fn SetAside.obstacle(self) -> Text? {
     return "{folder_name} has to be a folder, and not a file or a link"
   }
 
-  if io.is_same_file(@path, @album) { "{folder_name} is the album" } else { none }
+  if io.is_same_file(@path, @album_path) { "{folder_name} is the album" } else { none }
 }
 
 // Chooses a free name, and won't choose it again.

@@ -13,7 +13,7 @@ pub data Findings {
   unchecked: List<Text> = [],
 }
 
-pub fn find(album: Album, originals: Path) -> Findings {
+pub fn find(album: Album, season_path: Path) -> Findings {
   var findings = Findings {}
   if album.pictures.is_empty() { return findings }
   refused = album.season.pictures.filter(picture => {
@@ -23,36 +23,36 @@ pub fn find(album: Album, originals: Path) -> Findings {
 
   // A season can be many gigabytes, so a file is read only if another has its size.
   var chosen_by_size = Map<Int, List<Picture>>(), refused_by_size = Map<Int, List<Picture>>()
-  for picture in album.pictures { add_by_size(edit chosen_by_size, picture, originals) }
+  for picture in album.pictures { add_by_size(edit chosen_by_size, picture, season_path) }
   for picture in refused {
-    add_by_size(edit refused_by_size, picture, originals) catch e {
+    add_by_size(edit refused_by_size, picture, season_path) catch e {
       if not season_folder.is_absent(e) { findings.unchecked.push(picture.file) }
     }
   }
 
   for size, chosen in chosen_by_size {
-    findings.compare(chosen, refused_by_size.get(size) else [], originals)
+    findings.compare(chosen, refused_by_size.get(size) else [], season_path)
   }
 
   findings.unchecked.sort()
   findings
 }
 
-fn add_by_size(edit by_size: Map<Int, List<Picture>>, picture: Picture, originals: Path) {
-  size = season_folder.size_of_original(originals, picture) else return
+fn add_by_size(edit by_size: Map<Int, List<Picture>>, picture: Picture, season_path: Path) {
+  size = season_folder.size_of_original(season_path, picture) else return
   by_size.get_or_insert(size, []).push(picture)
 }
 
-fn Findings.compare(edit self, chosen: [Picture], refused: [Picture], originals: Path) {
+fn Findings.compare(edit self, chosen: [Picture], refused: [Picture], season_path: Path) {
   if chosen.size + refused.size < 2 { return }
   var chosen_files = Map<u64, Text>()
   for picture in chosen {
-    first = chosen_files.get_or_insert(fingerprint(picture, originals), picture.file)
+    first = chosen_files.get_or_insert(fingerprint(picture, season_path), picture.file)
     if first != picture.file { @pairs.push((first, picture.file)) }
   }
 
   for picture in refused {
-    found = fingerprint(picture, originals) catch e {
+    found = fingerprint(picture, season_path) catch e {
       if not season_folder.is_absent(e) { @unchecked.push(picture.file) }
       continue
     }
@@ -61,6 +61,6 @@ fn Findings.compare(edit self, chosen: [Picture], refused: [Picture], originals:
   }
 }
 
-fn fingerprint(picture: Picture, originals: Path) -> u64 {
-  xxh.xxh64(season_folder.read_original(originals, picture))
+fn fingerprint(picture: Picture, season_path: Path) -> u64 {
+  xxh.xxh64(season_folder.read_original(season_path, picture))
 }
