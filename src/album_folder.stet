@@ -3,9 +3,9 @@ import file_trees
 import io
 import json { Json }
 import unicode
-import xxh
 import ./album { Album, AlbumSize }
 import ./audience { Audience }
+import ./fingerprint { fingerprint }
 import ./pictures { Picture, Stars }
 import ./problem { Problem }
 import ./season { Season, is_permitted }
@@ -30,8 +30,6 @@ pub data Record {
 }
 
 pub Record is Json { is_saved = true }
-
-fn fingerprint(bytes: [u8]) -> u64 { xxh.xxh64(bytes) }
 
 // What the folder held when it was inspected.
 pub type Contents {
@@ -79,7 +77,7 @@ spec fn Contents.was_judged_by_bytes(self, entry: io.Entry) -> Bool {
     }
 }
 
-spec fn Contents.is_due_if_forbidden(self, season: Season, entry: io.Entry) -> Bool {
+spec fn Contents.is_due_unless_permitted(self, season: Season, entry: io.Entry) -> Bool {
   not @has_recorded(entry)
     or is_of_permitted(season, entry.name)
     or @may_show(entry.name)
@@ -135,7 +133,7 @@ pub fn inspect(
   // And whatever its bytes, such a file is due to be withdrawn, unless it's an original.
   claim if succeeds {
     last io.Folder.list(_, _) returned entries
-      and every entry in entries { result.is_due_if_forbidden(season, entry) }
+      and every entry in entries { result.is_due_unless_permitted(season, entry) }
   }
 
   // Nothing in the folder that may hold a picture is overlooked.
@@ -154,7 +152,7 @@ pub fn inspect(
     invariant identical(contents.record, record)
     invariant every done in listing[..at] { contents.accounts_for(done.name) }
     invariant every done in listing[..at] { contents.was_judged_by_bytes(done) }
-    invariant every done in listing[..at] { contents.is_due_if_forbidden(season, done) }
+    invariant every done in listing[..at] { contents.is_due_unless_permitted(season, done) }
 
     if listed.has(unicode.name_key(entry.name)) {
       contents.strangers.push(entry.name)
@@ -238,7 +236,7 @@ spec fn Contents.may_show(self, name: Str) -> Bool {
 }
 
 // Returns those files that aren't of a listed picture with permission, in order of name.
-fn Contents.forbidden(self, season: Season) -> List<Text> {
+fn Contents.lacking_permission(self, season: Season) -> List<Text> {
   claim every name: Text {
     result.has(name) == (@may_show(name) and not is_of_permitted(season, name))
   }
@@ -260,7 +258,7 @@ pub fn foresee_withdrawals(
   season: Season,
   take aside: SetAside,
 ) -> List<Withdrawal> {
-  contents.forbidden(season).map(name => {
+  contents.lacking_permission(season).map(name => {
     fate = {
       if contents.read_errors.get(name) is some(error) { fail error }
       if contents.edited.has(name) { aside.foresee(name) } else { Fate.removed }
@@ -283,8 +281,8 @@ spec fn is_true(withdrawal: Withdrawal) -> Bool {
   }
 }
 
-// Takes out the forbidden files, and sets `withdrawals` to what became of them. It needs no plan,
-// and a file that's stuck doesn't hold up the rest.
+// Takes out the files that lack permission, and sets `withdrawals` to what became of them. It needs
+// no plan, and a file that's stuck doesn't hold up the rest.
 pub fn withdraw(
   folder: io.Folder,
   contents: Contents,
@@ -321,7 +319,7 @@ pub fn withdraw(
   claim if fails { io.Folder.remove failed _ }
 
   withdrawals = []
-  for name in contents.forbidden(season) {
+  for name in contents.lacking_permission(season) {
     fate = take_out(folder, contents, name, edit aside) catch e { Fate.stuck(e.unquoted()) }
     withdrawals.push(Withdrawal { name, fate })
   }

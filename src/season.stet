@@ -91,6 +91,19 @@ pub fn Season.may_share(self, picture: Picture) -> Bool {
   @has_every_yes(picture) and not @is_vetoed(picture)
 }
 
+// A veto covers the picture, or it names a child without permission. That's less than lacking
+// permission, since a blank list of children keeps out its own row, and says nothing against the
+// same picture in another.
+pub fn Season.forbids(self, picture: Picture) -> Bool {
+  claim if picture.children is none {
+    result == @is_vetoed(picture)
+  } else {
+    result == not is_permitted(self, picture)
+  }
+
+  @is_vetoed(picture) or (picture.children is not none and not @has_every_yes(picture))
+}
+
 pub fn Season.is_vetoed(self, picture: Picture) -> Bool {
   @vetoes.any(veto => veto.covers(picture, @audience))
 }
