@@ -406,13 +406,7 @@ pub fn find_out_of_date(
     recorded = contents.fingerprint_of(name) else continue
 
     // An original that's missing, empty or unreadable isn't known to have changed.
-    original = {
-      if season_folder.size_of_original(season_path, picture) is none { continue }
-      season_folder.read_original(season_path, picture)
-    } catch _ {
-      continue
-    }
-
+    :found(original) = season_folder.examine_original(season_path, picture, _ => true) else continue
     if fingerprint(original) != recorded and may_differ(folder, name, original) { names.push(name) }
   }
 

@@ -70,7 +70,33 @@ pub fn find_originals_in(album_path: Path, season_path: Path, season: Season) ->
 
 // Whether there's no file at a row's path, as opposed to one that can't be read. A loop of links is
 // invalid.
-pub fn is_absent(error: io.Error) -> Bool { error.reason is :missing | :not_folder | :invalid }
+fn is_absent(error: io.Error) -> Bool { error.reason is :missing | :not_folder | :invalid }
+
+// What a row's file was found to be.
+pub type Original =
+  | missing     // There's no such file, or it's empty.
+  | unreadable  // It may hold any picture.
+  | skipped     // It's there, and its size showed that it needn't be read.
+  | found(List<u8>)
+
+// Looks at an original that the run can do without, and so never fails. `is_worth_reading` is given
+// its size. For one that the album needs, use `size_of_original` and `read_original`.
+pub fn examine_original(
+  season_path: Path,
+  picture: Picture,
+  is_worth_reading: fn(Int) -> Bool,
+) -> Original {
+  {
+    size = size_of_original(season_path, picture) else return :missing
+    if is_worth_reading(size) {
+      Original.found(read_original(season_path, picture))
+    } else {
+      :skipped
+    }
+  } catch e {
+    if is_absent(e) { :missing } else { :unreadable }
+  }
+}
 
 // Returns none if the file is missing, or is empty, as a failed transfer may leave it.
 pub fn size_of_original(season_path: Path, picture: Picture) -> Int? {

@@ -12,17 +12,28 @@ pub data Findings {
   unchecked: List<Text> = [],
 }
 
+data Fingerprinted { file: Text, fingerprint: u64 }
+
+// A season can be many gigabytes, so a file is read only if another has its size.
 pub fn find(album: Album, season_path: Path) -> Findings {
   var findings = Findings {}
   if album.pictures.is_empty() { return findings }
-  forbidden = album.season.pictures.filter(picture => album.season.forbids(picture))
+  var chosen_by_size = Map<Int, List<Picture>>()
+  for picture in album.pictures {
+    size = season_folder.size_of_original(season_path, picture) else continue
+    chosen_by_size.get_or_insert(size, []).push(picture)
+  }
 
-  // A season can be many gigabytes, so a file is read only if another has its size.
-  var chosen_by_size = Map<Int, List<Picture>>(), forbidden_by_size = Map<Int, List<Picture>>()
-  for picture in album.pictures { add_by_size(edit chosen_by_size, picture, season_path) }
-  for picture in forbidden {
-    add_by_size(edit forbidden_by_size, picture, season_path) catch e {
-      if not season_folder.is_absent(e) { findings.unchecked.push(picture.file) }
+  var forbidden_by_size = Map<Int, List<Fingerprinted>>()
+  for picture in album.season.pictures {
+    if not album.season.forbids(picture) { continue }
+    match season_folder.examine_original(season_path, picture, size => chosen_by_size.has(size)) {
+      :missing | :skipped => {}
+      :unreadable => findings.unchecked.push(picture.file)
+      :found(bytes) => {
+        forbidden = Fingerprinted { file: picture.file, fingerprint: fingerprint(bytes) }
+        forbidden_by_size.get_or_insert(bytes.size, []).push(forbidden)
+      }
     }
   }
 
@@ -34,29 +45,16 @@ pub fn find(album: Album, season_path: Path) -> Findings {
   findings
 }
 
-fn add_by_size(edit by_size: Map<Int, List<Picture>>, picture: Picture, season_path: Path) {
-  size = season_folder.size_of_original(season_path, picture) else return
-  by_size.get_or_insert(size, []).push(picture)
-}
-
-fn Findings.compare(edit self, chosen: [Picture], forbidden: [Picture], season_path: Path) {
+fn Findings.compare(edit self, chosen: [Picture], forbidden: [Fingerprinted], season_path: Path) {
   if chosen.size + forbidden.size < 2 { return }
   var chosen_files = Map<u64, Text>()
   for picture in chosen {
-    first = chosen_files.get_or_insert(fingerprint_of(picture, season_path), picture.file)
+    original = season_folder.read_original(season_path, picture)
+    first = chosen_files.get_or_insert(fingerprint(original), picture.file)
     if first != picture.file { @pairs.push((first, picture.file)) }
   }
 
-  for picture in forbidden {
-    found = fingerprint_of(picture, season_path) catch e {
-      if not season_folder.is_absent(e) { @unchecked.push(picture.file) }
-      continue
-    }
-
-    if chosen_files.get(found) is some(file) { @pairs.push((file, picture.file)) }
+  for each in forbidden {
+    if chosen_files.get(each.fingerprint) is some(file) { @pairs.push((file, each.file)) }
   }
-}
-
-fn fingerprint_of(picture: Picture, season_path: Path) -> u64 {
-  fingerprint(season_folder.read_original(season_path, picture))
 }
