@@ -3,6 +3,7 @@ import unicode
 import ./audience { Audience, says_team }
 import ./sheet
 import ./spelling
+import ./typos { Typos }
 
 pub const layout = sheet.Layout {
   file: "permissions.csv",
@@ -84,13 +85,13 @@ pub fn children_in(cell: Str) -> List<Child> {
 }
 
 // Returns a reply for each child that each row names.
-pub fn read_replies(rows: [sheet.Row]) -> List<Reply> {
+pub fn read_replies(rows: [sheet.Row], edit typos: Typos) -> List<Reply> {
   rows.flat_map(row => {
     children = children_in(row.cell("child")).filter(child => not child.key.is_empty())
     if children.is_empty() { fail row.problem("the child's name is blank") }
     said = row.cell("permission")
     answer = if says_team(said) { Answer.team_only } else { read_answer(said.lower_ascii()) }
-    is_guest = row.flag("guest")
+    is_guest = typos.read_guest(row)
     children.map(child => Reply { child, answer, is_guest })
   })
 }

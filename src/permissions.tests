@@ -1,7 +1,11 @@
 import ./problem { Problem }
 
+// A typo is a failure here too.
 fn read(rows: Str) -> List<Reply> {
-  read_replies(sheet.parse(layout, "child,permission,guest\n{rows}").rows)
+  var typos = Typos()
+  replies = read_replies(sheet.parse(layout, "child,permission,guest\n{rows}").rows, edit typos)
+  if typos.first is some(typo) { fail typo }
+  replies
 }
 
 fn answer_of_ann(rows: Str, audience: Audience = :public) -> Answer {

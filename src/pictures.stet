@@ -4,6 +4,7 @@ import ./bursts
 import ./permissions { Child }
 import ./sheet
 import ./spelling
+import ./typos { Typos }
 
 pub const layout = sheet.Layout {
   file: "pictures.csv",
@@ -48,10 +49,10 @@ pub spec fn have_own_names(pictures: [Picture]) -> Bool {
   }
 }
 
-pub fn read_pictures(rows: [sheet.Row]) -> List<Picture> {
+pub fn read_pictures(rows: [sheet.Row], edit typos: Typos) -> List<Picture> {
   claim if succeeds { result.size == rows.size and have_own_names(result) }
 
-  shots = read_shots(rows)
+  shots = read_shots(rows, edit typos)
   burst_numbers = bursts.number(shots)
   var pictures = List<Picture>(), line_of_name = Map<Text, Int>()
   for at, row in rows {
@@ -62,8 +63,8 @@ pub fn read_pictures(rows: [sheet.Row]) -> List<Picture> {
       game: shots[at].game,
       burst: burst_numbers[at],
       children: read_children(row.cell("children")),
-      stars: read_stars(row),
-      is_pinned: row.flag("pinned"),
+      stars: typos.read_rating(row),
+      is_pinned: typos.read_pinned(row),
     }
 
     // Two rows for one file might disagree about who is in it. Case is ignored, as many disks do.
@@ -80,20 +81,13 @@ pub fn read_pictures(rows: [sheet.Row]) -> List<Picture> {
   pictures
 }
 
-fn read_shots(rows: [sheet.Row]) -> List<bursts.Shot> {
+fn read_shots(rows: [sheet.Row], edit typos: Typos) -> List<bursts.Shot> {
   var spellings = Map<Text, Text>()
   rows.map(row => bursts.Shot {
     game: spellings.get_or_insert(spelling.key(row.cell("game")), row.cell("game")),
     label: spelling.key(row.cell("burst")),
-    taken: read_taken(row),
+    taken: typos.read_taken(row),
   })
-}
-
-fn read_taken(row: sheet.Row) -> Moment? {
-  text = row.cell("taken")
-  if text.is_empty() { return none }
-  bursts.read_time(text)
-    else fail row.problem("taken must look like 2026-05-02 10:15:03, and not \"{text}\"")
 }
 
 fn read_file(row: sheet.Row) -> Text {
@@ -110,11 +104,4 @@ fn read_children(cell: Str) -> List<Child>? {
   if cell.equals_no_case_ascii("nobody") { return List<Child>() }
   children = permissions.children_in(cell)
   if children.is_empty() { none } else { children }
-}
-
-fn read_stars(row: sheet.Row) -> Stars {
-  text = row.cell("rating")
-  if text.is_empty() { return 0 }
-  if text.to_int() is some(number) and Stars.of(number) is some(stars) { return stars }
-  fail row.problem("the rating must be a whole number from 0 to 5, and not \"{text}\"")
 }

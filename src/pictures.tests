@@ -1,8 +1,14 @@
 import ./problem { Problem }
 
-fn read(rows: Str) -> List<Picture> {
-  read_pictures(sheet.parse(layout, "file,game,children,rating,pinned\n{rows}").rows)
+// A typo is a failure here too.
+fn read_list(text: Str) -> List<Picture> {
+  var typos = Typos()
+  listed = read_pictures(sheet.parse(layout, text).rows, edit typos)
+  if typos.first is some(typo) { fail typo }
+  listed
 }
+
+fn read(rows: Str) -> List<Picture> { read_list("file,game,children,rating,pinned\n{rows}") }
 
 test "a row becomes a picture" {
   expect read("./may/1.jpg,Owls,Ann; Bo Li ;,4,yes") == [
@@ -60,9 +66,9 @@ test "games and bursts are matched in any case, and bursts are found by label or
     4,Owls,Ann,,,2026:05:02 10:15:04
     5,Cubs,Ann,,slide,
     """
-  expect read_pictures(sheet.parse(layout, text).rows).map(each => "{each.game} {each.burst}")
+  expect read_list(text).map(each => "{each.game} {each.burst}")
     == ["Owls 0", "Owls 0", "Owls 2", "Owls 2", "Cubs 4"]
-  expect read_pictures(sheet.parse(layout, "{text}\n6,,Ann,,,noon").rows) fails Problem {
+  expect read_list("{text}\n6,,Ann,,,noon") fails Problem {
     message: `pictures.csv, line 7: taken must look like 2026-05-02 10:15:03, and not "noon"`,
   }
 }

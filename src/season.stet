@@ -1,10 +1,10 @@
 // The lists together, and the rule about which pictures may be shared.
 import ./audience { Audience }
-import ./bursts
 import ./permissions { Reply }
 import ./pictures { Picture }
 import ./problem { Problem }
 import ./sheet { Sheet }
+import ./typos { Typos }
 import ./vetoes { Veto }
 
 pub type Season {
@@ -14,8 +14,8 @@ pub type Season {
   pub readonly audience: Audience,          // of the album that's being made
   pub readonly unused_columns: List<Text>,  // reported, in case one is a misspelled heading
 
-  // A bad cell that says nothing about permission, or else a veto that names no picture. With
-  // either, the lists will do for a withdrawal, but not for choosing an album.
+  // The first typo, or else a veto that names no picture. With either, the lists will do for a
+  // withdrawal, but not for choosing an album.
   pub readonly mistake: Problem?,
 }
   claim pictures.have_own_names(@pictures)
@@ -23,44 +23,27 @@ pub type Season {
   // A veto that names no picture never goes unnoticed.
   claim @mistake is not none or every veto in @vetoes { veto.burst is not none }
 
-// The result is for the public, which is the stricter audience.
+// Fails if a mistake leaves it unclear who is in a picture or what a family said. The result is for
+// the public, which is the stricter audience.
 pub fn Season.parse(pictures_csv: [u8], permissions_csv: [u8], vetoes_csv: [u8]? = none) -> Season {
   picture_sheet = sheet.parse(pictures.layout, pictures_csv)
   reply_sheet = sheet.parse(permissions.layout, permissions_csv)
   veto_sheet = if vetoes_csv is some(csv) { sheet.parse(vetoes.layout, csv) } else { Sheet.empty() }
-  read(picture_sheet, reply_sheet, veto_sheet, bad_cell: none) catch bad_cell {
-    read(
-      picture_sheet.without((column, text) => is_left_out_after_typo(column, text)),
-      reply_sheet.without((column, _) => column == "guest"),
-      veto_sheet,
-      bad_cell,
-    )
-  }
-}
 
-// The good times stay, since a veto has to find the rest of its burst.
-fn is_left_out_after_typo(column: Str, text: Str) -> Bool {
-  column is "rating" | "pinned" or (column == "taken" and bursts.read_time(text) is none)
-}
-
-fn read(
-  picture_sheet: Sheet,
-  reply_sheet: Sheet,
-  veto_sheet: Sheet,
-  take bad_cell: Problem?,
-) -> Season {
-  listed = pictures.read_pictures(picture_sheet.rows)
+  var typos = Typos()
+  listed = pictures.read_pictures(picture_sheet.rows, edit typos)
+  replies = permissions.read_replies(reply_sheet.rows, edit typos)
   asked = vetoes.read_vetoes(veto_sheet.rows, listed)
   unmatched = vetoes.first_unmatched(veto_sheet.rows, asked)
   Season {
     pictures: listed,
-    replies: permissions.read_replies(reply_sheet.rows),
+    replies,
     vetoes: asked,
     audience: :public,
     unused_columns: picture_sheet.unused_columns
       + reply_sheet.unused_columns
       + veto_sheet.unused_columns,
-    mistake: bad_cell else unmatched,
+    mistake: typos.first else unmatched,
   }
 }
 

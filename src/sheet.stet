@@ -49,17 +49,6 @@ fn parse_text(layout: Layout, text: Str) -> Sheet {
 
 pub fn Sheet.empty() -> Sheet { Sheet { rows: [], unused_columns: [] } }
 
-// Returns the same rows, as if some cells had been left blank. `is_dropped` is given a cell's
-// column and its text.
-pub fn Sheet.without(self, is_dropped: fn(Str, Str) -> Bool) -> Sheet {
-  var rows = @rows
-  for edit row in rows {
-    row.cells.retain((column, text) => not is_dropped(column, text))
-  }
-
-  Sheet { rows, unused_columns: @unused_columns }
-}
-
 // A column that the sheet doesn't have reads as blank.
 pub fn Row.cell(self, column: Str) -> Str { @cells.get(column) else "" }
 
