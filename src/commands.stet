@@ -3,14 +3,13 @@ import io
 import ./album { Album, AlbumSize }
 import ./album_folder { Contents, Record }
 import ./audience { Audience }
+import ./checks
 import ./pictures { Stars }
 import ./problem { Problem }
-import ./report { name_some }
+import ./report
 import ./season { Season }
 import ./season_folder
 import ./set_aside { SetAside }
-import ./twins
-import ./vetoes
 import ./withdrawal { Withdrawal }
 
 pub data Request {
@@ -25,6 +24,19 @@ pub data Request {
 // An album never changes its audience, so the one that's asked for only applies to a new album.
 fn Request.audience_for(self, record: Record?) -> Audience {
   record?.audience else @audience else :public
+}
+
+fn Request.size_for(self, record: Record?) -> AlbumSize {
+  @size else record?.size else fail Problem { message: "a new album needs a --size" }
+}
+
+fn Request.min_rating_for(self, record: Record?) -> Stars {
+  @min_rating else record?.min_rating else 0
+}
+
+// Returns the names of the copies that a revision starts from.
+fn Request.earlier_picks(self, record: Record?) -> List<Text> {
+  if record is some(saved) and not @is_fresh { saved.names } else { [] }
 }
 
 // `withdrawals` is set to those that would be stuck, since a preview takes nothing out.
@@ -45,7 +57,7 @@ pub fn preview(request: Request, edit withdrawals: List<Withdrawal>) -> Text {
   aside = SetAside(request.season_path, request.album_path, season)
   foreseen = album_folder.foresee_withdrawals(contents, season, aside)
   withdrawals = foreseen.filter(each => each.is_stuck())
-  planned = plan(request, season, contents, foreseen)
+  planned = prepare_album(request, season, contents, foreseen)
   updates = album_folder.foresee_updates(contents, planned, request.season_path)
   write_up(planned, contents, foreseen, updates, "This is a preview, so nothing has changed.")
 }
@@ -97,7 +109,7 @@ fn revise(
     or season_folder.load failed _
     or album_folder.read_record failed _
     or album_folder.inspect failed _
-  claim before plan(_, _, _, _) { album_folder.withdraw returned _ }
+  claim before prepare_album(_, _, _, _) { album_folder.withdraw returned _ }
   claim before album_folder.forget_withdrawn(_, _, _, _) { album_folder.withdraw returned _ }
 
   // The album isn't written, and so isn't called finished, while any such file is stuck in it.
@@ -136,7 +148,9 @@ fn revise(
 
   // What's written is the album that was planned for this request.
   claim before album_folder.fill(_, _, chosen, _) {
-    last plan(asked, _, _, _) returned made and asked == request and identical(made, chosen)
+    last prepare_album(asked, _, _, _) returned made
+      and asked == request
+      and identical(made, chosen)
   }
 
   loaded = season_folder.load(request.season_path)
@@ -147,7 +161,7 @@ fn revise(
   {
     album_folder.withdraw(folder, contents, season, aside, edit withdrawals)
     album_folder.forget_withdrawn(folder, contents, season, withdrawals)
-    planned = plan(request, season, contents, withdrawals)
+    planned = prepare_album(request, season, contents, withdrawals)
     updates = album_folder.fill(folder, contents, planned, request.season_path)
     write_up(planned, contents, withdrawals, updates, "The album is finished.")
   } catch e {
@@ -189,7 +203,16 @@ fn check_folders(request: Request) {
   }
 }
 
-fn plan(request: Request, season: Season, contents: Contents, withdrawals: [Withdrawal]) -> Album {
+// Returns the album to write, or else fails with the run's one reason for stopping.
+//
+// The order of these steps is a rule, in NOTES.md, since the first that fails gives that reason.
+// `size_for` fails for a new album with no size, and `album.plan` for a pin whose file is missing.
+fn prepare_album(
+  request: Request,
+  season: Season,
+  contents: Contents,
+  withdrawals: [Withdrawal],
+) -> Album {
   claim if succeeds { contents.strangers.is_empty() and result.season == season }
   claim if succeeds {
     season.mistake is none and not withdrawals.any(each => each.is_stuck())
@@ -211,70 +234,14 @@ fn plan(request: Request, season: Season, contents: Contents, withdrawals: [With
     result.min_rating == (request.min_rating else contents.record?.min_rating else 0)
   }
 
-  if season.mistake is some(mistake) { fail mistake }
-  if season_folder.find_misnamed_vetoes(request.season_path, season) is some(name) {
-    fail Problem { message: "{name} must be called {vetoes.layout.file}" }
-  }
-
-  if request.audience is some(asked) and asked != season.audience {
-    fail Problem {
-      message: "this album's audience is {season.audience.name}, so use a new folder for {asked.name}",
-    }
-  }
-
-  if contents.read_errors.values().last() is some(error) { fail error }
-  if not contents.used_as_originals.is_empty() {
-    fail Problem {
-      message: "pictures.csv has originals in the album's folder. Move them out, or delete their rows: {name_some(contents.used_as_originals)}",
-    }
-  }
-
-  stuck = withdrawals.filter(each => each.is_stuck()).map(each => each.name)
-  if not stuck.is_empty() {
-    fail Problem { message: "move out of the album what lacks permission: {name_some(stuck)}" }
-  }
-
-  // Nobody has said who is in these, so the album could be neither vouched for nor counted.
-  if not contents.strangers.is_empty() {
-    fail Problem {
-      message: "move out of the album what fair-album didn't put there: {name_some(contents.strangers)}",
-    }
-  }
-
+  checks.check_lists(request.season_path, season)
+  checks.check_audience(request.audience, season.audience)
+  checks.check_contents(contents, withdrawals)
   missing = season_folder.find_missing(request.season_path, season)
-  for picture in season.pictures {
-    // The album may have the only copy that's left, which passing over the picture would remove.
-    if missing.has(picture.file) and contents.copies.has(picture.copy_name()) {
-      fail Problem {
-        message: "{picture.file} is in the album, but its original is missing or empty. Put it back, or delete its row",
-      }
-    }
-  }
-
-  size = request.size
-    else contents.record?.size
-    else fail Problem { message: "a new album needs a --size" }
-  min_rating = request.min_rating else contents.record?.min_rating else 0
-  planned = if contents.record is some(record) and not request.is_fresh {
-    album.plan(season, missing, size, earlier: record.names, min_rating: min_rating)
-  } else {
-    album.plan(season, missing, size, min_rating: min_rating)
-  }
-
-  found = twins.find(planned, request.season_path)
-  pairs = found.pairs.map(((first, second)) => "{first} is the same as {second}")
-  if not pairs.is_empty() {
-    fail Problem {
-      message: "a picture needs just one row, with all its children, but {name_some(pairs)}",
-    }
-  }
-
-  causes = found.unchecked.map(file => "{file} can't be read")
-  if not causes.is_empty() {
-    fail Problem {
-      message: "a pick may be the same as a picture that lacks permission, since {name_some(causes)}",
-    }
-  }
-
+  checks.check_last_copies(contents, season, missing)
+  size = request.size_for(contents.record)
+  earlier = request.earlier_picks(contents.record)
+  planned = album.plan(season, missing, size, earlier, request.min_rating_for(contents.record))
+  checks.check_twins(planned, request.season_path)
   planned
 }
