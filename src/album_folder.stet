@@ -31,19 +31,18 @@ pub data Record {
 
 pub Record is Json { is_saved = true }
 
-// What the folder held when it was inspected.
+// What the folder held when it was inspected. No file is in two of these.
 pub type Contents {
   pub readonly record: Record? = none,
   pub readonly copies: List<Text> = [],
-  pub readonly strangers: List<Text> = [],  // whatever else isn't known to be this program's
-  // former copies that a row now has as its picture
-  pub readonly used_as_originals: List<Text> = [],
-  pub readonly hidden: List<Text> = [],  // what a person doesn't see, and may hold a picture
   edited: List<Text> = [],               // former copies with other bytes, which lack permission
   unfinished: List<Text> = [],           // parts of pictures, from a run that was killed
+  pub readonly hidden: List<Text> = [],  // what a person doesn't see, and may hold a picture
 
-  // The strangers that may be copies, and why each couldn't be checked.
-  pub readonly read_errors: Map<Text, io.Error> = Map(),
+  // Each of the rest keeps the album from being finished.
+  pub readonly read_errors: Map<Text, io.Error> = Map(),  // may be copies, but couldn't be checked
+  pub readonly used_as_originals: List<Text> = [],        // former copies that a row now leads to
+  pub readonly strangers: List<Text> = [],                // whatever else isn't this program's
 }
   claim every name in @copies { @record is some(record) and record.names.has(name) }
   claim every name in @copies { @record is some(record) and record.fingerprints.has(name) }
@@ -54,9 +53,16 @@ pub fn Contents.empty() -> Contents { Contents {} }
 
 fn Contents.fingerprint_of(self, name: Str) -> u64? { (try @record).fingerprints.get(name) }
 
+// Nothing that would have to stay in the folder keeps the album from being finished.
+pub spec fn Contents.is_clear(self) -> Bool {
+  @read_errors.is_empty() and @used_as_originals.is_empty() and @strangers.is_empty()
+}
+
 spec fn Contents.accounts_for(self, name: Str) -> Bool {
   @copies.has(name)
     or @edited.has(name)
+    or @read_errors.has(name)
+    or @used_as_originals.has(name)
     or @strangers.has(name)
     or @unfinished.has(name)
     or (pictures.is_housekeeping(name) and (@hidden.has(name) or pictureless.has(name)))
@@ -155,9 +161,10 @@ pub fn inspect(
     invariant every done in listing[..at] { contents.is_due_unless_permitted(season, done) }
 
     if listed.has(unicode.name_key(entry.name)) {
-      contents.strangers.push(entry.name)
       if record is some(saved) and saved.names.has(entry.name) {
         contents.used_as_originals.push(entry.name)
+      } else {
+        contents.strangers.push(entry.name)
       }
 
       continue
@@ -169,13 +176,12 @@ pub fn inspect(
     }
 
     // One file that can't be read mustn't hold up the withdrawal of the rest.
-    is_ours = is_copy(folder, record, entry) catch e {
+    matches_record = is_copy(folder, record, entry) catch e {
       contents.read_errors[entry.name] = e
-      contents.strangers.push(entry.name)
       continue
     }
 
-    if is_ours {
+    if matches_record {
       contents.copies.push(entry.name)
     } else if pictures.is_housekeeping(entry.name) {
       if not pictureless.has(entry.name) { contents.hidden.push(entry.name) }
@@ -422,7 +428,7 @@ fn may_differ(folder: io.Folder, name: Str, bytes: [u8]) -> Bool {
 // record covers every copy at every step, so that a run which is cut off can be finished, or
 // revised, by the next.
 pub fn fill(folder: io.Folder, contents: Contents, album: Album, season_path: Path) -> List<Text> {
-  proved require contents.strangers.is_empty()
+  proved require contents.is_clear()
   proved require contents.record is none or contents.record?.audience == album.season.audience
   claim never uses files except [files.read, io.Folder.remove, io.Folder.save, io.Folder.save_new]
   claim before io.Folder.remove(_, name, _) { contents.is_ours(name) }

@@ -213,7 +213,7 @@ fn prepare_album(
   contents: Contents,
   withdrawals: [Withdrawal],
 ) -> Album {
-  claim if succeeds { contents.strangers.is_empty() and result.season == season }
+  claim if succeeds { contents.is_clear() and result.season == season }
   claim if succeeds {
     season.mistake is none and not withdrawals.any(each => each.is_stuck())
   }
