@@ -258,26 +258,45 @@ fn permitted_names(season: Season) -> List<Text> {
   permitted.map(picture => picture.copy_name())
 }
 
+// How a file that lacks permission leaves the album.
+type Exit = remove | set_aside
+
+// Decides what becomes of each file that lacks permission, for a fill and a preview alike.
+// `take_out` does that, or foresees it. A file that's stuck doesn't hold up the rest.
+fn withdraw_each(
+  contents: Contents,
+  season: Season,
+  take_out: fn(Str, Exit) -> Fate fails io.Error,
+) -> List<Withdrawal> {
+  var withdrawals = List<Withdrawal>()
+  for name in contents.lacking_permission(season) {
+    fate = take_out(name, exit_for(contents, name)) catch e { Fate.stuck(e.unquoted()) }
+    withdrawals.push(Withdrawal { name, fate })
+  }
+
+  withdrawals
+}
+
+// Fails for a file that couldn't be read, since it isn't known whether that has been edited.
+fn exit_for(contents: Contents, name: Str) -> Exit {
+  if contents.read_errors.get(name) is some(error) { fail error }
+  if contents.edited.has(name) { :set_aside } else { :remove }
+}
+
 // Returns what `withdraw` would do, as far as that can be told without trying.
 pub fn foresee_withdrawals(
   contents: Contents,
   season: Season,
   take aside: SetAside,
 ) -> List<Withdrawal> {
-  contents.lacking_permission(season).map(name => {
-    fate = {
-      if contents.read_errors.get(name) is some(error) { fail error }
-      if contents.edited.has(name) { aside.foresee(name) } else { Fate.removed }
-    } catch e {
-      Fate.stuck(e.unquoted())
-    }
-
-    Withdrawal { name, fate }
+  withdraw_each(contents, season, (name, exit) => match exit {
+    :remove => Fate.removed
+    :set_aside => aside.foresee(name)
   })
 }
 
 // The file was removed or set aside, or else this says that it couldn't be.
-spec fn is_true(withdrawal: Withdrawal) -> Bool {
+spec fn is_done_unless_stuck(withdrawal: Withdrawal) -> Bool {
   match withdrawal.fate {
     :removed => any io.Folder.remove(_, name, _) returned _ { name == withdrawal.name }
     :kept_as(_) => any SetAside.keep(_, name) returned fate {
@@ -288,7 +307,7 @@ spec fn is_true(withdrawal: Withdrawal) -> Bool {
 }
 
 // Takes out the files that lack permission, and sets `withdrawals` to what became of them. It needs
-// no plan, and a file that's stuck doesn't hold up the rest.
+// no plan.
 pub fn withdraw(
   folder: io.Folder,
   contents: Contents,
@@ -308,7 +327,7 @@ pub fn withdraw(
       == (contents.may_show(name) and not is_of_permitted(season, name))
   }
 
-  claim every each in withdrawals { is_true(each) }
+  claim every each in withdrawals { is_done_unless_stuck(each) }
 
   // No picture in which any child lacks permission is overlooked.
   claim every picture in season.pictures {
@@ -324,20 +343,15 @@ pub fn withdraw(
 
   claim if fails { io.Folder.remove failed _ }
 
-  withdrawals = []
-  for name in contents.lacking_permission(season) {
-    fate = take_out(folder, contents, name, edit aside) catch e { Fate.stuck(e.unquoted()) }
-    withdrawals.push(Withdrawal { name, fate })
-  }
+  withdrawals = withdraw_each(contents, season, (name, exit) => match exit {
+    :remove => {
+      folder.remove(name)
+      Fate.removed
+    }
+    :set_aside => aside.keep(name)
+  })
 
   for name in contents.unfinished { folder.remove(name) }
-}
-
-fn take_out(folder: io.Folder, contents: Contents, name: Str, edit aside: SetAside) -> Fate {
-  if contents.read_errors.get(name) is some(error) { fail error }
-  if contents.edited.has(name) { return aside.keep(name) }
-  folder.remove(name)
-  :removed
 }
 
 // Drops the withdrawn pictures from the record, which a fill that goes on to stop wouldn't rewrite.
@@ -385,6 +399,11 @@ spec fn Contents.is_out_of_date(self, picture: Picture) -> Bool {
   }
 }
 
+// Whether a copy was made from other bytes than its original has now, given their fingerprint.
+fn has_original_changed(contents: Contents, name: Str, current: u64) -> Bool {
+  contents.fingerprint_of(name) != current
+}
+
 // Returns the names of the copies that `fill` would update. It reads no other picture's original.
 pub fn foresee_updates(contents: Contents, album: Album, season_path: Path) -> List<Text> {
   var updates = List<Text>()
@@ -392,7 +411,7 @@ pub fn foresee_updates(contents: Contents, album: Album, season_path: Path) -> L
     name = picture.copy_name()
     if not contents.copies.has(name) { continue }
     original = season_folder.read_original(season_path, picture)
-    if contents.fingerprint_of(name) != fingerprint(original) { updates.push(name) }
+    if has_original_changed(contents, name, fingerprint(original)) { updates.push(name) }
   }
 
   updates
@@ -409,11 +428,14 @@ pub fn find_out_of_date(
   var names = List<Text>()
   for picture in season.pictures {
     name = picture.copy_name()
-    recorded = contents.fingerprint_of(name) else continue
+    if contents.fingerprint_of(name) is none { continue }
 
     // An original that's missing, empty or unreadable isn't known to have changed.
     :found(original) = season_folder.examine_original(season_path, picture, _ => true) else continue
-    if fingerprint(original) != recorded and may_differ(folder, name, original) { names.push(name) }
+    if has_original_changed(contents, name, fingerprint(original))
+        and may_differ(folder, name, original) {
+      names.push(name)
+    }
   }
 
   names.sorted()
@@ -501,7 +523,8 @@ pub fn fill(folder: io.Folder, contents: Contents, album: Album, season_path: Pa
       contents.copies.has(each) and record.fingerprints.get(each) == contents.fingerprint_of(each)
     }
 
-    if record.fingerprints.get(name) == contents.fingerprint_of(name) {
+    if record.fingerprints.get(name) is some(current)
+        and not has_original_changed(contents, name, current) {
       kept.add(name)
     } else {
       folder.remove(name)
