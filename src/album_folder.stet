@@ -1,35 +1,20 @@
 // The album's folder. This is the only module that writes or removes a file, apart from set_aside.
 import file_trees
 import io
-import json { Json }
+import json
 import unicode
-import ./album { Album, AlbumSize }
-import ./audience { Audience }
+import ./album { Album }
 import ./fingerprint { fingerprint }
-import ./pictures { Picture, Stars }
+import ./pictures { Picture }
 import ./problem { Problem }
 import ./season { Season, is_permitted }
 import ./season_folder
 import ./set_aside { SetAside }
 import ./withdrawal { Fate, Withdrawal }
-
-const record_name = ".fair-album"
+import ./album_folder/record { Record, add_lacking_fingerprints, record_name, record_of }
 
 // Anything else that's hidden may hold a picture, as an editor's backup or Thumbs.db does.
 const pictureless: List<Text> = [record_name, ".DS_Store", "desktop.ini"]
-
-// The album's picks, and what their copies hold. A name alone doesn't show whose a file is, since
-// its copy may have been removed or never made. The record goes wherever the album is shared, so it
-// says nothing about children, their answers or vetoes.
-pub data Record {
-  size: AlbumSize,
-  names: List<Text>,
-  fingerprints: Map<Text, u64> = Map(),
-  audience: Audience = :public,  // Earlier versions wrote none, and made only public albums.
-  min_rating: Stars? = none,  // none for 0, so that such a record is as earlier versions wrote it
-}
-
-pub Record is Json { is_saved = true }
 
 // What the folder held when it was inspected. No file is in two of these.
 pub type Contents {
@@ -205,29 +190,6 @@ fn is_copy(folder: io.Folder, record: Record?, entry: io.Entry) -> Bool {
     and saved.fingerprints.get(entry.name) == fingerprint(folder.read(entry.name))
 }
 
-pub fn read_record(folder: io.Folder) -> Record? {
-  saved = folder.read(record_name) catch io.Error { reason: :missing, .. } { return none }
-  json.decode_saved<Record>(saved) catch _ {
-    fail Problem {
-      message: "{folder.name_of(record_name)} is damaged. Start again with an empty folder",
-    }
-  }
-}
-
-// The first version's records have only names, so their copies are known by matching the originals.
-fn add_lacking_fingerprints(edit record: Record, season: Season, season_path: Path) {
-  claim record.audience == old record.audience and record.min_rating == old record.min_rating
-
-  lacking = Set.of(record.names.filter(name => not record.fingerprints.has(name)))
-  for picture in season.pictures {
-    if not lacking.has(picture.copy_name()) { continue }
-
-    // Without its original, a copy can't be told from one that was edited, and is treated as one.
-    original = season_folder.read_original(season_path, picture) catch _ { continue }
-    record.fingerprints[picture.copy_name()] = fingerprint(original)
-  }
-}
-
 spec fn is_of_permitted(season: Season, name: Str) -> Bool {
   any picture in season.pictures {
     picture.copy_name() == name and is_permitted(season, picture)
@@ -242,13 +204,15 @@ spec fn Contents.may_show(self, name: Str) -> Bool {
 }
 
 // Returns those files that aren't of a listed picture with permission, in order of name.
-fn Contents.lacking_permission(self, season: Season) -> List<Text> {
+fn lacking_permission(contents: Contents, season: Season) -> List<Text> {
   claim every name: Text {
-    result.has(name) == (@may_show(name) and not is_of_permitted(season, name))
+    result.has(name) == (contents.may_show(name) and not is_of_permitted(season, name))
   }
 
   names = permitted_names(season)
-  (@copies + @edited + @read_errors.keys()).filter(name => not names.has(name)).sorted()
+  (contents.copies + contents.edited + contents.read_errors.keys())
+    .filter(name => not names.has(name))
+    .sorted()
 }
 
 fn permitted_names(season: Season) -> List<Text> {
@@ -269,7 +233,7 @@ fn withdraw_each(
   take_out: fn(Str, Exit) -> Fate fails io.Error,
 ) -> List<Withdrawal> {
   var withdrawals = List<Withdrawal>()
-  for name in contents.lacking_permission(season) {
+  for name in lacking_permission(contents, season) {
     fate = take_out(name, exit_for(contents, name)) catch e { Fate.stuck(e.unquoted()) }
     withdrawals.push(Withdrawal { name, fate })
   }
@@ -379,23 +343,17 @@ pub fn forget_withdrawn(
   folder.save(record_name, json.encode(found.keeping(staying)))
 }
 
-fn Record.keeping(self, names: Set<Text>) -> Record {
-  var record = self
-  record.names.retain(name => names.has(name))
-  record.fingerprints.retain((name, _) => names.has(name))
-  record
-}
-
 // The picture's copy was found to match its original, as that was read in this call.
-spec fn Contents.is_up_to_date(self, picture: Picture) -> Bool {
-  @copies.has(picture.copy_name()) and any season_folder.read_original(_, of) returned original {
-    of == picture and @fingerprint_of(picture.copy_name()) == fingerprint(original)
-  }
+spec fn is_up_to_date(contents: Contents, picture: Picture) -> Bool {
+  contents.copies.has(picture.copy_name())
+    and any season_folder.read_original(_, of) returned original {
+      of == picture and contents.fingerprint_of(picture.copy_name()) == fingerprint(original)
+    }
 }
 
-spec fn Contents.is_out_of_date(self, picture: Picture) -> Bool {
+spec fn is_out_of_date(contents: Contents, picture: Picture) -> Bool {
   any season_folder.read_original(_, of) returned original {
-    of == picture and @fingerprint_of(picture.copy_name()) != fingerprint(original)
+    of == picture and contents.fingerprint_of(picture.copy_name()) != fingerprint(original)
   }
 }
 
@@ -488,14 +446,14 @@ pub fn fill(folder: io.Folder, contents: Contents, album: Album, season_path: Pa
   // Each of the album's pictures is saved, unless its copy is up to date, and then that stays.
   claim if succeeds {
     every picture in album.pictures {
-      contents.is_up_to_date(picture)
+      is_up_to_date(contents, picture)
         or any io.Folder.save_new(_, name, _, _, _) returned _ { name == picture.copy_name() }
     }
   }
 
   claim before io.Folder.remove(_, name, _) {
     every picture in album.pictures {
-      if picture.copy_name() == name { contents.is_out_of_date(picture) }
+      if picture.copy_name() == name { is_out_of_date(contents, picture) }
     }
   }
 
@@ -541,38 +499,6 @@ pub fn fill(folder: io.Folder, contents: Contents, album: Album, season_path: Pa
   }
 
   updates
-}
-
-fn record_of(album: Album, season_path: Path) -> Record {
-  claim if succeeds { result.audience == album.season.audience }
-  claim if succeeds { (result.min_rating else 0) == album.min_rating }
-  claim if succeeds {
-    result.size == album.size and result.names == album.pictures.map(picture => picture.copy_name())
-  }
-
-  claim if succeeds {
-    every name: Text {
-      result.fingerprints.has(name) == album.pictures.any(picture => picture.copy_name() == name)
-    }
-  }
-
-  claim if succeeds {
-    every picture in album.pictures {
-      any season_folder.read_original(_, of) returned original {
-        of == picture and result.fingerprints.get(picture.copy_name()) == fingerprint(original)
-      }
-    }
-  }
-
-  var record = Record { size: album.size, names: [], audience: album.season.audience }
-  if album.min_rating > 0 { record.min_rating = album.min_rating }
-  for picture in album.pictures {
-    name = picture.copy_name()
-    record.names.push(name)
-    record.fingerprints[name] = fingerprint(season_folder.read_original(season_path, picture))
-  }
-
-  record
 }
 
 fn copy_in(folder: io.Folder, season: Season, picture: Picture, season_path: Path, record: Record) {

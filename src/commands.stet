@@ -1,7 +1,8 @@
 // The commands. Each returns its report.
 import io
 import ./album { Album, AlbumSize }
-import ./album_folder { Contents, Record }
+import ./album_folder { Contents }
+import ./album_folder/record { Record, read_record }
 import ./audience { Audience }
 import ./checks
 import ./pictures { Stars }
@@ -49,7 +50,7 @@ pub fn preview(request: Request, edit withdrawals: List<Withdrawal>) -> Text {
   if io.exists(request.album_path) {
     folder = io.Folder.open_to_read(request.album_path)
     _lock = folder.lock(shared: true)
-    record = album_folder.read_record(folder)
+    record = read_record(folder)
     season = season.for_audience(request.audience_for(record))
     contents = album_folder.inspect(folder, record, request.album_path, season, request.season_path)
   }
@@ -107,7 +108,7 @@ fn revise(
   // lists or the folder comes before it.
   claim album_folder.withdraw called
     or season_folder.load failed _
-    or album_folder.read_record failed _
+    or read_record failed _
     or album_folder.inspect failed _
   claim before prepare_album(_, _, _, _) { album_folder.withdraw returned _ }
   claim before album_folder.forget_withdrawn(_, _, _, _) { album_folder.withdraw returned _ }
@@ -142,7 +143,7 @@ fn revise(
 
   // The minimum is the one that was asked for, or else the one in the record as it was read.
   claim before album_folder.fill(_, _, chosen, _) {
-    last album_folder.read_record returned found
+    last read_record returned found
       and chosen.min_rating == (request.min_rating else found?.min_rating else 0)
   }
 
@@ -154,7 +155,7 @@ fn revise(
   }
 
   loaded = season_folder.load(request.season_path)
-  record = album_folder.read_record(folder)
+  record = read_record(folder)
   season = loaded.for_audience(request.audience_for(record))
   contents = album_folder.inspect(folder, record, request.album_path, season, request.season_path)
   aside = SetAside(request.season_path, request.album_path, season)
@@ -178,7 +179,7 @@ spec fn is_as_read(contents: Contents, season: Season) -> Bool {
 }
 
 spec fn is_own_audience(audience: Audience, request: Request) -> Bool {
-  last album_folder.read_record returned found
+  last read_record returned found
     and if found is some(record) {
       audience == record.audience
     } else {
