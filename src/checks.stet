@@ -2,7 +2,7 @@
 // first that it meets, so the order within each function is a rule, as it is in
 // `commands.prepare_album`, which calls them.
 import ./album { Album }
-import ./album_folder { Contents }
+import ./album_folder/inspection { Contents }
 import ./audience { Audience }
 import ./problem { Problem }
 import ./report { name_some }

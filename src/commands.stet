@@ -1,7 +1,8 @@
 // The commands. Each returns its report.
 import io
 import ./album { Album, AlbumSize }
-import ./album_folder { Contents }
+import ./album_folder
+import ./album_folder/inspection { Contents }
 import ./album_folder/record { Record, read_record }
 import ./audience { Audience }
 import ./checks
@@ -52,7 +53,7 @@ pub fn preview(request: Request, edit withdrawals: List<Withdrawal>) -> Text {
     _lock = folder.lock(shared: true)
     record = read_record(folder)
     season = season.for_audience(request.audience_for(record))
-    contents = album_folder.inspect(folder, record, request.album_path, season, request.season_path)
+    contents = inspection.inspect(folder, record, request.album_path, season, request.season_path)
   }
 
   aside = SetAside(request.season_path, request.album_path, season)
@@ -109,7 +110,7 @@ fn revise(
   claim album_folder.withdraw called
     or season_folder.load failed _
     or read_record failed _
-    or album_folder.inspect failed _
+    or inspection.inspect failed _
   claim before prepare_album(_, _, _, _) { album_folder.withdraw returned _ }
   claim before album_folder.forget_withdrawn(_, _, _, _) { album_folder.withdraw returned _ }
 
@@ -157,7 +158,7 @@ fn revise(
   loaded = season_folder.load(request.season_path)
   record = read_record(folder)
   season = loaded.for_audience(request.audience_for(record))
-  contents = album_folder.inspect(folder, record, request.album_path, season, request.season_path)
+  contents = inspection.inspect(folder, record, request.album_path, season, request.season_path)
   aside = SetAside(request.season_path, request.album_path, season)
   {
     album_folder.withdraw(folder, contents, season, aside, edit withdrawals)
@@ -174,7 +175,7 @@ fn revise(
 spec fn is_as_read(contents: Contents, season: Season) -> Bool {
   last season_folder.load returned loaded
     and loaded.for_audience(season.audience) == season
-    and last album_folder.inspect returned found
+    and last inspection.inspect returned found
     and identical(found, contents)
 }
 

@@ -34,7 +34,7 @@ pub fn read_record(folder: io.Folder) -> Record? {
 }
 
 // The first version's records have only names, so their copies are known by matching the originals.
-pub fn add_lacking_fingerprints(edit record: Record, season: Season, season_path: Path) {
+internal fn add_lacking_fingerprints(edit record: Record, season: Season, season_path: Path) {
   claim record.audience == old record.audience and record.min_rating == old record.min_rating
 
   lacking = Set.of(record.names.filter(name => not record.fingerprints.has(name)))
