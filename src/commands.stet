@@ -4,6 +4,7 @@ import ./album { Album, AlbumSize }
 import ./album_folder
 import ./album_folder/inspection { Contents }
 import ./album_folder/record { Record, read_record }
+import ./album_folder/withdrawing
 import ./audience { Audience }
 import ./checks
 import ./pictures { Stars }
@@ -57,7 +58,7 @@ pub fn preview(request: Request, edit withdrawals: List<Withdrawal>) -> Text {
   }
 
   aside = SetAside(request.season_path, request.album_path, season)
-  foreseen = album_folder.foresee_withdrawals(contents, season, aside)
+  foreseen = withdrawing.foresee_withdrawals(contents, season, aside)
   withdrawals = foreseen.filter(each => each.is_stuck())
   planned = prepare_album(request, season, contents, foreseen)
   updates = album_folder.foresee_updates(contents, planned, request.season_path)
@@ -107,36 +108,36 @@ fn revise(
 ) -> Text {
   // A family's no takes effect even if the album can't be finished. Only a failure to read the
   // lists or the folder comes before it.
-  claim album_folder.withdraw called
+  claim withdrawing.withdraw called
     or season_folder.load failed _
     or read_record failed _
     or inspection.inspect failed _
-  claim before prepare_album(_, _, _, _) { album_folder.withdraw returned _ }
-  claim before album_folder.forget_withdrawn(_, _, _, _) { album_folder.withdraw returned _ }
+  claim before prepare_album(_, _, _, _) { withdrawing.withdraw returned _ }
+  claim before withdrawing.forget_withdrawn(_, _, _, _) { withdrawing.withdraw returned _ }
 
   // The album isn't written, and so isn't called finished, while any such file is stuck in it.
   claim before album_folder.fill(_, _, _, _) {
-    album_folder.withdraw returned _ and every album_folder.withdraw(_, _, _, _, made) returned _ {
+    withdrawing.withdraw returned _ and every withdrawing.withdraw(_, _, _, _, made) returned _ {
       not made.any(each => each.is_stuck())
     }
   }
 
   // Whatever stops it after the withdrawals, it looks for copies that are out of date.
   claim if fails {
-    after album_folder.withdraw(_, _, _, _, _) returned _ {
+    after withdrawing.withdraw(_, _, _, _, _) returned _ {
       last album_folder.find_out_of_date returned names and out_of_date == names
     }
   }
 
   // Each step works from the lists and the folder as this run read them.
-  claim before album_folder.withdraw(_, found, used, _, _) { is_as_read(found, used) }
+  claim before withdrawing.withdraw(_, found, used, _, _) { is_as_read(found, used) }
   claim before album_folder.fill(_, found, chosen, season_path) {
     is_as_read(found, chosen.season) and season_path == request.season_path
   }
 
   // Withdrawals are for the album's own audience, whatever was asked. So is a finished album, and
   // that's never another audience than the one that was asked for.
-  claim before album_folder.withdraw(_, _, used, _, _) { is_own_audience(used.audience, request) }
+  claim before withdrawing.withdraw(_, _, used, _, _) { is_own_audience(used.audience, request) }
   claim before album_folder.fill(_, _, chosen, _) {
     is_own_audience(chosen.season.audience, request)
       and (request.audience is none or request.audience == chosen.season.audience)
@@ -161,8 +162,8 @@ fn revise(
   contents = inspection.inspect(folder, record, request.album_path, season, request.season_path)
   aside = SetAside(request.season_path, request.album_path, season)
   {
-    album_folder.withdraw(folder, contents, season, aside, edit withdrawals)
-    album_folder.forget_withdrawn(folder, contents, season, withdrawals)
+    withdrawing.withdraw(folder, contents, season, aside, edit withdrawals)
+    withdrawing.forget_withdrawn(folder, contents, season, withdrawals)
     planned = prepare_album(request, season, contents, withdrawals)
     updates = album_folder.fill(folder, contents, planned, request.season_path)
     write_up(planned, contents, withdrawals, updates, "The album is finished.")

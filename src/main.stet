@@ -3,6 +3,7 @@ import io
 import system
 import ./album { AlbumSize }
 import ./album_folder
+import ./album_folder/withdrawing
 import ./audience { Audience }
 import ./commands { Request }
 import ./pictures { Stars }
@@ -14,8 +15,8 @@ claim never uses files except [
   files.read,
   io.Folder.lock,
   io.Folder.open_or_create,
-  album_folder.withdraw,
-  album_folder.forget_withdrawn,
+  withdrawing.withdraw,
+  withdrawing.forget_withdrawn,
   album_folder.fill,
 ]
 

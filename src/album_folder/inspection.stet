@@ -146,14 +146,14 @@ fn is_copy(folder: io.Folder, record: Record?, entry: io.Entry) -> Bool {
     and saved.fingerprints.get(entry.name) == fingerprint(folder.read(entry.name))
 }
 
-pub fn permitted_names(season: Season) -> List<Text> {
+internal fn permitted_names(season: Season) -> List<Text> {
   claim every name: Text { result.has(name) == is_of_permitted(season, name) }
 
   permitted = season.pictures.filter(picture => season.may_share(picture))
   permitted.map(picture => picture.copy_name())
 }
 
-pub spec fn is_of_permitted(season: Season, name: Str) -> Bool {
+internal spec fn is_of_permitted(season: Season, name: Str) -> Bool {
   any picture in season.pictures {
     picture.copy_name() == name and is_permitted(season, picture)
   }
@@ -167,7 +167,7 @@ pub spec fn Contents.is_clear(self) -> Bool {
 pub spec fn Contents.is_ours(self, name: Str) -> Bool { @unfinished.has(name) or @copies.has(name) }
 
 // The file is a copy, or was one until it was edited, or may be one but couldn't be read.
-pub spec fn Contents.may_show(self, name: Str) -> Bool {
+internal spec fn Contents.may_show(self, name: Str) -> Bool {
   @copies.has(name) or @edited.has(name) or @read_errors.has(name)
 }
 

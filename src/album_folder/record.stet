@@ -47,7 +47,7 @@ internal fn add_lacking_fingerprints(edit record: Record, season: Season, season
   }
 }
 
-pub fn Record.keeping(self, names: Set<Text>) -> Record {
+internal fn Record.keeping(self, names: Set<Text>) -> Record {
   var record = self
   record.names.retain(name => names.has(name))
   record.fingerprints.retain((name, _) => names.has(name))
