@@ -1,7 +1,7 @@
 // The commands. Each returns its report.
 import io
 import ./album { Album, AlbumSize }
-import ./album_folder
+import ./album_folder/copying
 import ./album_folder/inspection { Contents }
 import ./album_folder/record { Record, read_record }
 import ./album_folder/withdrawing
@@ -61,7 +61,7 @@ pub fn preview(request: Request, edit withdrawals: List<Withdrawal>) -> Text {
   foreseen = withdrawing.foresee_withdrawals(contents, season, aside)
   withdrawals = foreseen.filter(each => each.is_stuck())
   planned = prepare_album(request, season, contents, foreseen)
-  updates = album_folder.foresee_updates(contents, planned, request.season_path)
+  updates = copying.foresee_updates(contents, planned, request.season_path)
   write_up(planned, contents, foreseen, updates, "This is a preview, so nothing has changed.")
 }
 
@@ -75,7 +75,7 @@ pub fn fill(
 ) -> Text {
   // The report is of the very album that was written.
   claim if succeeds {
-    last album_folder.fill(_, _, written, _) returned _
+    last copying.fill(_, _, written, _) returned _
       and last report.describe(described) returned _
       and identical(described, written)
   }
@@ -116,7 +116,7 @@ fn revise(
   claim before withdrawing.forget_withdrawn(_, _, _, _) { withdrawing.withdraw returned _ }
 
   // The album isn't written, and so isn't called finished, while any such file is stuck in it.
-  claim before album_folder.fill(_, _, _, _) {
+  claim before copying.fill(_, _, _, _) {
     withdrawing.withdraw returned _ and every withdrawing.withdraw(_, _, _, _, made) returned _ {
       not made.any(each => each.is_stuck())
     }
@@ -125,32 +125,32 @@ fn revise(
   // Whatever stops it after the withdrawals, it looks for copies that are out of date.
   claim if fails {
     after withdrawing.withdraw(_, _, _, _, _) returned _ {
-      last album_folder.find_out_of_date returned names and out_of_date == names
+      last copying.find_out_of_date returned names and out_of_date == names
     }
   }
 
   // Each step works from the lists and the folder as this run read them.
   claim before withdrawing.withdraw(_, found, used, _, _) { is_as_read(found, used) }
-  claim before album_folder.fill(_, found, chosen, season_path) {
+  claim before copying.fill(_, found, chosen, season_path) {
     is_as_read(found, chosen.season) and season_path == request.season_path
   }
 
   // Withdrawals are for the album's own audience, whatever was asked. So is a finished album, and
   // that's never another audience than the one that was asked for.
   claim before withdrawing.withdraw(_, _, used, _, _) { is_own_audience(used.audience, request) }
-  claim before album_folder.fill(_, _, chosen, _) {
+  claim before copying.fill(_, _, chosen, _) {
     is_own_audience(chosen.season.audience, request)
       and (request.audience is none or request.audience == chosen.season.audience)
   }
 
   // The minimum is the one that was asked for, or else the one in the record as it was read.
-  claim before album_folder.fill(_, _, chosen, _) {
+  claim before copying.fill(_, _, chosen, _) {
     last read_record returned found
       and chosen.min_rating == (request.min_rating else found?.min_rating else 0)
   }
 
   // What's written is the album that was planned for this request.
-  claim before album_folder.fill(_, _, chosen, _) {
+  claim before copying.fill(_, _, chosen, _) {
     last prepare_album(asked, _, _, _) returned made
       and asked == request
       and identical(made, chosen)
@@ -165,10 +165,10 @@ fn revise(
     withdrawing.withdraw(folder, contents, season, aside, edit withdrawals)
     withdrawing.forget_withdrawn(folder, contents, season, withdrawals)
     planned = prepare_album(request, season, contents, withdrawals)
-    updates = album_folder.fill(folder, contents, planned, request.season_path)
+    updates = copying.fill(folder, contents, planned, request.season_path)
     write_up(planned, contents, withdrawals, updates, "The album is finished.")
   } catch e {
-    out_of_date = album_folder.find_out_of_date(folder, contents, season, request.season_path)
+    out_of_date = copying.find_out_of_date(folder, contents, season, request.season_path)
     fail e
   }
 }

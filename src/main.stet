@@ -2,7 +2,7 @@ import cli
 import io
 import system
 import ./album { AlbumSize }
-import ./album_folder
+import ./album_folder/copying
 import ./album_folder/withdrawing
 import ./audience { Audience }
 import ./commands { Request }
@@ -17,7 +17,7 @@ claim never uses files except [
   io.Folder.open_or_create,
   withdrawing.withdraw,
   withdrawing.forget_withdrawn,
-  album_folder.fill,
+  copying.fill,
 ]
 
 // Makes a season album that gives every player a fair showing, and honors each family's choice.

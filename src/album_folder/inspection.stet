@@ -15,8 +15,9 @@ const pictureless: List<Text> = [record_name, ".DS_Store", "desktop.ini"]
 pub type Contents {
   pub readonly record: Record? = none,
   pub readonly copies: List<Text> = [],
-  pub readonly edited: List<Text> = [],  // former copies with other bytes, which lack permission
-  pub readonly unfinished: List<Text> = [],  // parts of pictures, from a run that was killed
+  // former copies with other bytes, which lack permission
+  internal readonly edited: List<Text> = [],
+  internal readonly unfinished: List<Text> = [],  // parts of pictures, from a run that was killed
   pub readonly hidden: List<Text> = [],  // what a person doesn't see, and may hold a picture
 
   // Each of the rest keeps the album from being finished.
@@ -31,7 +32,9 @@ pub type Contents {
 
 pub fn Contents.empty() -> Contents { Contents {} }
 
-pub fn Contents.fingerprint_of(self, name: Str) -> u64? { (try @record).fingerprints.get(name) }
+internal fn Contents.fingerprint_of(self, name: Str) -> u64? {
+  (try @record).fingerprints.get(name)
+}
 
 // `record` is the folder's own, and `album_path` is where the folder is.
 pub fn inspect(
@@ -164,7 +167,9 @@ pub spec fn Contents.is_clear(self) -> Bool {
   @read_errors.is_empty() and @used_as_originals.is_empty() and @strangers.is_empty()
 }
 
-pub spec fn Contents.is_ours(self, name: Str) -> Bool { @unfinished.has(name) or @copies.has(name) }
+internal spec fn Contents.is_ours(self, name: Str) -> Bool {
+  @unfinished.has(name) or @copies.has(name)
+}
 
 // The file is a copy, or was one until it was edited, or may be one but couldn't be read.
 internal spec fn Contents.may_show(self, name: Str) -> Bool {

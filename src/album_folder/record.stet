@@ -9,7 +9,7 @@ import ../problem { Problem }
 import ../season { Season }
 import ../season_folder
 
-pub const record_name = ".fair-album"
+internal const record_name = ".fair-album"
 
 // The album's picks, and what their copies hold. A name alone doesn't show whose a file is, since
 // its copy may have been removed or never made. The record goes wherever the album is shared, so it
@@ -54,7 +54,7 @@ internal fn Record.keeping(self, names: Set<Text>) -> Record {
   record
 }
 
-pub fn record_of(album: Album, season_path: Path) -> Record {
+internal fn record_of(album: Album, season_path: Path) -> Record {
   claim if succeeds { result.audience == album.season.audience }
   claim if succeeds { (result.min_rating else 0) == album.min_rating }
   claim if succeeds {

@@ -1,75 +1,14 @@
-// The album's folder. This is the only module that writes or removes a file, apart from set_aside.
+// Copies the picks into the album's folder, and finds the copies that are out of date.
 import io
 import json
-import ./album { Album }
-import ./fingerprint { fingerprint }
-import ./pictures { Picture }
-import ./problem { Problem }
-import ./season { Season, is_permitted }
-import ./season_folder
-import ./album_folder/inspection { Contents }
-import ./album_folder/record { Record, record_name, record_of }
-
-// The picture's copy was found to match its original, as that was read in this call.
-spec fn is_up_to_date(contents: Contents, picture: Picture) -> Bool {
-  contents.copies.has(picture.copy_name())
-    and any season_folder.read_original(_, of) returned original {
-      of == picture and contents.fingerprint_of(picture.copy_name()) == fingerprint(original)
-    }
-}
-
-spec fn is_out_of_date(contents: Contents, picture: Picture) -> Bool {
-  any season_folder.read_original(_, of) returned original {
-    of == picture and contents.fingerprint_of(picture.copy_name()) != fingerprint(original)
-  }
-}
-
-// Whether a copy was made from other bytes than its original has now, given their fingerprint.
-fn has_original_changed(contents: Contents, name: Str, current: u64) -> Bool {
-  contents.fingerprint_of(name) != current
-}
-
-// Returns the names of the copies that `fill` would update. It reads no other picture's original.
-pub fn foresee_updates(contents: Contents, album: Album, season_path: Path) -> List<Text> {
-  var updates = List<Text>()
-  for picture in album.pictures {
-    name = picture.copy_name()
-    if not contents.copies.has(name) { continue }
-    original = season_folder.read_original(season_path, picture)
-    if has_original_changed(contents, name, fingerprint(original)) { updates.push(name) }
-  }
-
-  updates
-}
-
-// For a fill that has stopped, returns the files that it leaves whose originals have changed, in
-// order of name. It looks at the folder again, since the fill may have removed or updated some.
-pub fn find_out_of_date(
-  folder: io.Folder,
-  contents: Contents,
-  season: Season,
-  season_path: Path,
-) -> List<Text> {
-  var names = List<Text>()
-  for picture in season.pictures {
-    name = picture.copy_name()
-    if contents.fingerprint_of(name) is none { continue }
-
-    // An original that's missing, empty or unreadable isn't known to have changed.
-    :found(original) = season_folder.examine_original(season_path, picture, _ => true) else continue
-    if has_original_changed(contents, name, fingerprint(original))
-        and may_differ(folder, name, original) {
-      names.push(name)
-    }
-  }
-
-  names.sorted()
-}
-
-// Whether the folder has a file of this name that isn't known to have these bytes.
-fn may_differ(folder: io.Folder, name: Str, bytes: [u8]) -> Bool {
-  (folder.stat(name)?.kind == :file and folder.read(name) != bytes) catch _ { true }
-}
+import ../album { Album }
+import ../fingerprint { fingerprint }
+import ../pictures { Picture }
+import ../problem { Problem }
+import ../season { Season, is_permitted }
+import ../season_folder
+import ./inspection { Contents }
+import ./record { Record, record_name, record_of }
 
 // Makes the folder hold just the album, and returns the names of the copies that it updated. The
 // record covers every copy at every step, so that a run which is cut off can be finished, or
@@ -180,4 +119,65 @@ fn copy_in(folder: io.Folder, season: Season, picture: Picture, season_path: Pat
   }
 
   folder.save_new(name, original)
+}
+
+// Returns the names of the copies that `fill` would update. It reads no other picture's original.
+pub fn foresee_updates(contents: Contents, album: Album, season_path: Path) -> List<Text> {
+  var updates = List<Text>()
+  for picture in album.pictures {
+    name = picture.copy_name()
+    if not contents.copies.has(name) { continue }
+    original = season_folder.read_original(season_path, picture)
+    if has_original_changed(contents, name, fingerprint(original)) { updates.push(name) }
+  }
+
+  updates
+}
+
+// For a fill that has stopped, returns the files that it leaves whose originals have changed, in
+// order of name. It looks at the folder again, since the fill may have removed or updated some.
+pub fn find_out_of_date(
+  folder: io.Folder,
+  contents: Contents,
+  season: Season,
+  season_path: Path,
+) -> List<Text> {
+  var names = List<Text>()
+  for picture in season.pictures {
+    name = picture.copy_name()
+    if contents.fingerprint_of(name) is none { continue }
+
+    // An original that's missing, empty or unreadable isn't known to have changed.
+    :found(original) = season_folder.examine_original(season_path, picture, _ => true) else continue
+    if has_original_changed(contents, name, fingerprint(original))
+        and may_differ(folder, name, original) {
+      names.push(name)
+    }
+  }
+
+  names.sorted()
+}
+
+// Whether a copy was made from other bytes than its original has now, given their fingerprint.
+fn has_original_changed(contents: Contents, name: Str, current: u64) -> Bool {
+  contents.fingerprint_of(name) != current
+}
+
+// Whether the folder has a file of this name that isn't known to have these bytes.
+fn may_differ(folder: io.Folder, name: Str, bytes: [u8]) -> Bool {
+  (folder.stat(name)?.kind == :file and folder.read(name) != bytes) catch _ { true }
+}
+
+// The picture's copy was found to match its original, as that was read in this call.
+spec fn is_up_to_date(contents: Contents, picture: Picture) -> Bool {
+  contents.copies.has(picture.copy_name())
+    and any season_folder.read_original(_, of) returned original {
+      of == picture and contents.fingerprint_of(picture.copy_name()) == fingerprint(original)
+    }
+}
+
+spec fn is_out_of_date(contents: Contents, picture: Picture) -> Bool {
+  any season_folder.read_original(_, of) returned original {
+    of == picture and contents.fingerprint_of(picture.copy_name()) != fingerprint(original)
+  }
 }

@@ -1,7 +1,7 @@
 // These tests change the disk between the steps of a fill, as a person might while it runs.
 import system { FakeDisk }
-import ./album_folder/inspection { inspect }
-import ./album_folder/record { read_record }
+import ./inspection { inspect }
+import ./record { read_record }
 
 fn disk_with_original() -> FakeDisk {
   var disk = FakeDisk.new()
