@@ -15,10 +15,9 @@ const pictureless: List<Text> = [record_name, ".DS_Store", "desktop.ini"]
 pub type Contents {
   pub readonly record: Record? = none,
   pub readonly copies: List<Text> = [],
-  // former copies with other bytes, which lack permission
-  internal readonly edited: List<Text> = [],
+  internal readonly edited: List<Text> = [],      // former copies with no permission and new bytes
   internal readonly unfinished: List<Text> = [],  // parts of pictures, from a run that was killed
-  pub readonly hidden: List<Text> = [],  // what a person doesn't see, and may hold a picture
+  pub readonly hidden: List<Text> = [],           // what a person doesn't see, and may be a picture
 
   // Each of the rest keeps the album from being finished.
   pub readonly read_errors: Map<Text, io.Error> = Map(),  // may be copies, but couldn't be checked
