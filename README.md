@@ -1,18 +1,104 @@
 # fair-album
 
-Selects and copies a season album that gives every young player a fair showing, while honoring each family's sharing choices.
+fair-album is a command for the volunteer who makes a youth team's season album. You give it the season's pictures, a list of who is in each, and each family's answer about sharing. It copies an album of the size that you ask for into a folder, gives every player a fair showing, and leaves out any picture of a child whose family hasn't said yes. When a family changes its mind, you run it again.
 
-Build it with `stet build`, which writes the program to tmp/main. The examples call it `fair-album`.
+## A first album
+From the top of this project, build the program and move to an empty folder.
 
-    fair-album preview season album --size 60   # show the picks, counts and shortfalls
+```sh
+stet build -o tmp/fair-album
+export PATH="$PWD/tmp:$PATH"
+cd "$(mktemp -d)"
+```
+
+Make a season of four pictures and two lists, and fill an album of three. The program copies files without looking at what they show, so a line of text will do for each picture.
+
+```sh
+mkdir -p season/owls season/cubs
+for file in owls/001 owls/002 cubs/001 cubs/002; do
+  echo "picture $file" > season/$file.jpg
+done
+
+cat > season/pictures.csv <<END
+file,game,children,rating
+owls/001.jpg,Owls,Ann,5
+owls/002.jpg,Owls,Bo,4
+cubs/001.jpg,Cubs,Cy,3
+cubs/002.jpg,Cubs,Ann,2
+END
+
+cat > season/permissions.csv <<END
+child,permission
+Ann,yes
+Bo,yes
+Cy,yes
+END
+
+fair-album fill season album --size 3
+```
+
+It copies the picks into the folder album, and prints this report.
+
+```text
+add  owls-001.jpg  5/5  Ann
+add  owls-002.jpg  4/5  Bo
+add  cubs-001.jpg  3/5  Cy
+
+Album: 3 pictures, from 4 usable of 4 listed.
+Fair share: 1 picture each. Nobody is short.
+
+Child  In album  Short by  Usable  Listed  Note
+Ann           1         0       2       2
+Bo            1         0       1       1
+Cy            1         0       1       1
+
+Game  In album
+Owls         2
+Cubs         1
+
+The album is finished.
+```
+
+Now Bo's family says no. Add their answer, and fill the album again.
+
+```sh
+echo "Bo,no" >> season/permissions.csv
+fair-album fill season album
+```
+
+His picture comes out, another takes its place, and the album keeps its size.
+
+```text
+remove  owls-002.jpg  no longer permitted or listed
+add     cubs-002.jpg  2/5  Ann
+
+Album: 3 pictures, from 3 usable of 4 listed.
+Fair share: 1 picture each. Nobody is short.
+
+Child  In album  Short by  Usable  Listed  Note
+Ann           2         0       2       2
+Bo            0         -       0       1  family said no
+Cy            1         0       1       1
+
+Game  In album
+Owls         1
+Cubs         2
+
+The album is finished.
+```
+
+## The commands
+Both commands take the season's folder and then the album's.
+
+    fair-album preview season album --size 60   # show the picks and counts, and change nothing
     fair-album fill season album --size 60      # copy the pictures into the folder album
-    fair-album fill season album                # revise it, after a permission has changed
+    fair-album fill season album                # revise it, after a list has changed
     fair-album fill season album --fresh        # choose again, ignoring the earlier picks
 
-It exits with 0 if it finished, even with a shortfall, with 1 if it couldn't, and with 2 for a wrong command line. **Share the album only after `fill` says that it's finished.**
+A command exits with 0 if it finished, even with a player short, with 1 if it had to stop, and with 2 for a wrong command line. **Share the album only after `fill` says that it's finished.**
 
 ## The season's folder
-It holds the pictures, in subfolders if you like, and two or three lists, saved from a spreadsheet as "CSV UTF-8".
+The season's folder holds the pictures, in subfolders if you like, and two or three lists, saved from a spreadsheet as "CSV UTF-8".
 
 **pictures.csv** has a row for each picture. The last three columns are optional.
 
@@ -26,11 +112,11 @@ cubs/002.jpg,Cubs,Bo; Little Sis,4,,slide,
 cubs/003.jpg,Cubs,nobody,2,,,
 ```
 
-- `children` names every child in the picture, with semicolons between them. Write `nobody` if there's none, since a blank leaves the picture out.
+- `children` names every child in the picture, with semicolons between them. Write `nobody` if there's none, since a blank leaves the picture out. **A child who is named in any other column isn't checked,** so a name that's typed one cell too far can go in against a no.
 - `rating` is from 0 to 5 stars, and a blank is 0.
 - Within a game, a burst is the pictures with the same `burst` label, or else those `taken` at most 2 seconds apart. A camera's `2026:05:02 10:15:03` works too.
 
-**permissions.csv** has each family's answer. `guest` is optional, and marks a sibling or an opponent, who needs permission but is owed no share.
+**permissions.csv** has each family's answer. `guest` is optional, and marks a sibling or an opponent, who needs permission but is owed no share. Mark each of a guest's rows, since **a second answer with a blank `guest` makes the child a player.**
 
 ```csv
 child,permission,guest
@@ -41,7 +127,7 @@ Di,no,
 Little Sis,yes,yes
 ```
 
-`yes`, `y` or `true` gives permission for every album, so **a yes includes the public.** `team` or `team only` is a yes for a team album and a no for a public one. Anything else, a blank or a missing row means no, and of several answers the strictest counts.
+`yes`, `y` or `true` gives permission for every album, so **a yes includes the public.** `team` or `team only` is a yes for a team album and a no for a public one. Anything else, a blank or a missing row means no, and of several answers the strictest counts. Give every row all its commas, as in `Di,no,`, since a row with too few cells stops a fill before it takes anything out.
 
 One row can answer for several children, as in `Ann; Bo,no,`. That's the same as a row for each, in that order, with the same `guest` cell. **Only a semicolon separates names,** so "Ann and Bo" is one child, and a no for it takes nothing of Ann's or Bo's out. If you type a list whose columns are separated by semicolons too, put such a cell in quotes, as a spreadsheet does.
 
@@ -60,12 +146,12 @@ A veto covers that picture and every other shot of its burst. They all lack perm
 If there's no vetoes.csv, both commands stop for any file at the top of the season's folder whose name begins with `veto`, in any case, unless it's a listed picture. So Vetoes.csv and vetoes.xlsx are noticed, though their vetoes take nothing out until the list is saved as vetoes.csv. **A list isn't noticed** if it's in a subfolder, if its name begins otherwise, as my-vetoes.csv does, or if there's a real vetoes.csv beside it.
 
 ## A team album and a public one
-Give each its own folder.
+Give each album its own folder. **Never put one album inside another, or use set-aside as an album,** since each `fill` looks after just its own, and nothing would keep the team's pictures out of the public's folder.
 
     fair-album fill season team --size 60 --audience team
     fair-album fill season public --size 40
 
-With the lists above, Cy's picture and cubs/002.jpg can only be in the team's. Neither has owls/001.jpg, or owls/002.jpg from the same burst.
+With the three lists in the last section, Cy's picture and cubs/002.jpg can only be in the team's. Neither has owls/001.jpg, or owls/002.jpg from the same burst.
 
 A new album is public unless you say `--audience team`, and so is any that was filled before there were audiences. An album remembers its audience and never changes it, even with `--fresh`. If you give the other one, `fill` makes the album's own withdrawals and then stops. A team album's summary begins with "For the team only."
 
@@ -90,20 +176,39 @@ A low rating isn't a family's no, so a `fill` that stops on a mistake takes noth
 Pins go in first. Each player's *fair share* is the album's size divided by the number of players with permission, rounded down, and at least 1. The other picks aim, in this order, to:
 
 1. show every player, and then give each their share, starting with whoever is furthest behind;
-2. use no burst twice;
+2. use no burst twice, unless a player's share needs it;
 3. show players, and not just guests or scenery;
 4. keep the players' counts close and the games even, weighed against the ratings.
 
-It swaps pictures until no single swap helps, so the album is a good one, and not always the best possible. If a player is still short, it then tries every other choice of pictures for one that gives them more, and takes nothing from anyone's share. That search has a limit, and a player's note says if it was reached. A revision starts from the earlier picks, and replaces one only for permission, the minimum rating, size, fairness, bursts or games, and never just for a better rating.
+It swaps pictures until no single swap helps, so the album is a good one, and not always the best possible. If a player is still short, it then tries every other choice of pictures for one that gives them more, and takes nothing from anyone's share. That search has a limit, and a player's note says if it was reached.
+
+A revision starts from the earlier picks, and a better rating alone is no reason for it to change one. It drops a pick that's no longer usable or no longer fits, and replaces one if that serves a pin or the aims above, so a picture of nobody can give way to a player's. When it makes room for a player who is short, it can replace other picks too, even with poorer ones. Run `preview` first to see what would change.
 
 The report lists what's removed, updated and added, each child's count and shortfall, the picks from each game, and what was left out. Its last note names what's hidden in the album, such as a photo editor's backups, which you have to check yourself. A child's *usable* pictures are those that have everyone's permission for this album and no veto, that meet the minimum rating or are pinned, and whose files were found and aren't empty.
 
 ## The album's folder
-It holds the copies, named like owls-001.jpg, and a hidden record of them, .fair-album. A file is `fill`'s own only if the record has its name and a fingerprint of its bytes. So a copy that you edit becomes your file, which you'll have to move out, and one that you delete is made again. To change a picture, edit its original, and to drop it, veto it. Deleting its row drops it too, but another shot of its burst may take its place.
+The album's folder holds the copies, named like owls-001.jpg, and a hidden record of them, .fair-album. A file is `fill`'s own only if the record has its name and a fingerprint of its bytes. So a copy that you edit becomes your file, which you'll have to move out, and one that you delete is made again. To change a picture, edit its original, and to drop it, veto it. Deleting its row drops it too, but another shot of its burst may take its place.
+
+Keep the record with the pictures if you move the album. **An album that has lost its record gets no withdrawals.** `fill` stops and says to move its files out, but not that any of them lacks permission.
 
 If an edited copy's picture loses its permission or its row, `fill` moves it to the folder set-aside in the season's folder. It replaces nothing there, so a second b.jpg becomes b-2.jpg. If a file without permission can't be taken out, `fill` names it and stops, and tries again the next time.
 
-`fill` takes out pictures that have lost permission before it does anything else to the album, so they go even if it then has to stop, and it says which it took out. It stops if a rating, pinned, taken or guest cell is wrong, if a veto names no listed picture, if the veto list is misnamed, if you give the wrong audience, if the folder has a file that it didn't put there, one that a row names as an original or a copy that it can't read, or if the original of a pin or of a picture in the album is missing or empty. It also stops if two rows' files have the same bytes, and the album would have both, or would have one while the other names a child without permission or is vetoed, or if such a forbidden file can't be read. Any other mistake in a list stops it before it changes anything. If it's interrupted, run it again.
+## When a fill stops
+A fill that stops gives one reason, and warns you not to share the album. Mend what it names, and run it again. If a fill is interrupted, just run it again. A preview stops for the same reasons, as far as it can tell without copying or moving anything.
+
+`fill` first *withdraws* the pictures that have lost permission, which means that it takes them out of the album. They go even if it then has to stop, and it says which it took out. It stops after the withdrawals in these cases:
+
+- A rating, pinned, taken or guest cell is wrong.
+- A veto names no listed picture, or the veto list is misnamed.
+- You gave another audience than the album's.
+- The album's folder has a copy that can't be read, a file that a row names as an original, a file without permission that couldn't be taken out, or a file that `fill` didn't put there.
+- The original of a picture in the album, or of a pin, is missing or empty.
+- An original that the album may need can't be read.
+- The album is new, and you gave no `--size`.
+- Two rows' files have the same bytes, and the album would have both, or would have one while the other is *forbidden*. A row is forbidden if it's vetoed or names a child without permission.
+- A forbidden row's file can't be read, and so may be the same as a pick.
+
+**Any other mistake in a list holds up the withdrawals,** since it may be about who is in a picture or what a family said. The fill then changes nothing, and a picture that has lost permission stays until you mend the list. A row with too few cells is such a mistake, even if it plainly says `Bo,no`. A damaged record holds up the withdrawals too.
 
 A forbidden file that can't be read stops both commands unless its size is known to differ from every pick's. The size isn't known if its folder can't be read or it's a link out of the season, so one of those stops any album that has a pick. **A missing or empty file is passed over,** and its duplicate can go in. A duplicate that's in the album already stays there while `fill` stops, until you veto it or list all its children.
 
@@ -112,9 +217,9 @@ A `fill` that stops after its withdrawals also names each copy that it leaves wh
 ## What's proved, and what's only tested
 The proofs start from the command line, the lists and the album's record as they were read, and end at the calls that read, save and remove files. None says that a run ends.
 
-They also take three things as given, which are only tested: **which spellings are the same child, which shots are one burst, and which rows are the same picture.** So a no under a spelling that isn't matched takes nothing out, and shows in the report as another child's. REVIEWS.md has known cases.
+They also take three things as given, which are only tested: **which spellings are the same child, which shots are one burst, and which rows are the same picture.** So a no under a spelling that isn't matched takes nothing out, and shows in the report as another child's.
 
-**Proved of the choice:**
+### Proved of the choice
 - A picture is chosen only if its children are listed, and each one's family has answered and said nothing but yes. For a team album, team only counts as yes.
 - A veto is matched to a listed picture with that path or copy's name, if there is one. Neither that picture nor any shot of its burst is chosen, unless the album is the team's and the veto allows that.
 - No chosen picture is rated below the minimum, unless it's pinned. The minimum rules out no other picture.
@@ -124,11 +229,13 @@ They also take three things as given, which are only tested: **which spellings a
 - In a smaller album, a player with pictures left to use is short only if the album is full, and each picture in it is a pin or part of someone's share.
 - Each child's count is the number of chosen pictures that they're in, and each shortfall is what a player lacks of the share. A successful `fill` reports on the same album that it wrote.
 
-**Proved of the folder,** as it was when `fill` looked at it:
+### Proved of the album's folder
+These are about the folder as it was when `fill` looked at it.
+
 - `fill` deletes only its own copies and leftovers. A file is its copy only if the record has its name and the fingerprint of its bytes. A leftover is any file that's named like an unfinished save, such as .b.jpg.5e2e9db3f672e9bd.saving~.
 - A file is set aside only if the record has its name, and its picture has lost its permission or its row. It replaces nothing there, and leaves the album only by being moved, or after being copied.
 - A file that was found to be a row's original is neither deleted nor set aside. It keeps the album from being finished, as does any other file that isn't hidden and isn't `fill`'s to delete or set aside.
-- Apart from such originals, every recorded file whose picture has lost its permission or its row is *withdrawn*, edited or not, and no other copy is. Each is deleted, set aside or noted as stuck, and the album isn't finished while one is stuck.
+- Apart from such originals, every recorded file whose picture has lost its permission or its row is withdrawn, edited or not, and no other copy is. Each is deleted, set aside or noted as stuck, and the album isn't finished while one is stuck.
 - Withdrawals come before any choosing. Only checking, opening and locking the folders, and reading the lists, the record and the album's files, can stop a fill sooner. Which problems stop it there is only tested.
 - A picture is saved only under its own name, with the bytes that were read from its original. It's never empty, it replaces nothing, and the record has its fingerprint first. The only other file that's saved is the record.
 - In a successful `fill`, each chosen picture was saved, or else its copy matched the original's fingerprint and was left in place. Every other copy was removed. Each copy that was saved again is on the list of updates.
@@ -138,21 +245,31 @@ They also take three things as given, which are only tested: **which spellings a
 - Whatever stops a `fill` after its withdrawals, it then looks for copies that are out of date. Which ones it finds, and printing them, are only tested.
 - A preview only reads and takes a lock.
 
-**Only tested:**
-- That a file without permission is stuck only if it can't be read, removed or moved, that the next fill tries it again, and what a fill that stops says about each.
-- The names in set-aside, that it isn't the album, and that a preview lists the same changes as a fill.
-- Which mistakes in a list hold up a withdrawal, that a vetoed burst is still found after a typo, and which reason for stopping comes first.
-- That a preview uses the same audience and minimum as a fill, and that a vetoes.csv that can't be read isn't taken for an absent one.
-- Reading the command line, and using the season's and the album's folders that it names.
-- Reading the lists, including which cells say team, which children an answer names, matching names, making a copy's name, telling which files are hidden, finding missing or empty files and bursts, and printing the report.
-- That no other choice of pictures has room for a player who is short. That's compared with every possible album, on generated seasons of 14 pictures, from the lists' text to the printed report. It may be false if the report says that there were too many choices to try.
-- Finding which of the album's files a row leads to, and that a picture with two file names doesn't go in twice or against either row's permission or veto. It can if the forbidden row's file is missing or empty. Stopping for a forbidden file that can't be read is only tested too.
-- What the report says about ratings, and that a minimum of 0 changes neither the picks nor the report.
-- The spread across games and bursts, and that a revision with nothing new changes nothing.
-- That different bytes have different fingerprints. They're 64-bit xxHash, which guards against accidents and not forgery.
-- Reading the record back, dropping withdrawn pictures from it, and reading an older one that has no fingerprints, no audience or no minimum.
-- What the file calls do, and so that the files on the disk match the report, and that no edit is lost. That's tested through generated revisions, kills, power cuts, a failing disk and two runs at once, and on a real folder of 2,000 pictures.
+### Only tested
+Tests check the following, but no proof does.
 
-**Checked at run time:** the program reads only the season's and the album's folders, and writes only in the album's and in set-aside. An original is checked against the record as it's copied, and `fill` stops if it has changed.
+- The command line is read rightly, and the folders that it names are the ones that are used.
+- The lists are read rightly. That includes which cells say team, which children an answer names, which names match and which shots are a burst. A vetoes.csv that can't be read isn't taken for an absent one.
+- Copies get the right names, hidden files and missing or empty ones are recognized, and the report is printed as it should be, including what it says about ratings.
+- Only the mistakes in a list that this page names let the withdrawals go ahead, a vetoed burst is still found after a typo, and the reasons for stopping come in a fixed order.
+- A file without permission is stuck only if it can't be read, removed or moved. A fill that stops says so, and the next one tries it again.
+- A file gets the right name in set-aside, and nothing is moved there if that's the album.
+- A preview uses the same audience and minimum as a fill, and lists the same changes.
+- No other choice of pictures has room for a player who is short. That's compared with every possible album, on generated seasons of 14 pictures, from the lists' text to the printed report. It may be false if the report says that there were too many choices to try.
+- The picks are spread across games and bursts, a revision with nothing new changes nothing, and a minimum of 0 changes neither the picks nor the report.
+- The album's files that a row leads to are found.
+- A picture with two file names doesn't go in twice, or against either row's permission or veto, unless the forbidden row's file is missing or empty. A forbidden file that can't be read stops the album.
+- Different bytes have different fingerprints. They're 64-bit xxHash, which guards against accidents and not forgery.
+- The record is read back as it was saved, and withdrawn pictures are dropped from it. An older one is read too, though it has no fingerprints, no audience or no minimum.
+- The file calls do what they should, so the files on the disk match the report, and no edit is lost. That's tested through generated revisions, kills, power cuts, a failing disk and two runs at once, and on a real folder of 2,000 pictures.
 
-Nothing checks that pictures.csv is right about who is in a picture, or notices a list or a file in the album that's changed by hand while `fill` is running. And each `fill` looks after just its own album, so **never put one album inside another, or use set-aside as an album.** Nothing keeps a team album's pictures out of a public album's folder if you do.
+### Checked at run time
+The program reads only the season's and the album's folders, and writes only in the album's and in set-aside. An original is checked against the record as it's copied, and `fill` stops if it has changed.
+
+### Not checked
+Nothing checks that pictures.csv is right about who is in a picture, or that a list or an original was saved whole. Nothing notices a list or a file in the album that's changed by hand while `fill` is running.
+
+## For programmers
+`stet prove` proves the claims, and `stet test --scripts` runs the tests. NOTES.md has the rules that must always hold, and the finer ones that this page leaves out.
+
+Start reading at src/commands.stet, which runs both commands. The folder src/album_folder has the code that reads and changes an album. The tests that run the whole program are in src/main.tests and in src/scenes, which has a file for each subject, and test/season.py runs the built program on 2,000 pictures.
