@@ -4,8 +4,8 @@
 None.
 
 ## Rules that must always hold
-1. My child is in no picture of a finished album unless I said yes for its audience and no veto for that album covers the picture, whichever options are given or forgotten. No answer is a no, and so is team only for a public album. An answer counts for every child whom it names, and for no other. My wish isn't hidden by a misnamed veto list, a name's capitals, apostrophe or hyphen, a copy that's out of date or a forbidden file that can't be read.
-2. If I change my mind, the next fill takes the pictures out, edited or not, or says that it couldn't. None of the stops that protect rule 1 holds that up.
+1. No finished album has a picture that a veto for that album covers, or one of my child unless I said yes for its audience, whichever options are given or forgotten. No answer is a no, and so is team only for a public album. An answer counts for every child whom it names, and for no other. My wish isn't hidden by a misnamed veto list, a name's capitals, apostrophe or hyphen, a copy that's out of date or a forbidden file that can't be read.
+2. If I change my mind, the next fill takes the pictures out, edited or not, or says that it couldn't. No stop for one of the things that could hide my wish under rule 1 holds that up.
 3. A picture that I pinned stays in whatever its rating, unless it lacks permission.
 4. The count that I'm shown for each player is the number of pictures of them in the finished album.
 5. No player goes short of a fair share while there's a usable picture of them and room for it.
@@ -20,7 +20,7 @@ These limits apply to them:
 - What's changed by hand while a fill is running isn't noticed until the next run. An answer or a veto saved then isn't applied, a file added then isn't counted, and a file saved over a copy may be removed, against rules 1, 2, 4 and 8.
 
 ## Other rules
-A picture *lacks permission* if a child in it does, if a veto covers it or if its children aren't listed. It's *forbidden* in the first two cases.
+A picture *lacks permission* if a child in it does, if a veto covers it or if its children aren't listed.
 
 ### The lists
 - A list is refused if a cell has no column heading, if an answer has no child's name, or if two rows' pictures would have the same name in the album, ignoring case. So is a vetoes.csv that has no heading, is a folder or is a link to nothing.
@@ -61,11 +61,11 @@ A picture *lacks permission* if a child in it does, if a veto covers it or if it
   1. a bad taken, rating, pinned or guest cell, and then a veto that names no picture, and then a misnamed veto list;
   2. the wrong audience;
   3. a copy that can't be read, and then one that a row leads to, a stuck file, and any other file that isn't the command's;
-  4. a missing original of a picture in the album;
+  4. a picture with permission whose path can't be followed, and then a missing original of a picture in the album;
   5. a new album with no size, and then a missing pin;
   6. two rows with the same bytes, and then a forbidden file that can't be read.
 - For the withdrawals, a bad taken cell counts as blank, and the other times still make bursts. An odd answer, such as "maybe", isn't a mistake but a no.
 - A fill that withdraws pictures and then stops says "took out" and each name, in the names' order, on standard error before the reason. One that's killed, even by Ctrl-C, says nothing.
 - The lines on copies that are out of date also cover one that was edited, can't be read or is stuck, unless it's known to have its original's new bytes.
 - In the search for duplicates, a resized or edited version counts as another picture, and a vetoed row counts even with its children blank. The forbidden files that can't be read are named in order, five at most. A link out of the season is one even if it leads to nothing, and a loop of links counts as missing.
-- A preview stops for the same problems that a fill would find in the lists and the folder. It may miss those that only copying or moving shows, such as a new pick's unreadable original, a read-only folder or a name that's too long for the disk.
+- A preview may miss a new pick's unreadable original, a read-only folder or a name that's too long for the disk.
